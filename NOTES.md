@@ -1,0 +1,16 @@
+# Notes
+
+## Open questions about the spec
+- **Is a peak ambiguous if its rival is a part that nobody watches?** The spec only speaks of two watched parts. Here it is ambiguous too, since the doubt about its cause doesn't depend on who is connected. Two gears in mesh share one tooth meeting rate, so a gear's peak is always ambiguous, with its mate as a rival.
+- **Does a gear get the peaks at its shaft's turning rate?** Here it doesn't. A shaft has its turning rate and a gear has its tooth meeting rate, so an engineer who wants both watches both. Sidebands aren't predicted.
+- **What kind of tolerance is meant?** Here it's a percentage of the predicted frequency, set in the gear train's file, and its edges count as inside.
+- **Are there planetary stages?** Here every shaft's axis is fixed. A stage with a turning carrier can't be described.
+- **Who may publish or subscribe?** The spec has no sign-in, so anyone who can reach the port may do both.
+
+## Rules that must always hold
+1. Ratios are never rounded, however many stages the gearbox has. Gears in mesh have exactly the same tooth meeting rate.
+2. A peak is put down to a part exactly when it's within the tolerance of one of that part's frequencies.
+3. A peak is judged against the speed that was reported with it, and no other.
+4. I get each peak that fits a part that I watch, once and in order, and no other peaks.
+5. I'm never led to blame my part when another could be the cause: the peak is marked as ambiguous, and names every rival.
+6. A slow engineer never holds up the stand or another engineer, and never misses a peak without being told.
