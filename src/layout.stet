@@ -1,0 +1,39 @@
+// The gear train as its file describes it.
+import json { Json }
+
+const max_gears = 256
+
+// Commands separate names by spaces, so a name is one plain word.
+pub type Name = Text where is_name(it), "must be 1 to 64 letters, digits, '-', '_' or '.'"
+
+fn is_name(text: Str) -> Bool {
+  1 <= text.size <= 64
+    and text.bytes.all(byte => byte.is_letter() or byte.is_digit() or byte is '-' | '_' | '.')
+}
+
+pub type Teeth = Int where 1 <= it <= 1_000_000
+pub type Multiple = Int where 1 <= it <= 1_000_000
+
+type Percent = Decimal(6)
+
+// At 100%, every prediction would reach down to 0 Hz.
+pub type Tolerance = Percent where 0 <= it < 100
+
+pub data Gear is Json { name: Name, shaft: Name, teeth: Teeth }
+
+type Gears = List<Gear> where it.size <= max_gears, "must have at most 256 gears"
+
+pub data Layout is Json {
+  input_shaft: Name,  // the shaft whose speed the stand reports
+  gears: Gears,
+  meshes: List<(Name, Name)>,  // the pairs of gears whose teeth meet
+  highest_multiple: Multiple,
+  tolerance_percent: Tolerance,
+}
+
+// Returns each shaft once, starting with the input shaft.
+pub fn Layout.shafts(self) -> List<Text> {
+  var shafts: List<Text> = [@input_shaft]
+  for gear in @gears { shafts.push_unique(gear.shaft) }
+  shafts
+}

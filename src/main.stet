@@ -1,0 +1,31 @@
+// peak-broker --listen HOST:PORT --train FILE
+//
+// Routes a gearbox's vibration peaks to the engineers who watch the parts that could cause them.
+
+import cli
+import net
+import settings
+import tasks
+import server/listener
+import ./layout { Layout }
+import ./talk
+
+data Options is cli.Cli {
+  listen: net.Address,  // where the stand and the engineers connect
+  train: cli.File,      // the gear train, in JSON
+}
+
+// The exit code is 2 for a bad option or gear train, and 1 for any other failure.
+fn main() {
+  Options { listen: address, train: file } = cli.read<Options>("peak-broker")
+  gearbox = settings.json_file<Layout>(file.path())
+  has_listened = listener.serve(
+    address.host,
+    address.port,
+    talk.options,
+    port => Console.line("listening on {address.line_with_port(port)}"),
+    connection => talk.handle_connection(edit connection, gearbox),
+    talk.send_goodbye,
+  )
+  if not has_listened { tasks.quit(1) }
+}

@@ -1,0 +1,79 @@
+// These tests run the real main on a simulated network and clock, so a wait takes no time and a
+// race can be repeated.
+import server/scenarios { checkpoint, run_command, send_sigterm, write_bytes }
+
+const two_stage: Str = embed "../examples/two-stage.json"
+
+// Starts the broker on the example gearbox, and runs `scenario` against it.
+fn with_broker(scenario: fn()) {
+  scenarios.run(
+    main,
+    settings: ["--listen", "127.0.0.1:8090", "--train", "train.json"],
+    files: [("train.json", two_stage.bytes)],
+    scenario,
+  )
+}
+
+// Sends text on the named connection, which stays open, and returns what arrives within a second.
+fn send(connection: Str, text: Str) -> Text {
+  write_bytes(connection, text, 1s).bytes().utf8_lossy()
+}
+
+// Expects the broker not to start on the example with `from` replaced by `to`, and to give
+// `reason`.
+fn expect_refused_train(from: Str, to: Str, reason: Str) {
+  text = two_stage.replace(from, to)
+  scenarios.run(main, autostart: false, files: [("train.json", text.bytes)], () => {
+    result = run_command("--listen 127.0.0.1:8090 --train train.json")
+    expect result.exit_code == 2
+    expect result.stderr.contains(reason)
+  })
+}
+
+test "parts lists the shafts and the gears" with scenarios {
+  with_broker(() => {
+    expect send("ann", "\r\nparts\r\n")
+      == `{"type":"parts","parts":["input","layshaft","output","pinion","wheel","lay-pinion","bull-gear"]}`
+        + "\n"
+  })
+}
+
+test "a file with a bad value stops the broker from starting" with scenarios {
+  (from, to, reason) = each(
+    (`"teeth": 23`, `"teeth": 0`, ":4: teeth must be 1 to 1000000"),
+    (`"teeth": 23`, `"teeth": 23.5`, ":4: teeth"),
+    (`"name": "wheel"`, `"name": "big wheel"`, ":5: name: must be 1 to 64 letters"),
+    (`: 0.5`, `: 100`, "tolerance_percent"),
+    (`: 0.5`, `: -0.5`, "tolerance_percent"),
+    (`: 6,`, `: 0,`, "highest_multiple"),
+  )
+  expect_refused_train(from, to, reason)
+}
+
+test "a line that isn't a command closes the connection" with scenarios {
+  with_broker(() => {
+    reply = write_bytes("ann", "hello\nparts\n", 1s)
+    expect reply.bytes().starts_with(`{"type":"error","code":"unknown_command",`)
+    expect reply.bytes().utf8_lossy().lines().size == 1
+    expect reply.is_closed()
+  })
+}
+
+test "a line that's too long closes the connection" with scenarios {
+  with_broker(() => {
+    reply = write_bytes("ann", "parts" + " ".repeat(32 << 10) + "\n", 1s)
+    expect reply.bytes().starts_with(`{"type":"error","code":"line_too_long",`)
+    expect reply.is_closed()
+  })
+}
+
+test "a shutdown doesn't wait for an idle client" with scenarios {
+  with_broker(() => {
+    expect send("ann", "parts\n") != ""
+    since = checkpoint()
+    send_sigterm()
+    expect since.exit_codes() == [0]
+    elapsed_ms = checkpoint().at - since.at
+    expect elapsed_ms < 1000
+  })
+}

@@ -1,0 +1,48 @@
+// Handles one connection: it reads each line, runs its command, and sends the reply.
+import net
+import tasks
+import server/listener
+import ./layout { Layout }
+import ./protocol { Command, Message, PartList, Refusal, max_line_size }
+
+pub const options: listener.Options = listener.Options {
+  shutdown_timeout: 4s,
+  files_per_connection: 0,
+  limits: tasks.Limits { cpu: :per_slice(10s), memory: (1 << 20) + 16 * max_line_size },
+}
+
+pub fn handle_connection(edit connection: listener.Connection, gearbox: Layout) {
+  loop {
+    connection.mark_idle()  // A shutdown doesn't wait for a connection that is between requests.
+    line = connection.read_line(max_line_size).utf8_lossy()
+    if line.is_blank() { continue }
+
+    reply = run_command(protocol.parse_command(line), gearbox) catch refusal {
+      Message.error(refusal)
+    }
+
+    connection.send(reply.line())
+    if reply is :error(refusal) and refusal.code.ends_connection { return }
+  }
+}
+
+fn run_command(command: Command, gearbox: Layout) -> Message {
+  match command {
+    :parts =>
+      :parts(PartList { parts: gearbox.shafts() + gearbox.gears.map(gear => Text(gear.name)) })
+  }
+}
+
+// The listener calls this whenever a connection ends, unless handle_connection returned normally.
+pub fn send_goodbye(socket: net.Conn, reason: listener.EndReason) {
+  refusal = match reason {
+    :full => Refusal { code: :server_full, message: "the broker has no room for this connection" }
+    :too_long => Refusal {
+      code: :line_too_long,
+      message: "a line has at most {max_line_size} bytes",
+    }
+    :draining | :idle | :stopped(_) | :closed | :aborted => return
+  }
+
+  _ = Net.write(socket, Message.error(refusal).line())
+}
