@@ -14,3 +14,8 @@
 4. I get each peak that fits a part that I watch, once and in order, and no other peaks.
 5. I'm never led to blame my part when another could be the cause: the peak is marked as ambiguous, and names every rival.
 6. A slow engineer never holds up the stand or another engineer, and never misses a peak without being told.
+
+## Other rules
+- The broker doesn't start on a train with a repeated name, a gear that's in no mesh, a mesh between gears on one shaft, a shaft that the input doesn't drive, or two paths that would turn a shaft at different speeds.
+- Directions of rotation aren't modeled, so a loop of gears that would only jam by direction is accepted.
+- Blank lines are ignored.

@@ -30,10 +30,3 @@ pub data Layout is Json {
   highest_multiple: Multiple,
   tolerance_percent: Tolerance,
 }
-
-// Returns each shaft once, starting with the input shaft.
-pub fn Layout.shafts(self) -> List<Text> {
-  var shafts: List<Text> = [@input_shaft]
-  for gear in @gears { shafts.push_unique(gear.shaft) }
-  shafts
-}

@@ -9,6 +9,7 @@ import tasks
 import server/listener
 import ./layout { Layout }
 import ./talk
+import ./train { Flaw, Train }
 
 data Options is cli.Cli {
   listen: net.Address,  // where the stand and the engineers connect
@@ -18,7 +19,10 @@ data Options is cli.Cli {
 // The exit code is 2 for a bad option or gear train, and 1 for any other failure.
 fn main() {
   Options { listen: address, train: file } = cli.read<Options>("peak-broker")
-  gearbox = settings.json_file<Layout>(file.path())
+  gearbox = Train(settings.json_file<Layout>(file.path())) catch Flaw(flaw) {
+    fail settings.invalid("--train", "{flaw}")
+  }
+
   has_listened = listener.serve(
     address.host,
     address.port,

@@ -1,15 +1,14 @@
 // These tests run the real main on a simulated network and clock, so a wait takes no time and a
 // race can be repeated.
 import server/scenarios { checkpoint, run_command, send_sigterm, write_bytes }
-
-const two_stage: Str = embed "../examples/two-stage.json"
+import ./gearboxes { two_stage_json }
 
 // Starts the broker on the example gearbox, and runs `scenario` against it.
 fn with_broker(scenario: fn()) {
   scenarios.run(
     main,
     settings: ["--listen", "127.0.0.1:8090", "--train", "train.json"],
-    files: [("train.json", two_stage.bytes)],
+    files: [("train.json", two_stage_json.bytes)],
     scenario,
   )
 }
@@ -22,7 +21,7 @@ fn send(connection: Str, text: Str) -> Text {
 // Expects the broker not to start on the example with `from` replaced by `to`, and to give
 // `reason`.
 fn expect_refused_train(from: Str, to: Str, reason: Str) {
-  text = two_stage.replace(from, to)
+  text = two_stage_json.replace(from, to)
   scenarios.run(main, autostart: false, files: [("train.json", text.bytes)], () => {
     result = run_command("--listen 127.0.0.1:8090 --train train.json")
     expect result.exit_code == 2
@@ -30,12 +29,27 @@ fn expect_refused_train(from: Str, to: Str, reason: Str) {
   })
 }
 
-test "parts lists the shafts and the gears" with scenarios {
+test "parts lists the shafts and the gears, with their exact orders" with scenarios {
   with_broker(() => {
-    expect send("ann", "\r\nparts\r\n")
-      == `{"type":"parts","parts":["input","layshaft","output","pinion","wheel","lay-pinion","bull-gear"]}`
-        + "\n"
+    parts = [
+      `{"name":"input","kind":"shaft","order":"1"}`,
+      `{"name":"layshaft","kind":"shaft","order":"1/3"}`,
+      `{"name":"output","kind":"shaft","order":"6/77"}`,
+      `{"name":"pinion","kind":"gear","order":"23"}`,
+      `{"name":"wheel","kind":"gear","order":"23"}`,
+      `{"name":"lay-pinion","kind":"gear","order":"6"}`,
+      `{"name":"bull-gear","kind":"gear","order":"6"}`,
+    ]
+    expect send("ann", "\r\nparts\r\n") == `{"type":"parts","parts":[` + parts.join(",") + "]}\n"
   })
+}
+
+test "a gear train that couldn't turn stops the broker from starting" with scenarios {
+  expect_refused_train(
+    `"shaft": "output"`,
+    `"shaft": "input"`,
+    "lay-pinion and bull-gear would jam",
+  )
 }
 
 test "a file with a bad value stops the broker from starting" with scenarios {

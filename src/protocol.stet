@@ -1,5 +1,6 @@
 // What goes over a connection. A client sends lines of words, and the broker sends lines of JSON.
 import json { Json }
+import ./train { Kind, Train }
 
 pub const max_line_size = 32 << 10
 
@@ -13,13 +14,24 @@ pub table Problem | ends_connection: Bool {
 
 pub data Refusal { code: Problem, message: Text }
 
-pub data PartList { parts: List<Text> }
+pub data ListedPart { name: Text, kind: Kind, order: Text }
+pub data PartList { parts: List<ListedPart> }
 
 pub type Message = parts(PartList) | error(Refusal)
 
 pub Message is Json { tag = :member("type") }
 
 pub fn Message.line(self) -> Text { json.encode(self) + "\n" }
+
+pub fn list_parts(gearbox: Train) -> Message {
+  parts = gearbox.parts.map((name, part) => ListedPart {
+    name,
+    kind: part.kind,
+    order: part.order.text(),
+  })
+
+  :parts(PartList { parts })
+}
 
 pub fn parse_command(line: Str) -> Command fails Refusal {
   match line.words().list() {

@@ -2,8 +2,8 @@
 import net
 import tasks
 import server/listener
-import ./layout { Layout }
-import ./protocol { Command, Message, PartList, Refusal, max_line_size }
+import ./protocol { Command, Message, Refusal, max_line_size }
+import ./train { Train }
 
 pub const options: listener.Options = listener.Options {
   shutdown_timeout: 4s,
@@ -11,7 +11,7 @@ pub const options: listener.Options = listener.Options {
   limits: tasks.Limits { cpu: :per_slice(10s), memory: (1 << 20) + 16 * max_line_size },
 }
 
-pub fn handle_connection(edit connection: listener.Connection, gearbox: Layout) {
+pub fn handle_connection(edit connection: listener.Connection, gearbox: Train) {
   loop {
     connection.mark_idle()  // A shutdown doesn't wait for a connection that is between requests.
     line = connection.read_line(max_line_size).utf8_lossy()
@@ -26,10 +26,9 @@ pub fn handle_connection(edit connection: listener.Connection, gearbox: Layout) 
   }
 }
 
-fn run_command(command: Command, gearbox: Layout) -> Message {
+fn run_command(command: Command, gearbox: Train) -> Message {
   match command {
-    :parts =>
-      :parts(PartList { parts: gearbox.shafts() + gearbox.gears.map(gear => Text(gear.name)) })
+    :parts => protocol.list_parts(gearbox)
   }
 }
 

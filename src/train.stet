@@ -1,0 +1,142 @@
+// Works out how fast each part of a gear train vibrates, relative to the input shaft.
+import json { Json }
+import ./fraction { Fraction, is_same }
+import ./layout { Gear, Layout, Multiple, Tolerance }
+
+pub type Kind = shaft | gear
+
+pub Kind is Json
+
+// `order` is how many times a shaft turns, or a gear's teeth meet, for each turn of the input
+// shaft.
+pub data Part { kind: Kind, order: Fraction }
+
+pub type Train {
+  pub readonly parts: Map<Text, Part>,
+  pub readonly highest_multiple: Multiple,
+  pub readonly tolerance_percent: Tolerance,
+}
+
+pub type Flaw =
+  | repeated_name(Text)
+  | unknown_gear(Text)
+  | gear_without_mesh(Text)
+  | mesh_on_one_shaft(Text, Text)
+  | undriven_shaft(Text)
+  | jammed(Text, Text)
+
+pub Flaw is Shown {
+  fn text(self) -> LogLine {
+    match self {
+      :repeated_name(name) => "two parts are named {name}"
+      :unknown_gear(name) => "a mesh names {name}, which isn't a gear"
+      :gear_without_mesh(name) => "gear {name} isn't in any mesh"
+      :mesh_on_one_shaft(a, b) => "gears {a} and {b} can't mesh, since they're on one shaft"
+      :undriven_shaft(name) => "shaft {name} isn't driven by the input shaft"
+      :jammed(a, b) => "gears {a} and {b} would jam, since other meshes turn them at unequal rates"
+    }
+  }
+}
+
+pub fn Train.new(layout: Layout) -> Train fails Flaw {
+  // The input shaft turns at the reported speed.
+  claim if succeeds { turns_once(result.parts, layout.input_shaft) }
+
+  // Each of a gear's teeth meets once for each turn of its shaft.
+  claim if succeeds {
+    every gear in layout.gears { turns_with_shaft(result.parts, gear) }
+  }
+
+  // Gears in mesh never slip, even by a rounding error.
+  claim if succeeds {
+    every mesh in layout.meshes { keeps_pace(result.parts, mesh.0, mesh.1) }
+  }
+
+  claim if succeeds {
+    result.highest_multiple == layout.highest_multiple
+      and result.tolerance_percent == layout.tolerance_percent
+  }
+
+  var parts = shaft_parts(layout)
+  for at, gear in layout.gears {
+    invariant turns_once(parts, layout.input_shaft)
+    invariant every done in layout.gears[..at] { turns_with_shaft(parts, done) }
+
+    if parts.has(gear.name) { fail Flaw.repeated_name(gear.name) }
+    if not layout.meshes.any(((a, b)) => gear.name == a or gear.name == b) {
+      fail Flaw.gear_without_mesh(gear.name)
+    }
+
+    order = parts[gear.shaft].order.times(Fraction(gear.teeth)).reduced()
+    parts[gear.name] = Part { kind: :gear, order }
+  }
+
+  // Where power takes two paths to a shaft, they have to agree on its speed.
+  for (a, b) in layout.meshes {
+    if not parts[a].order.equals(parts[b].order) { fail Flaw.jammed(a, b) }
+  }
+
+  Train {
+    parts,
+    highest_multiple: layout.highest_multiple,
+    tolerance_percent: layout.tolerance_percent,
+  }
+}
+
+spec fn turns_once(parts: Map<Text, Part>, shaft: Str) -> Bool {
+  parts.get(shaft) is some(part) and part.order.top() == part.order.bottom()
+}
+
+spec fn turns_with_shaft(parts: Map<Text, Part>, gear: Gear) -> Bool {
+  parts.get(gear.name) is some(teeth)
+    and parts.get(gear.shaft) is some(shaft)
+    and teeth.order.top() * shaft.order.bottom()
+      == gear.teeth * shaft.order.top() * teeth.order.bottom()
+}
+
+spec fn keeps_pace(parts: Map<Text, Part>, a: Str, b: Str) -> Bool {
+  parts.get(a) is some(first)
+    and parts.get(b) is some(second)
+    and is_same(first.order, second.order)
+}
+
+// Follows the meshes outward from the input shaft, and returns every shaft with its speed.
+fn shaft_parts(layout: Layout) -> Map<Text, Part> fails Flaw {
+  claim if succeeds { turns_once(result, layout.input_shaft) }
+
+  meshes = meshed_gears(layout)
+  var shafts = Map<Text, Part>(), to_follow: List<Text> = [layout.input_shaft]
+  shafts[layout.input_shaft] = Part { kind: :shaft, order: Fraction(1) }
+  while to_follow.pop() is some(shaft) {
+    invariant turns_once(shafts, layout.input_shaft)
+
+    for (a, b) in meshes {
+      invariant turns_once(shafts, layout.input_shaft)
+
+      (driver, driven) = if a.shaft == shaft { (a, b) } else { (b, a) }
+      if driver.shaft != shaft or shafts.has(driven.shaft) { continue }
+      order = shafts[shaft].order.times(Fraction(driver.teeth, driven.teeth)).reduced()
+      shafts[driven.shaft] = Part { kind: :shaft, order }
+      to_follow.push(driven.shaft)
+    }
+  }
+
+  for gear in layout.gears {
+    if not shafts.has(gear.shaft) { fail Flaw.undriven_shaft(gear.shaft) }
+  }
+
+  shafts
+}
+
+// Returns the two gears of each mesh.
+fn meshed_gears(layout: Layout) -> List<(Gear, Gear)> fails Flaw {
+  var pairs = List<(Gear, Gear)>()
+  for (a, b) in layout.meshes {
+    first = layout.gears.first_where(gear => gear.name == a) else fail Flaw.unknown_gear(a)
+    second = layout.gears.first_where(gear => gear.name == b) else fail Flaw.unknown_gear(b)
+    if first.shaft == second.shaft { fail Flaw.mesh_on_one_shaft(a, b) }
+    pairs.push((first, second))
+  }
+
+  pairs
+}
