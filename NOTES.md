@@ -19,3 +19,4 @@
 - The broker doesn't start on a train with a repeated name, a gear that's in no mesh, a mesh between gears on one shaft, a shaft that the input doesn't drive, or two paths that would turn a shaft at different speeds.
 - Directions of rotation aren't modeled, so a loop of gears that would only jam by direction is accepted.
 - Blank lines are ignored.
+- If several multiples of one part fit a peak, only the nearest is named, or the lower one in a tie. That alone doesn't make the peak ambiguous.

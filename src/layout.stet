@@ -14,7 +14,7 @@ fn is_name(text: Str) -> Bool {
 pub type Teeth = Int where 1 <= it <= 1_000_000
 pub type Multiple = Int where 1 <= it <= 1_000_000
 
-type Percent = Decimal(6)
+pub type Percent = Decimal(6)
 
 // At 100%, every prediction would reach down to 0 Hz.
 pub type Tolerance = Percent where 0 <= it < 100
