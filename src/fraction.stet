@@ -55,6 +55,11 @@ fn divide_exactly(number: Nat, divisor: Nat) -> Nat {
   division.quotient
 }
 
+// Returns the nearest float, or none if that's infinite.
+pub fn Fraction.to_float(self) -> F64? {
+  @numerator.to_integer().divide_to_float(@denominator.to_integer())
+}
+
 // As in "23/69", or "23" if the denominator is 1.
 pub fn Fraction.text(self) -> Text {
   if @denominator == Nat.from_u64(1) { "{@numerator}" } else { "{@numerator}/{@denominator}" }

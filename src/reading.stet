@@ -1,0 +1,88 @@
+// Judges a reading from the stand: finds the parts that could have caused each of its peaks.
+import json { Json }
+import ./fit { fits }
+import ./fraction { Fraction }
+import ./train { Part, Train }
+
+// A number from the stand. Its exact size is what's judged, and the float is only passed on.
+pub data Measurement { magnitude: Fraction, shown: F64 }
+
+pub data Peak { hz: Measurement, amplitude: F64? }
+
+// The peaks that were measured together, and the input shaft's speed at that time.
+pub data Reading { rpm: Measurement, peaks: List<Peak> }
+
+pub data Explanation is Json { part: Text, multiple: Int, predicted_hz: F64 }
+
+// A peak, with one explanation for each part that it fits.
+pub data Finding { hz: F64, amplitude: F64?, explanations: List<Explanation> }
+
+// A reading that has been judged.
+pub data Report { rpm: F64, findings: List<Finding> }
+
+pub fn judge(reading: Reading, gearbox: Train) -> Report {
+  // Every peak is judged, and against the speed that came with it.
+  claim identical(result.rpm, reading.rpm.shown) and result.findings.size == reading.peaks.size
+  claim every at, peak in reading.peaks {
+    identical(result.findings[at].hz, peak.hz.shown)
+      and identical(result.findings[at].amplitude, peak.amplitude)
+      and explains(
+        result.findings[at].explanations,
+        peak.hz.magnitude,
+        reading.rpm.magnitude,
+        gearbox,
+      )
+  }
+
+  findings = reading.peaks.map(peak => Finding {
+    hz: peak.hz.shown,
+    amplitude: peak.amplitude,
+    explanations: explain(peak.hz.magnitude, reading.rpm.magnitude, gearbox),
+  })
+
+  Report { rpm: reading.rpm.shown, findings }
+}
+
+// No part is blamed for a peak that it doesn't fit, and each part that it fits is named once.
+spec fn explains(found: [Explanation], hz: Fraction, rpm: Fraction, gearbox: Train) -> Bool {
+  are_sound(found, hz, rpm, gearbox) and every name, part in gearbox.parts {
+    fits_no_multiple(part, hz, rpm, gearbox) or found.count(one => one.part == name) == 1
+  }
+}
+
+spec fn are_sound(found: [Explanation], hz: Fraction, rpm: Fraction, gearbox: Train) -> Bool {
+  every one in found {
+    gearbox.parts.get(one.part) is some(part)
+      and 1 <= one.multiple <= gearbox.highest_multiple
+      and fits(hz, rpm, part.order, one.multiple, gearbox.tolerance_percent)
+  }
+}
+
+spec fn fits_no_multiple(part: Part, hz: Fraction, rpm: Fraction, gearbox: Train) -> Bool {
+  every k in 1..=gearbox.highest_multiple {
+    not fits(hz, rpm, part.order, k, gearbox.tolerance_percent)
+  }
+}
+
+fn explain(hz: Fraction, rpm: Fraction, gearbox: Train) -> List<Explanation> {
+  claim explains(result, hz, rpm, gearbox)
+
+  var found = List<Explanation>()
+  for name, part in gearbox.parts {
+    invariant every one in found { not _rest.has(one.part) }
+    invariant every done, done_part in gearbox.parts {
+      _rest.has(done)
+        or fits_no_multiple(done_part, hz, rpm, gearbox)
+        or found.count(one => one.part == done) == 1
+    }
+
+    multiple = fit.best_multiple(
+      hz, rpm, part.order, gearbox.highest_multiple, gearbox.tolerance_percent,
+    ) else continue
+    predicted_hz = rpm.times(Fraction(multiple, 60)).times(part.order).to_float()
+      else panic("a prediction is near a measured frequency, which is far below the largest float")
+    found.push(Explanation { part: name, multiple, predicted_hz })
+  }
+
+  found
+}

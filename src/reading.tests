@@ -1,0 +1,60 @@
+import ./gearboxes { chain, two_stage }
+
+fn measured(n: Size) -> Measurement { Measurement { magnitude: Fraction(n), shown: F64(n) } }
+
+// Returns each peak's explanations, as in "wheel x2 at 1150".
+fn causes(gearbox: Train, rpm: Size, frequencies: [Size]) -> List<Text> {
+  peaks = frequencies.map(hz => Peak { hz: measured(hz), amplitude: none })
+  judge(Reading { rpm: measured(rpm), peaks }, gearbox).findings.map(finding => {
+    finding.explanations.map(one => "{one.part} x{one.multiple} at {one.predicted_hz}").join(", ")
+  })
+}
+
+test "each peak is explained by every part that it fits" {
+  expect causes(Train(two_stage()), 1800, [10, 30, 180, 181, 1386]) == [
+    "layshaft x1 at 10",
+    "input x1 at 30, layshaft x3 at 30",
+    "input x6 at 180, lay-pinion x1 at 180, bull-gear x1 at 180",
+    "",
+    "pinion x2 at 1380, wheel x2 at 1380",
+  ]
+}
+
+test "the same frequency has another cause at another speed" {
+  gearbox = Train(two_stage())
+  expect causes(gearbox, 1800, [690]) == ["pinion x1 at 690, wheel x1 at 690"]
+  expect causes(gearbox, 10_350, [690]) == ["input x4 at 690"]
+  expect causes(gearbox, 1500, [690]) == [""]
+}
+
+type SmallTeeth = Int where 1 <= it <= 6
+type Stages = List<(SmallTeeth, SmallTeeth)> where it.size <= 4
+type Turns = Int where 0 <= it <= 12
+
+test "it names the same parts as a plain model of a chain of gears" (
+  stages: Stages,
+  turns_per_second: Turns,
+  hz: u8,
+) {
+  // Each part's rate in Hz is top / bottom. The example's settings are 0.5% and 6 multiples.
+  var rates: List<(Text, Int, Int)> = [], top = Int(turns_per_second), bottom = 1
+  rates.push(("s0", top, bottom))
+  for n, (driver, driven) in stages {
+    rates.push(("driver{n}", top * driver, bottom))
+    top *= driver
+    bottom *= driven
+    rates.push(("s{n + 1}", top, bottom))
+    rates.push(("driven{n}", top * driven, bottom))
+  }
+
+  var expected = List<Text>()
+  for (name, a, b) in rates {
+    if a > 0 and [1, 2, 3, 4, 5, 6].any(k => 200 * (Int(hz) * b - k * a).abs() <= k * a) {
+      expected.push(name)
+    }
+  }
+
+  gearbox = Train(chain(stages.map(((a, b)) => (Int(a), Int(b)))))
+  found = explain(Fraction(hz), Fraction(60 * turns_per_second), gearbox)
+  expect found.map(one => one.part).sorted() == expected.sorted()
+}
