@@ -20,3 +20,5 @@
 - Directions of rotation aren't modeled, so a loop of gears that would only jam by direction is accepted.
 - Blank lines are ignored.
 - If several multiples of one part fit a peak, only the nearest is named, or the lower one in a tie. That alone doesn't make the peak ambiguous.
+- A reading with one bad number is refused whole.
+- A negative speed means reverse, and is judged by its size. At a speed of 0, no peak fits any part.

@@ -64,6 +64,22 @@ test "a file with a bad value stops the broker from starting" with scenarios {
   expect_refused_train(from, to, reason)
 }
 
+test "the stand is told which peaks fit no part, and may carry on after a bad reading"
+    with scenarios {
+  with_broker(() => {
+    expect send("stand", "peaks 1800 690 NaN\n")
+      == `{"type":"error","code":"bad_arguments","message":"NaN isn't HZ or HZ:AMPLITUDE"}` + "\n"
+    expect send("stand", "peaks 1800 690:0.8 500.5 30\n")
+      == `{"type":"published","unexplained":[500.5]}` + "\n"
+  })
+}
+
+test "a gearbox that runs in reverse has the same frequencies" with scenarios {
+  with_broker(() => {
+    expect send("stand", "peaks -1800 690 500\n").contains(`"unexplained":[500]`)
+  })
+}
+
 test "a line that isn't a command closes the connection" with scenarios {
   with_broker(() => {
     reply = write_bytes("ann", "hello\nparts\n", 1s)

@@ -1,13 +1,21 @@
 // What goes over a connection. A client sends lines of words, and the broker sends lines of JSON.
+import big { Nat }
+import decimal
 import json { Json }
+import ./fraction { Fraction }
+import ./reading { Measurement, Peak, Reading, Report }
 import ./train { Kind, Train }
 
 pub const max_line_size = 32 << 10
+const max_peaks = 256  // in one reading
+const max_number_size = 40
+const max_exponent = 99
 
-pub type Command = parts
+pub type Command = parts | peaks(Reading)
 
 pub table Problem | ends_connection: Bool {
   unknown_command | true  // The client may be speaking some other protocol.
+  bad_arguments   | false
   line_too_long   | true
   server_full     | true
 }
@@ -17,7 +25,10 @@ pub data Refusal { code: Problem, message: Text }
 pub data ListedPart { name: Text, kind: Kind, order: Text }
 pub data PartList { parts: List<ListedPart> }
 
-pub type Message = parts(PartList) | error(Refusal)
+// `unexplained` has the frequencies that fit no part.
+pub data Receipt { unexplained: List<F64> }
+
+pub type Message = parts(PartList) | published(Receipt) | error(Refusal)
 
 pub Message is Json { tag = :member("type") }
 
@@ -33,9 +44,56 @@ pub fn list_parts(gearbox: Train) -> Message {
   :parts(PartList { parts })
 }
 
+pub fn receipt(report: Report) -> Message {
+  unexplained = report.findings.filter(finding => finding.explanations.is_empty())
+  :published(Receipt { unexplained: unexplained.map(finding => finding.hz) })
+}
+
 pub fn parse_command(line: Str) -> Command fails Refusal {
-  match line.words().list() {
+  words = line.words().list()
+  match words {
     ["parts"] => :parts
-    else => fail Refusal { code: :unknown_command, message: "the only command is parts" }
+    ["parts", ..] => fail bad_arguments("parts takes no arguments")
+    ["peaks", ..] => :peaks(parse_reading(words[1..]))
+    else => fail Refusal { code: :unknown_command, message: "the commands are parts and peaks" }
   }
+}
+
+fn bad_arguments(take message: Text) -> Refusal { Refusal { code: :bad_arguments, message } }
+
+fn parse_reading(words: [Str]) -> Reading fails Refusal {
+  speed = words.first() else fail bad_arguments("write peaks RPM HZ[:AMPLITUDE] ...")
+  rpm = parse_measurement(speed) else fail bad_arguments("{speed} isn't a speed in rpm")
+  if words.size - 1 > max_peaks {
+    fail bad_arguments("a reading has at most {max_peaks} peaks")
+  }
+
+  peaks = words[1..].map(
+    word => parse_peak(word) else fail bad_arguments("{word} isn't HZ or HZ:AMPLITUDE")
+  )
+  Reading { rpm, peaks }
+}
+
+fn parse_peak(word: Str) -> Peak? {
+  (frequency, after_colon) = word.cut(':')
+  hz = try parse_measurement(frequency)
+  if hz.shown < 0.0 { return none }
+  amplitude = after_colon else return Peak { hz, amplitude: none }
+  Peak { hz, amplitude: (try parse_measurement(amplitude)).shown }
+}
+
+// Reads a number such as -1500, 574.25 or 1.2e-5, and keeps every digit.
+fn parse_measurement(word: Str) -> Measurement? {
+  written = try decimal.split(word)
+  if word.size > max_number_size or written.exponent.abs() > max_exponent { return none }
+
+  digits = try Nat.parse_decimal(written.digits())
+  scale = written.scale()
+  ten = Nat.from_u64(10)
+  magnitude = Fraction {
+    numerator: digits.mul(ten.pow(max(scale, 0))),
+    denominator: ten.pow(max(-scale, 0)),
+  }
+
+  Measurement { magnitude, shown: try word.to_float() }
 }

@@ -3,6 +3,7 @@ import net
 import tasks
 import server/listener
 import ./protocol { Command, Message, Refusal, max_line_size }
+import ./reading
 import ./train { Train }
 
 pub const options: listener.Options = listener.Options {
@@ -29,6 +30,7 @@ pub fn handle_connection(edit connection: listener.Connection, gearbox: Train) {
 fn run_command(command: Command, gearbox: Train) -> Message {
   match command {
     :parts => protocol.list_parts(gearbox)
+    :peaks(measured) => protocol.receipt(reading.judge(measured, gearbox))
   }
 }
 
