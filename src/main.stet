@@ -7,6 +7,7 @@ import net
 import settings
 import tasks
 import server/listener
+import ./feed { Feed, Published }
 import ./layout { Layout }
 import ./talk
 import ./train { Flaw, Train }
@@ -23,13 +24,15 @@ fn main() {
     fail settings.invalid("--train", "{flaw}")
   }
 
-  has_listened = listener.serve(
-    address.host,
-    address.port,
-    talk.options,
-    port => Console.line("listening on {address.line_with_port(port)}"),
-    connection => talk.handle_connection(edit connection, gearbox),
-    talk.send_goodbye,
-  )
-  if not has_listened { tasks.quit(1) }
+  with Published = Feed(feed.default_capacity) {
+    has_listened = listener.serve(
+      address.host,
+      address.port,
+      talk.options,
+      port => Console.line("listening on {address.line_with_port(port)}"),
+      connection => talk.handle_connection(edit connection, gearbox),
+      talk.send_goodbye,
+    )
+    if not has_listened { tasks.quit(1) }
+  }
 }

@@ -1,5 +1,6 @@
 // These tests run the real main on a simulated network and clock, so a wait takes no time and a
 // race can be repeated.
+import tasks
 import server/scenarios { checkpoint, run_command, send_sigterm, write_bytes }
 import ./gearboxes { two_stage_json }
 
@@ -70,7 +71,16 @@ test "the stand is told which peaks fit no part, and may carry on after a bad re
     expect send("stand", "peaks 1800 690 NaN\n")
       == `{"type":"error","code":"bad_arguments","message":"NaN isn't HZ or HZ:AMPLITUDE"}` + "\n"
     expect send("stand", "peaks 1800 690:0.8 500.5 30\n")
-      == `{"type":"published","unexplained":[500.5]}` + "\n"
+      == `{"type":"published","reading":1,"unexplained":[500.5]}` + "\n"
+  })
+}
+
+test "readings that are published at once each get their own number" with scenarios {
+  with_broker(() => {
+    replies =
+      simulate(only: [], () => tasks.map_index(3, i => send("stand-{i}", "peaks 1800 30\n")))
+    expect replies.sorted()
+      == [1, 2, 3].map(n => `{"type":"published","reading":` + "{n}" + `,"unexplained":[]}` + "\n")
   })
 }
 

@@ -26,7 +26,7 @@ pub data ListedPart { name: Text, kind: Kind, order: Text }
 pub data PartList { parts: List<ListedPart> }
 
 // `unexplained` has the frequencies that fit no part.
-pub data Receipt { unexplained: List<F64> }
+pub data Receipt { reading: Int, unexplained: List<F64> }
 
 pub type Message = parts(PartList) | published(Receipt) | error(Refusal)
 
@@ -44,9 +44,9 @@ pub fn list_parts(gearbox: Train) -> Message {
   :parts(PartList { parts })
 }
 
-pub fn receipt(report: Report) -> Message {
+pub fn receipt(number: Int, report: Report) -> Message {
   unexplained = report.findings.filter(finding => finding.explanations.is_empty())
-  :published(Receipt { unexplained: unexplained.map(finding => finding.hz) })
+  :published(Receipt { reading: number, unexplained: unexplained.map(finding => finding.hz) })
 }
 
 pub fn parse_command(line: Str) -> Command fails Refusal {

@@ -2,8 +2,9 @@
 import net
 import tasks
 import server/listener
+import ./feed { Published }
 import ./protocol { Command, Message, Refusal, max_line_size }
-import ./reading
+import ./reading { Reading }
 import ./train { Train }
 
 pub const options: listener.Options = listener.Options {
@@ -30,8 +31,14 @@ pub fn handle_connection(edit connection: listener.Connection, gearbox: Train) {
 fn run_command(command: Command, gearbox: Train) -> Message {
   match command {
     :parts => protocol.list_parts(gearbox)
-    :peaks(measured) => protocol.receipt(reading.judge(measured, gearbox))
+    :peaks(measured) => publish(measured, gearbox)
   }
+}
+
+fn publish(measured: Reading, gearbox: Train) -> Message {
+  report = Frozen.of(reading.judge(measured, gearbox))
+  number = Published.append(report)
+  protocol.receipt(number, report.value)
 }
 
 // The listener calls this whenever a connection ends, unless handle_connection returned normally.

@@ -1,0 +1,63 @@
+// The latest reports, numbered from 1 in the order that they were published. Publishing only adds
+// to the feed, and each connection reads it at its own pace, so nobody waits for a slow client.
+must only panic explicitly  // A panic while the feed is edited would end the broker.
+
+import ./reading { Report }
+
+// Twice the weight of the largest report, and thousands of ordinary ones.
+pub const default_capacity = 270_000
+
+pub shared port Published = Feed { append, next_number, look_up }
+
+type Entry { report: Frozen<Report>, weight: Size }
+
+pub type Feed { capacity: Size, entries: Deque<Entry>, oldest: Size, weight: Int }
+  claim @oldest >= 1
+  claim @weight == @entries.map(entry => Int(entry.weight)).sum()
+  // Its memory is bounded, however much is published and however slow the clients are.
+  claim @weight <= @capacity or @entries.size == 1
+
+pub type Lookup = kept(Frozen<Report>) | dropped(oldest_kept: Int) | not_yet
+
+pub fn Feed.new(capacity: Size) -> Feed {
+  Feed { capacity, entries: Deque(), oldest: 1, weight: 0 }
+}
+
+pub fn Feed.next_number(self) -> Int { @oldest + @entries.size }
+
+// Adds a report and returns its number. The oldest reports are dropped if it needs their room.
+pub fn Feed.append(edit self, take report: Frozen<Report>) -> Int {
+  claim result == (old self).next_number() and @next_number() == result + 1
+  claim identical(@look_up(result), :kept(report))
+
+  // A number never comes to stand for another report.
+  claim every number in @oldest..result { identical(@look_up(number), (old self).look_up(number)) }
+
+  number = @next_number()
+  weight = weigh(report.value)
+  while @weight + weight > @capacity and @entries.pop_front() is some(dropped) {
+    @weight -= dropped.weight
+    @oldest += 1
+  }
+
+  @entries.push_back(Entry { report, weight })
+  @weight += weight
+  number
+}
+
+pub fn Feed.look_up(self, number: Int) -> Lookup {
+  if number < @oldest { return :dropped(@oldest) }
+  entry = @entries.get(number - @oldest) else return :not_yet
+  :kept(entry.report)
+}
+
+// Counts the report, its peaks and their explanations, which each take a similar amount of memory.
+fn weigh(report: Report) -> Size {
+  var weight: Size = 1
+  for finding in report.findings {
+    weight =
+      Size.of(weight + 1 + finding.explanations.size) else panic("what's counted is in memory")
+  }
+
+  weight
+}
