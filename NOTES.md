@@ -22,3 +22,6 @@
 - If several multiples of one part fit a peak, only the nearest is named, or the lower one in a tie. That alone doesn't make the peak ambiguous.
 - A reading with one bad number is refused whole.
 - A negative speed means reverse, and is judged by its size. At a speed of 0, no peak fits any part.
+- A `watch` or an `unwatch` that names an unknown part changes nothing. Repeating one is harmless.
+- A connection may be silent for 60 s before its first command or partway through a line, and otherwise for as long as it likes.
+- A line that's cut off by the end of its connection is ignored.

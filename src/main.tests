@@ -1,7 +1,8 @@
 // These tests run the real main on a simulated network and clock, so a wait takes no time and a
 // race can be repeated.
+import json
 import tasks
-import server/scenarios { checkpoint, run_command, send_sigterm, write_bytes }
+import server/scenarios { checkpoint, close, run_command, send_sigterm, wait, write_bytes }
 import ./gearboxes { two_stage_json }
 
 // Starts the broker on the example gearbox, and runs `scenario` against it.
@@ -17,6 +18,30 @@ fn with_broker(scenario: fn()) {
 // Sends text on the named connection, which stays open, and returns what arrives within a second.
 fn send(connection: Str, text: Str) -> Text {
   write_bytes(connection, text, 1s).bytes().utf8_lossy()
+}
+
+fn receive(connection: Str) -> Text { send(connection, "") }
+
+fn watch(connection: Str, parts: Str) {
+  expect send(connection, "watch {parts}\n").starts_with(`{"type":"watching",`)
+}
+
+fn publish(reading: Str) {
+  expect send("stand", "peaks {reading}\n").starts_with(`{"type":"published",`)
+}
+
+// Shortens each peak's message to its reading's number and its frequency, as in "#1 690", and each
+// other message to its type.
+fn outline(text: Str) -> List<Text> {
+  text.lines().map(line => {
+    message = json.parse(line)
+    kind = message.at("type").text()
+    if kind == "peak" {
+      "#{message.at("reading").int()} {message.at("hz").float()}"
+    } else {
+      Text(kind)
+    }
+  })
 }
 
 // Expects the broker not to start on the example with `from` replaced by `to`, and to give
@@ -90,6 +115,86 @@ test "a gearbox that runs in reverse has the same frequencies" with scenarios {
   })
 }
 
+test "a peak that fits two watched parts goes to both, marked as ambiguous" with scenarios {
+  with_broker(() => {
+    watch("ann", "input")
+    watch("bob", "layshaft")
+    watch("cat", "output")
+    publish("1800 30.1:0.8")
+
+    head = `{"type":"peak","reading":1,"rpm":1800,"hz":30.1,"amplitude":0.8,"ambiguous":true`
+    input = `[{"part":"input","multiple":1,"predicted_hz":30}]`
+    layshaft = `[{"part":"layshaft","multiple":3,"predicted_hz":30}]`
+    expect receive("ann") == head + `,"matches":` + input + `,"rivals":` + layshaft + "}\n"
+    expect receive("bob") == head + `,"matches":` + layshaft + `,"rivals":` + input + "}\n"
+    expect receive("cat") == ""
+  })
+}
+
+test "a peak with one cause isn't ambiguous" with scenarios {
+  with_broker(() => {
+    watch("ann", "layshaft")
+    publish("1800 10 690")
+    expect receive("ann")
+      == `{"type":"peak","reading":1,"rpm":1800,"hz":10,"ambiguous":false,`
+        + `"matches":[{"part":"layshaft","multiple":1,"predicted_hz":10}],"rivals":[]}`
+        + "\n"
+  })
+}
+
+test "an engineer gets peaks from a watch until an unwatch" with scenarios {
+  with_broker(() => {
+    publish("1800 10 690")
+    expect send("ann", "watch wheel layshaft wheel\n")
+      == `{"type":"watching","parts":["wheel","layshaft"]}` + "\n"
+    publish("1800 690 10")
+    expect outline(send("ann", "unwatch wheel output\n")) == ["#2 690", "#2 10", "watching"]
+    publish("1800 690 10")
+    expect outline(send("ann", "unwatch layshaft\n")) == ["#3 10", "watching"]
+    publish("1800 690 10")
+    expect outline(send("ann", "watch wheel\n")) == ["watching"]
+  })
+}
+
+test "a command that names an unknown part changes nothing" with scenarios {
+  with_broker(() => {
+    watch("ann", "layshaft")
+    expect send("ann", "watch wheel whel\n")
+      == `{"type":"error","code":"unknown_part","message":"no part is named whel"}` + "\n"
+    expect outline(send("ann", "unwatch layshaft Wheel\n")) == ["error"]
+    publish("1800 690 10")
+    expect outline(receive("ann")) == ["#1 10"]
+  })
+}
+
+test "an engineer and a stand may be quiet for hours" with scenarios {
+  with_broker(() => {
+    watch("ann", "wheel")
+    publish("1500")
+    wait(5h)
+    publish("1800 690")
+    expect outline(receive("ann")) == ["#2 690"]
+  })
+}
+
+test "peaks still arrive while a command is half typed" with scenarios {
+  with_broker(() => {
+    expect outline(send("ann", "watch wheel\nunwatch wh")) == ["watching"]
+    publish("1800 690")
+    expect outline(receive("ann")) == ["#1 690"]
+    expect outline(send("ann", "eel\n")) == ["watching"]
+  })
+}
+
+test "a reading that's cut off isn't published" with scenarios {
+  with_broker(() => {
+    watch("ann", "layshaft")
+    expect send("stand", "peaks 1800 10") == ""  // It might have gone on to be 1000.
+    close("stand")
+    expect receive("ann") == ""
+  })
+}
+
 test "a line that isn't a command closes the connection" with scenarios {
   with_broker(() => {
     reply = write_bytes("ann", "hello\nparts\n", 1s)
@@ -107,9 +212,9 @@ test "a line that's too long closes the connection" with scenarios {
   })
 }
 
-test "a shutdown doesn't wait for an idle client" with scenarios {
+test "a shutdown doesn't wait for an engineer who is listening" with scenarios {
   with_broker(() => {
-    expect send("ann", "parts\n") != ""
+    watch("ann", "wheel")
     since = checkpoint()
     send_sigterm()
     expect since.exit_codes() == [0]

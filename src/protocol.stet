@@ -4,6 +4,7 @@ import decimal
 import json { Json }
 import ./fraction { Fraction }
 import ./reading { Measurement, Peak, Reading, Report }
+import ./routing { Notice }
 import ./train { Kind, Train }
 
 pub const max_line_size = 32 << 10
@@ -11,11 +12,12 @@ const max_peaks = 256  // in one reading
 const max_number_size = 40
 const max_exponent = 99
 
-pub type Command = parts | peaks(Reading)
+pub type Command = parts | watch(List<Text>) | unwatch(List<Text>) | peaks(Reading)
 
 pub table Problem | ends_connection: Bool {
   unknown_command | true  // The client may be speaking some other protocol.
   bad_arguments   | false
+  unknown_part    | false
   line_too_long   | true
   server_full     | true
 }
@@ -28,7 +30,18 @@ pub data PartList { parts: List<ListedPart> }
 // `unexplained` has the frequencies that fit no part.
 pub data Receipt { reading: Int, unexplained: List<F64> }
 
-pub type Message = parts(PartList) | published(Receipt) | error(Refusal)
+pub data WatchList { parts: List<Text> }
+
+// The readings that a client was too slow to get.
+pub data Gap { first_reading: Int, last_reading: Int }
+
+pub type Message =
+  | parts(PartList)
+  | watching(WatchList)
+  | published(Receipt)
+  | error(Refusal)
+  | peak(Notice)
+  | missed(Gap)
 
 pub Message is Json { tag = :member("type") }
 
@@ -54,12 +67,22 @@ pub fn parse_command(line: Str) -> Command fails Refusal {
   match words {
     ["parts"] => :parts
     ["parts", ..] => fail bad_arguments("parts takes no arguments")
+    ["watch", ..] => :watch(parse_names(words[1..]))
+    ["unwatch", ..] => :unwatch(parse_names(words[1..]))
     ["peaks", ..] => :peaks(parse_reading(words[1..]))
-    else => fail Refusal { code: :unknown_command, message: "the commands are parts and peaks" }
+    else => fail Refusal {
+      code: :unknown_command,
+      message: "the commands are parts, watch, unwatch and peaks",
+    }
   }
 }
 
 fn bad_arguments(take message: Text) -> Refusal { Refusal { code: :bad_arguments, message } }
+
+fn parse_names(words: [Str]) -> List<Text> fails Refusal {
+  if words.is_empty() { fail bad_arguments("name at least one part") }
+  words.map(word => Text(word))
+}
 
 fn parse_reading(words: [Str]) -> Reading fails Refusal {
   speed = words.first() else fail bad_arguments("write peaks RPM HZ[:AMPLITUDE] ...")

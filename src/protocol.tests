@@ -42,7 +42,7 @@ test "a reading with one bad number is refused whole" {
 }
 
 test "a command with the wrong arguments is refused" {
-  line = each("peaks", "peaks fast 25", "peaks 1500:1 25", "parts all")
+  line = each("peaks", "peaks fast 25", "peaks 1500:1 25", "parts all", "watch", "unwatch")
   expect parse_command(line) fails Refusal { code: :bad_arguments, .. }
 }
 

@@ -1,36 +1,55 @@
-// Handles one connection: it reads each line, runs its command, and sends the reply.
+// Handles one connection: it reads each line, runs its command, and sends the reply. Between
+// lines, it sends the peaks that the client watches.
 import net
 import tasks
 import server/listener
 import ./feed { Published }
 import ./protocol { Command, Message, Refusal, max_line_size }
 import ./reading { Reading }
+import ./subscription { Subscription }
 import ./train { Train }
 
 pub const options: listener.Options = listener.Options {
   shutdown_timeout: 4s,
+  read_timeout: 60s,
   files_per_connection: 0,
   limits: tasks.Limits { cpu: :per_slice(10s), memory: (1 << 20) + 16 * max_line_size },
 }
 
+const report_added = tasks.Notify.new()
+
 pub fn handle_connection(edit connection: listener.Connection, gearbox: Train) {
+  var subscription = Subscription()
   loop {
     connection.mark_idle()  // A shutdown doesn't wait for a connection that is between requests.
-    line = connection.read_line(max_line_size).utf8_lossy()
+    input = connection.read_line_or(max_line_size, report_added, () => subscription.is_behind())
+    subscription.catch_up(edit connection)
+    line = (input else continue).utf8_lossy()
     if line.is_blank() { continue }
 
-    reply = run_command(protocol.parse_command(line), gearbox) catch refusal {
+    reply = run_command(protocol.parse_command(line), edit subscription, gearbox) catch refusal {
       Message.error(refusal)
     }
 
     connection.send(reply.line())
     if reply is :error(refusal) and refusal.code.ends_connection { return }
+
+    // An engineer may only listen, and a stand is quiet between runs. TCP keepalive drops the dead.
+    connection.idle_timeout = forever
   }
 }
 
-fn run_command(command: Command, gearbox: Train) -> Message {
+fn run_command(command: Command, edit subscription: Subscription, gearbox: Train) -> Message {
   match command {
     :parts => protocol.list_parts(gearbox)
+    :watch(parts) => {
+      subscription.watch(parts, gearbox)
+      subscription.watch_list()
+    }
+    :unwatch(parts) => {
+      subscription.unwatch(parts, gearbox)
+      subscription.watch_list()
+    }
     :peaks(measured) => publish(measured, gearbox)
   }
 }
@@ -38,6 +57,7 @@ fn run_command(command: Command, gearbox: Train) -> Message {
 fn publish(measured: Reading, gearbox: Train) -> Message {
   report = Frozen.of(reading.judge(measured, gearbox))
   number = Published.append(report)
+  report_added.wake_all()
   protocol.receipt(number, report.value)
 }
 
