@@ -195,6 +195,80 @@ test "a reading that's cut off isn't published" with scenarios {
   })
 }
 
+// Each stand sends the same three frequencies, and its speed decides which one is the wheel's.
+test "stands that publish at once are each judged by their own speed, in one order for all"
+    with scenarios {
+  with_broker(() => {
+    watch("ann", "wheel")
+    watch("bob", "pinion")
+    speeds = [1500, 1800, 2100]
+    receipts = simulate(only: [], () => {
+      tasks.map_index(3, i => send("stand-{i}", "peaks {speeds[i]} 575 690 805\n".repeat(2)))
+    })
+
+    var expected = List<Text>()
+    for i, hz in [575, 690, 805] {
+      for line in receipts[i].lines() {
+        expected.push("#{json.parse(line).at("reading").int()} {hz}")
+      }
+    }
+
+    expect expected.size == 6
+    expect outline(receive("ann")) == expected.sorted()
+    expect outline(receive("bob")) == expected.sorted()
+  })
+}
+
+test "an engineer who joins and leaves during a burst gets an unbroken run of it" with scenarios {
+  with_broker(() => {
+    replies = simulate(only: [], () => tasks.map_index(2, i => match i {
+      0 => send("stand", "peaks 1800 690\n".repeat(6))
+      else => send("ann", "watch wheel\nparts\nparts\nunwatch wheel\n")
+    }))
+
+    heard = outline(replies[1] + receive("ann"))
+    expect heard.first() == "watching" and heard.last() == "watching"
+    published = [1, 2, 3, 4, 5, 6].map(n => "#{n} 690").join(",")
+    expect published.contains(heard.filter(line => line.starts_with("#")).join(","))
+  })
+}
+
+test "an engineer who stops reading holds nobody up, and is told exactly what was missed"
+    with scenarios {
+  set_time_limit(120s)
+  with_broker(() => {
+    watch("stalled", "wheel")
+    watch("prompt", "wheel")
+
+    // The first 400 readings fill the stalled connection, and the rest overflow the feed.
+    light = "peaks 1800 690\n"
+    heavy = "peaks 1800 690" + " 180".repeat(255) + "\n"
+    var heard = List<Text>()
+    for batch in 0..14 {
+      expect send("stand", (if batch < 8 { light } else { heavy }).repeat(50)).lines().size == 50
+      heard += outline(receive("prompt"))
+    }
+
+    expect heard == List.filled_by(700, i => "#{i + 1} 690")
+
+    var next = 1, missed = 0
+    for line in receive("stalled").lines() {
+      message = json.parse(line)
+      if message.at("type").text() == "missed" {
+        expect message.at("first_reading").int() == next
+        missed += message.at("last_reading").int() + 1 - next
+        next = message.at("last_reading").int() + 1
+      } else {
+        expect message.at("reading").int() == next
+        next += 1
+      }
+    }
+
+    // The feed has room for 263 heavy readings, whose weight is 1,024.
+    expect next == 701 and 0 < missed <= 700 - 263
+  })
+}
+
 test "a line that isn't a command closes the connection" with scenarios {
   with_broker(() => {
     reply = write_bytes("ann", "hello\nparts\n", 1s)
