@@ -1,0 +1,126 @@
+#!/usr/bin/env python3
+"""Runs the built broker at its largest sizes and with many clients, and checks what arrives against
+Python's own exact fractions."""
+import contextlib
+import json
+import os
+import random
+import socket
+import subprocess
+import threading
+import time
+from fractions import Fraction
+
+PORT = int(os.environ["PORT"])
+
+
+class Client:
+    def __init__(self):
+        self.socket = socket.create_connection(("127.0.0.1", PORT), timeout=120)
+        self.lines = self.socket.makefile("rb")
+
+    def receive(self):
+        return json.loads(self.lines.readline())
+
+    def ask(self, line):
+        self.socket.sendall(line.encode() + b"\n")
+        return self.receive()
+
+
+def watcher(*parts):
+    client = Client()
+    assert client.ask("watch " + " ".join(parts))["type"] == "watching"
+    return client
+
+
+def name(kind, n):
+    return f"{kind}{n}".ljust(64, "_")
+
+
+@contextlib.contextmanager
+def broker(title, stages, highest_multiple, tolerance_percent):
+    """Serves a chain of (driver, driven) tooth counts, and yields each part's order."""
+    gears, meshes, orders = [], [], {name("shaft", 0): Fraction(1)}
+    for n, (driver, driven) in enumerate(stages):
+        gears.append({"name": name("driver", n), "shaft": name("shaft", n), "teeth": driver})
+        gears.append({"name": name("driven", n), "shaft": name("shaft", n + 1), "teeth": driven})
+        meshes.append([name("driver", n), name("driven", n)])
+        mesh_order = orders[name("shaft", n)] * driver
+        orders[name("driver", n)] = orders[name("driven", n)] = mesh_order
+        orders[name("shaft", n + 1)] = mesh_order / driven
+
+    with open("train.json", "w") as file:
+        json.dump({"input_shaft": name("shaft", 0), "gears": gears, "meshes": meshes,
+                   "highest_multiple": highest_multiple, "tolerance_percent": tolerance_percent}, file)
+
+    command = [os.environ["PROGRAM"], "--listen", f"127.0.0.1:{PORT}", "--train", "train.json"]
+    server = subprocess.Popen(command, stdout=subprocess.PIPE)
+    try:
+        assert server.stdout.readline().startswith(b"listening")
+        start = time.monotonic()
+        yield orders
+        print(f"{title}: {time.monotonic() - start:.1f} s")
+        server.terminate()
+        assert server.wait(30) == 0
+    finally:
+        server.kill()
+
+
+def check_against_fractions():
+    rng = random.Random(1)
+    stages = [(rng.randint(11, 60), rng.randint(11, 90)) for _ in range(6)]
+    with broker("peaks at the edges of the tolerance", stages, 8, 0.75) as orders:
+        stand, engineer = Client(), watcher(*orders)
+        for _ in range(1000):
+            rpm = f"{rng.uniform(1, 9000):.3f}"
+            rates = {part: order * Fraction(rpm) / 60 for part, order in orders.items()}
+            edge = rng.choice(list(rates.values())) * rng.randint(1, 9) * Fraction(rng.choice([9925, 10075]), 10000)
+            hz = f"{int(edge * 10**25) + rng.randint(-1, 1)}e-25"
+            expected = {part: k for part, rate in rates.items() for k in range(1, 9)
+                        if abs(Fraction(hz) - k * rate) <= k * rate * Fraction(75, 10000)}
+
+            assert stand.ask(f"peaks {rpm} {hz}")["unexplained"] == ([] if expected else [float(hz)])
+            if expected:
+                peak = engineer.receive()
+                assert {one["part"]: (one["multiple"], one["predicted_hz"]) for one in peak["matches"]} == {
+                    part: (k, float(k * rates[part])) for part, k in expected.items()}
+                assert peak["ambiguous"] == (len(expected) > 1)
+
+
+def check_largest():
+    # No ratio cancels, and each of the 256 peaks fits all 385 parts.
+    stages = [(999_983, 1_000_000)] * 128
+    with broker("the largest train and readings", stages, 1_000_000, 99) as orders:
+        stand, engineer = Client(), watcher(*orders)
+        assert {part["name"]: Fraction(part["order"]) for part in stand.ask("parts")["parts"]} == orders
+
+        stalled = [watcher(name("shaft", 0)) for _ in range(20)]
+        number = "1000000.".ljust(40, "7")
+        for reading in range(1, 5):
+            receipt = stand.ask(f"peaks {'60.'.ljust(40, '1')}" + f" {number}:{number}" * 256)
+            assert receipt == {"type": "published", "reading": reading, "unexplained": []}
+            for _ in range(256):
+                peak = engineer.receive()
+                assert peak["reading"] == reading and len(peak["matches"]) == len(orders)
+
+        for client in stalled:
+            client.socket.close()
+
+
+def check_many_clients():
+    count = 2000
+    with broker(f"{count} readings to 100 engineers", [(23, 69), (18, 77)], 6, 0.5):
+        engineers = [watcher(name("driven", 0)) for _ in range(100)]
+        stand = Client()
+        burst = "".join(f"peaks {60 * n} {23 * n} {n} {n}.4e3\n" for n in range(1, count + 1))
+        threading.Thread(target=stand.socket.sendall, args=(burst.encode(),), daemon=True).start()
+        for n in range(1, count + 1):
+            assert stand.receive()["reading"] == n
+            for engineer in engineers:
+                peak = engineer.receive()
+                assert (peak["reading"], peak["rpm"], peak["hz"]) == (n, 60 * n, 23 * n)
+
+
+check_against_fractions()
+check_largest()
+check_many_clients()
