@@ -25,3 +25,4 @@
 - A `watch` or an `unwatch` that names an unknown part changes nothing. Repeating one is harmless.
 - A connection may be silent for 60 s before its first command or partway through a line, and otherwise for as long as it likes.
 - A line that's cut off by the end of its connection is ignored.
+- If memory is short, a reading is refused with `out_of_memory`, and the stand may send it again.

@@ -18,6 +18,7 @@ pub table Problem | ends_connection: Bool {
   unknown_command | true  // The client may be speaking some other protocol.
   bad_arguments   | false
   unknown_part    | false
+  out_of_memory   | false
   line_too_long   | true
   server_full     | true
 }

@@ -2,6 +2,7 @@
 // lines, it sends the peaks that the client watches.
 import net
 import tasks
+import server/config
 import server/listener
 import ./feed { Published }
 import ./protocol { Command, Message, Refusal, max_line_size }
@@ -9,12 +10,14 @@ import ./reading { Reading }
 import ./subscription { Subscription }
 import ./train { Train }
 
+// The largest report takes about 12 MB, and it's copied on its way into the feed.
+const memory_to_publish = 32 << 20
+
 pub const options: listener.Options = listener.Options {
   shutdown_timeout: 4s,
   read_timeout: 60s,
   files_per_connection: 0,
-  // Judging the largest reading takes about 15 MB, until its report is in the feed.
-  limits: tasks.Limits { cpu: :per_slice(10s), memory: 32 << 20 },
+  limits: tasks.Limits { cpu: :per_slice(10s), memory: memory_to_publish },
 }
 
 const report_added = tasks.Notify.new()
@@ -56,6 +59,11 @@ fn run_command(command: Command, edit subscription: Subscription, gearbox: Train
 }
 
 fn publish(measured: Reading, gearbox: Train) -> Message {
+  // The feed is bounded, but each stalled client can also hold on to one report that has left it.
+  if not config.has_memory_for_growth(memory_to_publish) {
+    fail Refusal { code: :out_of_memory, message: "the reading wasn't published" }
+  }
+
   report = Frozen.of(reading.judge(measured, gearbox))
   number = Published.append(report)
   report_added.wake_all()

@@ -26,6 +26,10 @@ class Client:
         self.socket.sendall(line.encode() + b"\n")
         return self.receive()
 
+    def close(self):
+        self.lines.close()
+        self.socket.close()
+
 
 def watcher(*parts):
     client = Client()
@@ -38,7 +42,7 @@ def name(kind, n):
 
 
 @contextlib.contextmanager
-def broker(title, stages, highest_multiple, tolerance_percent):
+def broker(title, stages, highest_multiple, tolerance_percent, **environment):
     """Serves a chain of (driver, driven) tooth counts, and yields each part's order."""
     gears, meshes, orders = [], [], {name("shaft", 0): Fraction(1)}
     for n, (driver, driven) in enumerate(stages):
@@ -54,7 +58,7 @@ def broker(title, stages, highest_multiple, tolerance_percent):
                    "highest_multiple": highest_multiple, "tolerance_percent": tolerance_percent}, file)
 
     command = [os.environ["PROGRAM"], "--listen", f"127.0.0.1:{PORT}", "--train", "train.json"]
-    server = subprocess.Popen(command, stdout=subprocess.PIPE)
+    server = subprocess.Popen(command, stdout=subprocess.PIPE, env=os.environ | environment)
     try:
         assert server.stdout.readline().startswith(b"listening")
         start = time.monotonic()
@@ -104,7 +108,26 @@ def check_largest():
                 assert peak["reading"] == reading and len(peak["matches"]) == len(orders)
 
         for client in stalled:
-            client.socket.close()
+            client.close()
+
+
+def check_short_of_memory():
+    with broker("short of memory", [(999_983, 1_000_000)] * 128, 1_000_000, 99, STET_MEMORY="200M"):
+        stand, stalled = Client(), []
+        reading = "peaks 60" + " 1e6" * 256
+        while (reply := stand.ask(reading))["type"] == "published":
+            stalled.append(watcher(name("shaft", 0)))  # It holds on to the next reading's report.
+            assert len(stalled) < 40
+        assert reply["code"] == "out_of_memory"
+
+        published = len(stalled)
+        for client in stalled:
+            client.close()
+        deadline = time.monotonic() + 30
+        while (reply := stand.ask(reading))["type"] == "error":
+            assert reply["code"] == "out_of_memory" and time.monotonic() < deadline
+            time.sleep(0.1)
+        assert reply["reading"] == published + 1
 
 
 def check_many_clients():
@@ -123,4 +146,5 @@ def check_many_clients():
 
 check_against_fractions()
 check_largest()
+check_short_of_memory()
 check_many_clients()
