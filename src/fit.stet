@@ -42,8 +42,19 @@ pub fn best_multiple(
     every k in 1..=highest { not fits(hz, rpm, order, k, tolerance) }
   }
 
+  // However wide the tolerance is, no part is blamed for a sensor's offset at 0 Hz, or for noise
+  // while the gearbox stands still.
+  claim if hz.top() == 0 or rpm.top() == 0 { result is none }
+
+  // However narrow it is, a peak that's exactly at a turning part's rate is never missed.
+  claim if hz.top() > 0
+      and 60 * hz.top() * order.bottom() * rpm.bottom() == order.top() * rpm.top() * hz.bottom() {
+    result == 1
+  }
+
   measured = Nat.from_u64(60).mul(hz.numerator).mul(order.denominator).mul(rpm.denominator)
   rate = order.numerator.mul(rpm.numerator).mul(hz.denominator)
+  prove if hz.top() > 0 { measured.value() > 0 }
   nearest_fit(measured, rate, highest, tolerance)
 }
 
@@ -59,6 +70,8 @@ fn nearest_fit(measured: Nat, rate: Nat, highest: Multiple, tolerance: Tolerance
         and gap(measured.value(), best * rate.value()) <= gap(measured.value(), k * rate.value())
     }
   }
+
+  claim if measured.value() == rate.value() and rate.value() > 0 { result == 1 }
 
   // If any multiple fits, so does the first one on that side of the peak. The nearer side isn't
   // always the one that fits, since the tolerance is wider at a higher multiple.
