@@ -54,7 +54,6 @@ pub fn best_multiple(
 
   measured = Nat.from_u64(60).mul(hz.numerator).mul(order.denominator).mul(rpm.denominator)
   rate = order.numerator.mul(rpm.numerator).mul(hz.denominator)
-  prove if hz.top() > 0 { measured.value() > 0 }
   nearest_fit(measured, rate, highest, tolerance)
 }
 

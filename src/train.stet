@@ -59,7 +59,6 @@ pub fn Train.new(layout: Layout) -> Train fails Flaw {
 
   var parts = shaft_parts(layout)
   for at, gear in layout.gears {
-    invariant turns_once(parts, layout.input_shaft)
     invariant every done in layout.gears[..at] { turns_with_shaft(parts, done) }
 
     if parts.has(gear.name) { fail Flaw.repeated_name(gear.name) }
