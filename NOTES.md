@@ -25,6 +25,6 @@
 - A `watch` or an `unwatch` that names an unknown part changes nothing. Repeating one is harmless.
 - A connection may be silent for 60 s before its first command or partway through a line, and otherwise for as long as it likes.
 - A line that's cut off by the end of its connection is ignored.
-- If memory is short, a reading is refused with `out_of_memory`, and the stand may send it again.
+- If memory is short, the oldest readings are dropped to make room for a new one. If that isn't enough, it's refused with `out_of_memory`, and the stand may send it again. Under a memory limit of less than 48 MB, every reading may be refused.
 - Closing either side of a connection ends its subscription. A new connection only gets readings that are published after its `watch`.
 - A shutdown closes the connections, without waiting for an engineer who is behind. After a restart, readings are numbered from 1 again.

@@ -7,7 +7,7 @@ import ./reading { Report }
 // Twice the weight of the largest report, and thousands of ordinary ones.
 pub const default_capacity = 270_000
 
-pub shared port Published = Feed { append, next_number, look_up }
+pub shared port Published = Feed { append, drop_oldest, next_number, look_up }
 
 type Entry { report: Frozen<Report>, weight: Size }
 
@@ -35,14 +35,28 @@ pub fn Feed.append(edit self, take report: Frozen<Report>) -> Int {
 
   number = @next_number()
   weight = weigh(report.value)
-  while @weight + weight > @capacity and @entries.pop_front() is some(dropped) {
-    @weight -= dropped.weight
-    @oldest += 1
+  while @weight + weight > @capacity {
+    if not @drop_oldest() { break }
   }
 
   @entries.push_back(Entry { report, weight })
   @weight += weight
   number
+}
+
+// Gives up the oldest report to free its memory. Returns false if there's none left.
+pub fn Feed.drop_oldest(edit self) -> Bool {
+  claim result == (old @entries.size > 0)
+  claim @oldest == old @oldest + (if result { 1 } else { 0 })
+  claim @next_number() == (old self).next_number()
+  claim every number in @oldest..@next_number() {
+    identical(@look_up(number), (old self).look_up(number))
+  }
+
+  dropped = @entries.pop_front() else return false
+  @weight -= dropped.weight
+  @oldest += 1
+  true
 }
 
 pub fn Feed.look_up(self, number: Int) -> Lookup {

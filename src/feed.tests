@@ -24,3 +24,16 @@ test "it keeps as many of the latest reports as fit, and always the newest" (
     }
   }
 }
+
+test "dropping the oldest reports frees their room, and the numbers carry on" {
+  var feed = Feed(10)
+  for rpm in 0..2 { _ = feed.append(report_at(rpm, 4)) }
+
+  expect feed.drop_oldest()
+  expect feed.look_up(1) is :dropped(2) and feed.look_up(2) is :kept(_)
+  expect feed.drop_oldest() and not feed.drop_oldest()
+  expect feed.look_up(2) is :dropped(3) and feed.look_up(3) is :not_yet
+
+  expect feed.append(report_at(2, 4)) == 3 and feed.append(report_at(3, 4)) == 4
+  expect feed.look_up(3) is :kept(_)
+}

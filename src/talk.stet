@@ -59,9 +59,12 @@ fn run_command(command: Command, edit subscription: Subscription, gearbox: Train
 }
 
 fn publish(measured: Reading, gearbox: Train) -> Message {
-  // The feed is bounded, but each stalled client can also hold on to one report that has left it.
-  if not config.has_memory_for_growth(memory_to_publish) {
-    fail Refusal { code: :out_of_memory, message: "the reading wasn't published" }
+  // Old readings are only kept for slow engineers, so they give way to the stand. That may not be
+  // enough, since each stalled client can also hold on to one report that has left the feed.
+  while not config.has_memory_for_growth(memory_to_publish) {
+    if not Published.drop_oldest() {
+      fail Refusal { code: :out_of_memory, message: "the reading wasn't published" }
+    }
   }
 
   report = Frozen.of(reading.judge(measured, gearbox))

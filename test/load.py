@@ -111,6 +111,14 @@ def check_largest():
             client.close()
 
 
+def resend_until_published(stand, reading):
+    deadline = time.monotonic() + 30
+    while (reply := stand.ask(reading))["type"] == "error":
+        assert reply["code"] == "out_of_memory" and time.monotonic() < deadline
+        time.sleep(0.1)
+    return reply["reading"]
+
+
 def check_short_of_memory():
     with broker("short of memory", [(999_983, 1_000_000)] * 128, 1_000_000, 99, STET_MEMORY="200M"):
         stand, stalled = Client(), []
@@ -123,11 +131,22 @@ def check_short_of_memory():
         published = len(stalled)
         for client in stalled:
             client.close()
-        deadline = time.monotonic() + 30
-        while (reply := stand.ask(reading))["type"] == "error":
-            assert reply["code"] == "out_of_memory" and time.monotonic() < deadline
-            time.sleep(0.1)
-        assert reply["reading"] == published + 1
+        assert resend_until_published(stand, reading) == published + 1
+
+
+def check_feed_larger_than_memory():
+    # Either run fills the memory long before it fills the feed.
+    with broker("ordinary readings in little memory", [(23, 69), (18, 77)], 6, 0.5, STET_MEMORY="48M"):
+        stand, engineer = Client(), watcher(name("driven", 0))
+        for n in range(1, 5001):
+            assert stand.ask("peaks 1800 30 690 180") == {"type": "published", "reading": n, "unexplained": []}
+            assert engineer.receive()["reading"] == n
+
+    # A large report's memory only counts as free about a second after it's dropped.
+    with broker("large readings in little memory", [(999_983, 1_000_000)] * 128, 1_000_000, 99, STET_MEMORY="48M"):
+        stand = Client()
+        for n in range(1, 5):
+            assert resend_until_published(stand, "peaks 60" + " 1e6" * 256) == n
 
 
 def check_many_clients():
@@ -147,4 +166,5 @@ def check_many_clients():
 check_against_fractions()
 check_largest()
 check_short_of_memory()
+check_feed_larger_than_memory()
 check_many_clients()
