@@ -109,9 +109,12 @@ test "readings that are published at once each get their own number" with scenar
   })
 }
 
-test "a gearbox that runs in reverse has the same frequencies" with scenarios {
+test "a gearbox that runs in reverse has the same frequencies, and is shown in reverse"
+    with scenarios {
   with_broker(() => {
+    watch("ann", "wheel")
     expect send("stand", "peaks -1800 690 500\n").contains(`"unexplained":[500]`)
+    expect receive("ann").starts_with(`{"type":"peak","reading":1,"rpm":-1800,"hz":690,`)
   })
 }
 
@@ -153,6 +156,23 @@ test "an engineer gets peaks from a watch until an unwatch" with scenarios {
     expect outline(send("ann", "unwatch layshaft\n")) == ["#3 10", "watching"]
     publish("1800 690 10")
     expect outline(send("ann", "watch wheel\n")) == ["watching"]
+  })
+}
+
+test "an engineer who joins a long run gets nothing from before their watch" with scenarios {
+  with_broker(() => {
+    watch("returning", "wheel")
+    expect outline(send("returning", "unwatch wheel\n")) == ["watching"]
+    watch("widening", "output")
+    expect send("stand", "peaks 1800 690\n".repeat(300)).lines().size == 300
+
+    engineers = ["new", "returning", "widening"]
+    for engineer in engineers {
+      expect outline(send(engineer, "watch wheel\n")) == ["watching"]
+    }
+
+    publish("1800 690")
+    for engineer in engineers { expect outline(receive(engineer)) == ["#301 690"] }
   })
 }
 

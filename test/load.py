@@ -111,6 +111,32 @@ def check_largest():
             client.close()
 
 
+def check_unwatch_while_behind():
+    # The feed has room for two of these readings, and the connection for less than one.
+    with broker("an unwatch from an engineer who is behind", [(999_983, 1_000_000)] * 128, 1_000_000, 99):
+        stand, engineer = Client(), watcher(name("shaft", 0))
+        engineer.socket.setsockopt(socket.SOL_SOCKET, socket.SO_RCVBUF, 256 << 10)
+
+        def publish(*numbers):
+            for n in numbers:
+                assert stand.ask("peaks 60" + " 1e6" * 256)["reading"] == n
+
+        def expect_peaks(reading, count):
+            for _ in range(count):
+                assert engineer.receive()["reading"] == reading
+
+        publish(1)
+        expect_peaks(1, 1)
+        publish(2, 3)
+        engineer.socket.sendall(f"unwatch {name('shaft', 0)}\n".encode())
+        expect_peaks(1, 255)
+        expect_peaks(2, 1)  # The broker has now read the unwatch, and first owes readings 2 and 3.
+        publish(4, 5, 6)
+        expect_peaks(2, 255)
+        assert engineer.receive() == {"type": "missed", "first_reading": 3, "last_reading": 3}
+        assert engineer.receive() == {"type": "watching", "parts": []}
+
+
 def resend_until_published(stand, reading):
     deadline = time.monotonic() + 30
     while (reply := stand.ask(reading))["type"] == "error":
@@ -165,6 +191,7 @@ def check_many_clients():
 
 check_against_fractions()
 check_largest()
+check_unwatch_while_behind()
 check_short_of_memory()
 check_feed_larger_than_memory()
 check_many_clients()
