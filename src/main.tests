@@ -289,6 +289,51 @@ test "an engineer who stops reading holds nobody up, and is told exactly what wa
   })
 }
 
+// Expects the broker to close the connection after 60 s, give or take one, and to send nothing
+// more.
+fn expect_closed_in_a_minute(connection: Str) {
+  wait(58s)
+  expect not write_bytes(connection, "", 1s).is_closed()
+  reply = write_bytes(connection, "", 2s)
+  expect reply.is_closed() and reply.bytes().is_empty()
+}
+
+test "a client may be silent for a minute before its first command" with scenarios {
+  with_broker(() => {
+    _ = write_bytes("ann", each("", "\n"), 100ms)
+    expect_closed_in_a_minute("ann")
+  })
+}
+
+test "a client may be silent for a minute partway through a line" with scenarios {
+  with_broker(() => {
+    watch("ann", "wheel")
+    wait(each(0s, 5m))
+    _ = write_bytes("ann", "unwatch wh", 100ms)
+    expect_closed_in_a_minute("ann")
+  })
+}
+
+test "an engineer who reads nothing for a minute is disconnected, and nobody else is"
+    with scenarios {
+  with_broker(() => {
+    watch("paused", "wheel")
+    watch("gone", "wheel")
+    publish("1800" + " 690".repeat(256))  // Two of these are more than a connection holds.
+    publish("1800" + " 690".repeat(256))
+    publish("1800" + " 690".repeat(256))
+
+    wait(58s)
+    expect receive("paused").lines().size == 3 * 256
+    wait(4s)
+    cut_off = write_bytes("gone", "", 1s)
+    expect cut_off.is_closed() and cut_off.bytes().utf8_lossy().lines().size < 3 * 256
+
+    publish("1800 690")
+    expect outline(receive("paused")) == ["#4 690"]
+  })
+}
+
 test "a line that isn't a command closes the connection" with scenarios {
   with_broker(() => {
     reply = write_bytes("ann", "hello\nparts\n", 1s)
@@ -298,9 +343,10 @@ test "a line that isn't a command closes the connection" with scenarios {
   })
 }
 
-test "a line that's too long closes the connection" with scenarios {
+test "a line that's over 32 KB closes the connection" with scenarios {
   with_broker(() => {
-    reply = write_bytes("ann", "parts" + " ".repeat(32 << 10) + "\n", 1s)
+    expect outline(send("ann", "parts".pad_end(32 << 10) + "\n")) == ["parts"]
+    reply = write_bytes("ann", "parts".pad_end((32 << 10) + 1) + "\n", 1s)
     expect reply.bytes().starts_with(`{"type":"error","code":"line_too_long",`)
     expect reply.is_closed()
   })

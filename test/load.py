@@ -5,6 +5,7 @@ import contextlib
 import json
 import os
 import random
+import resource
 import socket
 import subprocess
 import threading
@@ -42,7 +43,7 @@ def name(kind, n):
 
 
 @contextlib.contextmanager
-def broker(title, stages, highest_multiple, tolerance_percent, **environment):
+def broker(title, stages, highest_multiple, tolerance_percent, max_files=None, **environment):
     """Serves a chain of (driver, driven) tooth counts, and yields each part's order."""
     gears, meshes, orders = [], [], {name("shaft", 0): Fraction(1)}
     for n, (driver, driven) in enumerate(stages):
@@ -58,7 +59,8 @@ def broker(title, stages, highest_multiple, tolerance_percent, **environment):
                    "highest_multiple": highest_multiple, "tolerance_percent": tolerance_percent}, file)
 
     command = [os.environ["PROGRAM"], "--listen", f"127.0.0.1:{PORT}", "--train", "train.json"]
-    server = subprocess.Popen(command, stdout=subprocess.PIPE, env=os.environ | environment)
+    limit_files = max_files and (lambda: resource.setrlimit(resource.RLIMIT_NOFILE, (max_files, max_files)))
+    server = subprocess.Popen(command, stdout=subprocess.PIPE, env=os.environ | environment, preexec_fn=limit_files)
     try:
         assert server.stdout.readline().startswith(b"listening")
         start = time.monotonic()
@@ -175,6 +177,29 @@ def check_feed_larger_than_memory():
             assert resend_until_published(stand, "peaks 60" + " 1e6" * 256) == n
 
 
+def check_full():
+    with broker("no room for a connection", [(23, 69)], 6, 0.5, max_files=64):
+        stand, engineers = Client(), []
+        assert stand.ask("peaks 60")["reading"] == 1
+        while (reply := (client := Client()).ask("watch " + name("driven", 0)))["type"] == "watching":
+            engineers.append(client)
+            assert len(engineers) < 64
+        assert reply["code"] == "server_full" and client.lines.readline() == b""
+        assert len(engineers) >= 32
+
+        # Nobody was pushed out, even after a silence that's long enough for a listener to evict.
+        time.sleep(5.5)
+        assert Client().ask("parts")["code"] == "server_full"
+        assert stand.ask("peaks 60 23")["reading"] == 2
+        assert all(engineer.receive()["reading"] == 2 for engineer in engineers)
+
+        engineers.pop().close()
+        deadline = time.monotonic() + 30
+        while (reply := Client().ask("parts"))["type"] != "parts":
+            assert reply["code"] == "server_full" and time.monotonic() < deadline
+            time.sleep(0.1)
+
+
 def check_many_clients():
     count = 2000
     with broker(f"{count} readings to 100 engineers", [(23, 69), (18, 77)], 6, 0.5):
@@ -194,4 +219,5 @@ check_largest()
 check_unwatch_while_behind()
 check_short_of_memory()
 check_feed_larger_than_memory()
+check_full()
 check_many_clients()
