@@ -4,6 +4,7 @@ import json
 import tasks
 import server/scenarios { checkpoint, close, run_command, send_sigterm, wait, write_bytes }
 import ./gearboxes { two_stage_json }
+import ./protocol { Message }
 
 // Starts the broker on the example gearbox, and runs `scenario` against it.
 fn with_broker(scenario: fn()) {
@@ -361,4 +362,137 @@ test "a shutdown doesn't wait for an engineer who is listening" with scenarios {
     elapsed_ms = checkpoint().at - since.at
     expect elapsed_ms < 1000
   })
+}
+
+// The rest of this file compares the broker with a plain model, which shares none of its rules'
+// code.
+
+// The example's parts, in the broker's order. Each one's order is top / bottom.
+table ModelPart | label: Str   | top: Int | bottom: Int {
+  input         | "input"      | 1        | 1
+  layshaft      | "layshaft"   | 1        | 3
+  output        | "output"     | 6        | 77
+  pinion        | "pinion"     | 23       | 1
+  wheel         | "wheel"      | 23       | 1
+  lay_pinion    | "lay-pinion" | 6        | 1
+  bull_gear     | "bull-gear"  | 6        | 1
+}
+
+// Returns the multiple, up to the sixth, that `hz` is within 0.5% of.
+fn ModelPart.multiple(self, rpm: Int, hz: Int) -> Int? {
+  for k in 1..=6 {
+    predicted = k * @top * rpm.abs()
+    if predicted > 0 and 200 * (60 * hz * @bottom - predicted).abs() <= predicted { return k }
+  }
+
+  none
+}
+
+table Speed | rpm: Int {
+  normal    | 1800
+  fast      | 4620
+  backward  | -1800
+  stopped   | 0
+}
+
+// At 1,800 rpm they have from no cause to three.
+const model_frequencies = [690, 10, 30, 7, 180, 77, 500, 30]
+
+type Engineer = ann | bob
+type PeakCount = Int where 0 <= it <= 8
+
+type Action =
+  | watch(Engineer, ModelPart, ModelPart)
+  | unwatch(Engineer, ModelPart)
+  | misspell(Engineer, ModelPart)
+  | reconnect(Engineer)
+  | publish(Speed, PeakCount)
+  | publish_own(Engineer, Speed)
+
+type Actions = List<Action> where it.size <= 24
+
+// Shortens each peak's message to all that it says, except for its predictions.
+fn in_full(text: Str) -> List<Text> {
+  text.lines().map(line => {
+    :peak(told) = json.decode<Message>(line) else return Text(line)
+    matches = told.matches.map(one => (one.part, one.multiple))
+    rivals = told.rivals.map(one => (one.part, one.multiple))
+    "#{told.reading} {told.rpm} {told.hz} {told.ambiguous} {matches} {rivals}"
+  })
+}
+
+// Returns the same lines for one reading, from the model.
+fn owed(number: Int, rpm: Int, frequencies: [Int], watched: [ModelPart]) -> List<Text> {
+  var lines = List<Text>()
+  for hz in frequencies {
+    var matches = List<(Str, Int)>(), rivals = List<(Str, Int)>()
+    for part in ModelPart.all {
+      cause = (part.label, part.multiple(rpm, hz) else continue)
+      if watched.has(part) { matches.push(cause) } else { rivals.push(cause) }
+    }
+
+    if not matches.is_empty() {
+      lines.push("#{number} {rpm} {hz} {matches.size + rivals.size > 1} {matches} {rivals}")
+    }
+  }
+
+  lines
+}
+
+test "what each engineer gets agrees with a plain model" (actions: Actions) with scenarios {
+  set_time_limit(120s)
+  with_broker(() => {
+    var watched: List<List<ModelPart>> = [[], []], number = 0
+
+    // The last reading shows what's watched in the end.
+    for action in actions + [Action.publish(:normal, 8)] {
+      match action {
+        :watch(who, a, b) => {
+          expect outline(send(who.name, "watch {a.label} {b.label}\n")) == ["watching"]
+          watched[Int(who)] += [a, b]
+        }
+        :unwatch(who, part) => {
+          expect outline(send(who.name, "unwatch {part.label}\n")) == ["watching"]
+          watched[Int(who)].retain(other => other != part)
+        }
+        :misspell(who, part) => {
+          lines = "watch {part.label} whel\nunwatch {part.label} whel\n"
+          expect outline(send(who.name, lines)) == ["error", "error"]
+        }
+        :reconnect(who) => {
+          expect outline(send(who.name, "parts\n")) == ["parts"]  // It may not be open yet.
+          close(who.name)
+          watched[Int(who)] = []
+        }
+        :publish(speed, count) => {
+          number += 1
+          publish_and_compare("stand", number, speed.rpm, model_frequencies[..count], watched)
+        }
+        :publish_own(who, speed) => {
+          number += 1
+          publish_and_compare(who.name, number, speed.rpm, model_frequencies, watched)
+        }
+      }
+    }
+  })
+}
+
+fn publish_and_compare(
+  sender: Str,
+  number: Int,
+  rpm: Int,
+  frequencies: [Int],
+  watched: [List<ModelPart>],
+) {
+  (receipt, after_receipt) =
+    send(sender, "peaks {rpm} {frequencies.map(hz => "{hz}").join(" ")}\n").cut('\n')
+  unexplained = frequencies.filter(hz => ModelPart.all.all(part => part.multiple(rpm, hz) is none))
+  listed = unexplained.map(hz => "{hz}").join(",")
+  expect receipt
+    == `{"type":"published","reading":` + "{number}" + `,"unexplained":[` + listed + "]}"
+
+  for who in Engineer.all {
+    heard = if who.name == sender { Text(after_receipt else "") } else { receive(who.name) }
+    expect in_full(heard) == owed(number, rpm, frequencies, watched[Int(who)])
+  }
 }
