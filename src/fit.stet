@@ -29,6 +29,17 @@ spec fn gap(a: Int, b: Int) -> Int {
   if a < b { b - a } else { a - b }
 }
 
+// Whether multiple `a` predicts a frequency that's nearer to `hz` than `b` does, or as near and no
+// higher.
+pub spec fn is_preferred(hz: Fraction, rpm: Fraction, order: Fraction, a: Int, b: Int) -> Bool {
+  wins(60 * hz.top() * order.bottom() * rpm.bottom(), order.top() * rpm.top() * hz.bottom(), a, b)
+}
+
+spec fn wins(measured: Int, rate: Int, a: Int, b: Int) -> Bool {
+  gap(measured, a * rate) < gap(measured, b * rate)
+    or (gap(measured, a * rate) == gap(measured, b * rate) and a <= b)
+}
+
 // Returns the multiple of a part's rate that explains a peak at `hz`, if there is one.
 pub fn best_multiple(
   hz: Fraction,
@@ -40,6 +51,12 @@ pub fn best_multiple(
   claim if result is some(best) { best <= highest and fits(hz, rpm, order, best, tolerance) }
   claim if result is none {
     every k in 1..=highest { not fits(hz, rpm, order, k, tolerance) }
+  }
+
+  claim if result is some(best) {
+    every k in 1..=highest {
+      if fits(hz, rpm, order, k, tolerance) { is_preferred(hz, rpm, order, best, k) }
+    }
   }
 
   // However wide the tolerance is, no part is blamed for a sensor's offset at 0 Hz, or for noise
@@ -65,8 +82,7 @@ fn nearest_fit(measured: Nat, rate: Nat, highest: Multiple, tolerance: Tolerance
 
   claim every k in 1..=highest {
     if is_near(measured.value(), k * rate.value(), tolerance) {
-      result is some(best)
-        and gap(measured.value(), best * rate.value()) <= gap(measured.value(), k * rate.value())
+      result is some(best) and wins(measured.value(), rate.value(), best, k)
     }
   }
 

@@ -1,6 +1,6 @@
 // Judges a reading from the stand: finds the parts that could have caused each of its peaks.
 import json { Json }
-import ./fit { fits }
+import ./fit { fits, is_preferred }
 import ./fraction { Fraction }
 import ./train { Part, Train }
 
@@ -52,10 +52,19 @@ spec fn explains(found: [Explanation], hz: Fraction, rpm: Fraction, gearbox: Tra
 
 spec fn are_sound(found: [Explanation], hz: Fraction, rpm: Fraction, gearbox: Train) -> Bool {
   every one in found {
-    gearbox.parts.get(one.part) is some(part)
-      and 1 <= one.multiple <= gearbox.highest_multiple
-      and fits(hz, rpm, part.order, one.multiple, gearbox.tolerance_percent)
+    gearbox.parts.get(one.part) is some(part) and is_best(one.multiple, part, hz, rpm, gearbox)
   }
+}
+
+// The multiple fits, and of all that do, it's the nearest, or the lower one in a tie.
+spec fn is_best(multiple: Int, part: Part, hz: Fraction, rpm: Fraction, gearbox: Train) -> Bool {
+  1 <= multiple <= gearbox.highest_multiple
+    and fits(hz, rpm, part.order, multiple, gearbox.tolerance_percent)
+    and every k in 1..=gearbox.highest_multiple {
+      if fits(hz, rpm, part.order, k, gearbox.tolerance_percent) {
+        is_preferred(hz, rpm, part.order, multiple, k)
+      }
+    }
 }
 
 spec fn fits_no_multiple(part: Part, hz: Fraction, rpm: Fraction, gearbox: Train) -> Bool {
