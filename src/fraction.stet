@@ -39,6 +39,7 @@ pub fn Fraction.equals(self, other: Fraction) -> Bool {
 // Returns the same number in its lowest terms.
 pub fn Fraction.reduced(self) -> Fraction {
   claim is_same(result, self)
+  claim (result.top() > 0) == (@top() > 0)
 
   divisor = @numerator.gcd(@denominator)
   Fraction {

@@ -39,6 +39,22 @@ pub Flaw is Shown {
 }
 
 pub fn Train.new(layout: Layout) -> Train fails Flaw {
+  // The parts are just the file's shafts and gears, and each is of the right kind.
+  claim if succeeds {
+    every name: Text {
+      has_part(result.parts, name, :shaft) == names_shaft(layout, name)
+        and has_part(result.parts, name, :gear) == names_gear(layout.gears, name)
+    }
+  }
+
+  // No gear is hidden by another of the same name.
+  claim if succeeds {
+    every at, gear in layout.gears { not names_gear(layout.gears[..at], gear.name) }
+  }
+
+  // No part stands still while the input turns, which would hide all of its peaks.
+  claim if succeeds { all_turn(result.parts) }
+
   // The input shaft turns at the reported speed.
   claim if succeeds { turns_once(result.parts, layout.input_shaft) }
 
@@ -60,6 +76,12 @@ pub fn Train.new(layout: Layout) -> Train fails Flaw {
   var parts = shaft_parts(layout)
   for at, gear in layout.gears {
     invariant every done in layout.gears[..at] { turns_with_shaft(parts, done) }
+    invariant all_turn(parts)
+    invariant every i in 0..at { not names_gear(layout.gears[..i], layout.gears[i].name) }
+    invariant every name: Text {
+      has_part(parts, name, :shaft) == names_shaft(layout, name)
+        and has_part(parts, name, :gear) == names_gear(layout.gears[..at], name)
+    }
 
     if parts.has(gear.name) { fail Flaw.repeated_name(gear.name) }
     if not layout.meshes.any(((a, b)) => gear.name == a or gear.name == b) {
@@ -82,6 +104,26 @@ pub fn Train.new(layout: Layout) -> Train fails Flaw {
   }
 }
 
+spec fn has_part(parts: Map<Text, Part>, name: Str, kind: Kind) -> Bool {
+  parts.get(name) is some(part) and part.kind == kind
+}
+
+spec fn names_shaft(layout: Layout, name: Str) -> Bool {
+  name == layout.input_shaft or any gear in layout.gears { gear.shaft == name }
+}
+
+spec fn names_gear(gears: [Gear], name: Str) -> Bool {
+  any gear in gears { gear.name == name }
+}
+
+spec fn all_turn(parts: Map<Text, Part>) -> Bool {
+  every _, part in parts { part.order.top() > 0 }
+}
+
+spec fn are_shafts(parts: Map<Text, Part>, layout: Layout) -> Bool {
+  every name, part in parts { part.kind == :shaft and names_shaft(layout, name) }
+}
+
 spec fn turns_once(parts: Map<Text, Part>, shaft: Str) -> Bool {
   parts.get(shaft) is some(part) and part.order.top() == part.order.bottom()
 }
@@ -101,16 +143,22 @@ spec fn keeps_pace(parts: Map<Text, Part>, a: Str, b: Str) -> Bool {
 
 // Follows the meshes outward from the input shaft, and returns every shaft with its speed.
 fn shaft_parts(layout: Layout) -> Map<Text, Part> fails Flaw {
-  claim if succeeds { turns_once(result, layout.input_shaft) }
+  claim if succeeds { turns_once(result, layout.input_shaft) and all_turn(result) }
+  claim if succeeds { are_shafts(result, layout) }
+  claim if succeeds {
+    every gear in layout.gears { result.has(gear.shaft) }
+  }
 
   meshes = meshed_gears(layout)
   var shafts = Map<Text, Part>(), to_follow: List<Text> = [layout.input_shaft]
   shafts[layout.input_shaft] = Part { kind: :shaft, order: Fraction(1) }
   while to_follow.pop() is some(shaft) {
     invariant turns_once(shafts, layout.input_shaft)
+    invariant all_turn(shafts) and are_shafts(shafts, layout)
 
     for (a, b) in meshes {
       invariant turns_once(shafts, layout.input_shaft)
+      invariant all_turn(shafts) and are_shafts(shafts, layout)
 
       (driver, driven) = if a.shaft == shaft { (a, b) } else { (b, a) }
       if driver.shaft != shaft or shafts.has(driven.shaft) { continue }
@@ -129,6 +177,12 @@ fn shaft_parts(layout: Layout) -> Map<Text, Part> fails Flaw {
 
 // Returns the two gears of each mesh.
 fn meshed_gears(layout: Layout) -> List<(Gear, Gear)> fails Flaw {
+  claim if succeeds {
+    every pair in result {
+      names_shaft(layout, pair.0.shaft) and names_shaft(layout, pair.1.shaft)
+    }
+  }
+
   var pairs = List<(Gear, Gear)>()
   for (a, b) in layout.meshes {
     first = layout.gears.first_where(gear => gear.name == a) else fail Flaw.unknown_gear(a)

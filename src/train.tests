@@ -71,3 +71,66 @@ test "the last shaft's ratio is the drivers' teeth over the driven gears', in an
   ratio = Train(stack).parts["s{stages.size}"].order
   expect ratio.numerator.mul(driven) == ratio.denominator.mul(drivers)
 }
+
+// With so few shafts and sizes of gear, meshes often share a gear, branch, or close a loop.
+type SmallGear { shaft: Int, teeth: Int } where 0 <= shaft <= 3 and 1 <= teeth <= 3
+type Meshes = List<(SmallGear, SmallGear)> where it.size <= 6
+
+fn SmallGear.name(self) -> Text { "g{@shaft}-{@teeth}" }
+
+// Returns each shaft's turns for 216 of the input's, or none if the train couldn't turn. No path
+// has more than three stages, so these are whole numbers.
+fn model_turns(meshes: Meshes) -> List<Int>? {
+  var turns: List<Int> = [216, 0, 0, 0]
+  for _ in 0..3 {
+    for (a, b) in meshes {
+      if turns[b.shaft] == 0 { turns[b.shaft] = turns[a.shaft] * a.teeth / b.teeth }
+      if turns[a.shaft] == 0 { turns[a.shaft] = turns[b.shaft] * b.teeth / a.teeth }
+    }
+  }
+
+  for (a, b) in meshes {
+    if a.shaft == b.shaft or turns[a.shaft] == 0 { return none }
+    if turns[a.shaft] * a.teeth != turns[b.shaft] * b.teeth { return none }
+  }
+
+  turns
+}
+
+fn expect_same_as_model(meshes: Meshes) {
+  var file = chain([])
+  for (a, b) in meshes {
+    file.meshes.push((a.name(), b.name()))
+    for one in [a, b] {
+      file.gears.push_unique(Gear { name: one.name(), shaft: "s{one.shaft}", teeth: one.teeth })
+    }
+  }
+
+  turns = model_turns(meshes) else {
+    expect Train(file) fails _
+    return
+  }
+
+  gearbox = Train(file)
+  for shaft, count in turns {
+    if count > 0 {
+      expect gearbox.parts["s{shaft}"].order.equals(Fraction(count, 216))
+    }
+  }
+}
+
+test "a train of any shape is accepted exactly when it could turn" (meshes: Meshes) {
+  expect_same_as_model(meshes)
+}
+
+test "a loop of three shafts is accepted exactly when its ratios cancel" {
+  teeth = [each(1..=3), each(1..=3), each(1..=3), each(1..=3), each(1..=3), each(1..=3)]
+  expect_same_as_model(
+    [0, 1, 2].map(
+      n => (
+        SmallGear { shaft: n, teeth: teeth[2 * n] },
+        SmallGear { shaft: (n + 1) % 3, teeth: teeth[2 * n + 1] },
+      )
+    )
+  )
+}

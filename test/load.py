@@ -42,9 +42,8 @@ def name(kind, n):
     return f"{kind}{n}".ljust(64, "_")
 
 
-@contextlib.contextmanager
-def broker(title, stages, highest_multiple, tolerance_percent, max_files=None, **environment):
-    """Serves a chain of (driver, driven) tooth counts, and yields each part's order."""
+def chain(stages):
+    """Returns the gears, the meshes and each part's order, for (driver, driven) tooth counts."""
     gears, meshes, orders = [], [], {name("shaft", 0): Fraction(1)}
     for n, (driver, driven) in enumerate(stages):
         gears.append({"name": name("driver", n), "shaft": name("shaft", n), "teeth": driver})
@@ -53,7 +52,28 @@ def broker(title, stages, highest_multiple, tolerance_percent, max_files=None, *
         mesh_order = orders[name("shaft", n)] * driver
         orders[name("driver", n)] = orders[name("driven", n)] = mesh_order
         orders[name("shaft", n + 1)] = mesh_order / driven
+    return gears, meshes, orders
 
+
+def idlers(counts):
+    """The same for a row of gears with these tooth counts, each on a shaft of its own."""
+    gears, orders = [], {}
+    for n, teeth in enumerate(counts):
+        gears.append({"name": name("idler", n), "shaft": name("shaft", n), "teeth": teeth})
+        orders[name("idler", n)] = Fraction(counts[0])
+        orders[name("shaft", n)] = Fraction(counts[0], teeth)
+    return gears, [[a["name"], b["name"]] for a, b in zip(gears, gears[1:])], orders
+
+
+TWO_STAGE = chain([(23, 69), (18, 77)])
+LONGEST = chain([(999_983, 1_000_000)] * 128)  # No ratio cancels. It has 385 parts.
+MOST_PARTS = idlers([1_000_000 - n for n in range(256)])  # It has 512.
+
+
+@contextlib.contextmanager
+def broker(title, train, highest_multiple, tolerance_percent, max_files=None, **environment):
+    """Serves the train, and yields each part's order."""
+    gears, meshes, orders = train
     with open("train.json", "w") as file:
         json.dump({"input_shaft": name("shaft", 0), "gears": gears, "meshes": meshes,
                    "highest_multiple": highest_multiple, "tolerance_percent": tolerance_percent}, file)
@@ -75,7 +95,7 @@ def broker(title, stages, highest_multiple, tolerance_percent, max_files=None, *
 def check_against_fractions():
     rng = random.Random(1)
     stages = [(rng.randint(11, 60), rng.randint(11, 90)) for _ in range(6)]
-    with broker("peaks at the edges of the tolerance", stages, 8, 0.75) as orders:
+    with broker("peaks at the edges of the tolerance", chain(stages), 8, 0.75) as orders:
         stand, engineer = Client(), watcher(*orders)
         for _ in range(1000):
             rpm = f"{rng.uniform(1, 9000):.3f}"
@@ -93,11 +113,11 @@ def check_against_fractions():
                 assert peak["ambiguous"] == (len(expected) > 1)
 
 
-def check_largest():
-    # No ratio cancels, and each of the 256 peaks fits all 385 parts.
-    stages = [(999_983, 1_000_000)] * 128
-    with broker("the largest train and readings", stages, 1_000_000, 99) as orders:
-        stand, engineer = Client(), watcher(*orders)
+def check_largest(title, train):
+    # Each of the 256 peaks fits every part.
+    with broker(f"the largest readings on {title}", train, 1_000_000, 99) as orders:
+        stand, engineer = Client(), watcher(*list(orders)[:256])  # 512 names don't fit in a line.
+        assert engineer.ask("watch " + " ".join(list(orders)[256:]))["parts"] == list(orders)
         assert {part["name"]: Fraction(part["order"]) for part in stand.ask("parts")["parts"]} == orders
 
         stalled = [watcher(name("shaft", 0)) for _ in range(20)]
@@ -115,7 +135,7 @@ def check_largest():
 
 def check_unwatch_while_behind():
     # The feed has room for two of these readings, and the connection for less than one.
-    with broker("an unwatch from an engineer who is behind", [(999_983, 1_000_000)] * 128, 1_000_000, 99):
+    with broker("an unwatch from an engineer who is behind", LONGEST, 1_000_000, 99):
         stand, engineer = Client(), watcher(name("shaft", 0))
         engineer.socket.setsockopt(socket.SOL_SOCKET, socket.SO_RCVBUF, 256 << 10)
 
@@ -148,7 +168,7 @@ def resend_until_published(stand, reading):
 
 
 def check_short_of_memory():
-    with broker("short of memory", [(999_983, 1_000_000)] * 128, 1_000_000, 99, STET_MEMORY="200M"):
+    with broker("short of memory", LONGEST, 1_000_000, 99, STET_MEMORY="200M"):
         stand, stalled = Client(), []
         reading = "peaks 60" + " 1e6" * 256
         while (reply := stand.ask(reading))["type"] == "published":
@@ -164,21 +184,21 @@ def check_short_of_memory():
 
 def check_feed_larger_than_memory():
     # Either run fills the memory long before it fills the feed.
-    with broker("ordinary readings in little memory", [(23, 69), (18, 77)], 6, 0.5, STET_MEMORY="48M"):
+    with broker("ordinary readings in little memory", TWO_STAGE, 6, 0.5, STET_MEMORY="48M"):
         stand, engineer = Client(), watcher(name("driven", 0))
         for n in range(1, 5001):
             assert stand.ask("peaks 1800 30 690 180") == {"type": "published", "reading": n, "unexplained": []}
             assert engineer.receive()["reading"] == n
 
     # A large report's memory only counts as free about a second after it's dropped.
-    with broker("large readings in little memory", [(999_983, 1_000_000)] * 128, 1_000_000, 99, STET_MEMORY="48M"):
+    with broker("large readings in little memory", LONGEST, 1_000_000, 99, STET_MEMORY="48M"):
         stand = Client()
         for n in range(1, 5):
             assert resend_until_published(stand, "peaks 60" + " 1e6" * 256) == n
 
 
 def check_full():
-    with broker("no room for a connection", [(23, 69)], 6, 0.5, max_files=64):
+    with broker("no room for a connection", TWO_STAGE, 6, 0.5, max_files=64):
         stand, engineers = Client(), []
         assert stand.ask("peaks 60")["reading"] == 1
         while (reply := (client := Client()).ask("watch " + name("driven", 0)))["type"] == "watching":
@@ -202,7 +222,7 @@ def check_full():
 
 def check_many_clients():
     count = 2000
-    with broker(f"{count} readings to 100 engineers", [(23, 69), (18, 77)], 6, 0.5):
+    with broker(f"{count} readings to 100 engineers", TWO_STAGE, 6, 0.5):
         engineers = [watcher(name("driven", 0)) for _ in range(100)]
         stand = Client()
         burst = "".join(f"peaks {60 * n} {23 * n} {n} {n}.4e3\n" for n in range(1, count + 1))
@@ -215,7 +235,8 @@ def check_many_clients():
 
 
 check_against_fractions()
-check_largest()
+check_largest("the longest train", LONGEST)
+check_largest("the train with the most parts", MOST_PARTS)
 check_unwatch_while_behind()
 check_short_of_memory()
 check_feed_larger_than_memory()
