@@ -21,18 +21,7 @@ pub data Finding { hz: F64, amplitude: F64?, explanations: List<Explanation> }
 pub data Report { rpm: F64, findings: List<Finding> }
 
 pub fn judge(reading: Reading, gearbox: Train) -> Report {
-  // Every peak is judged, and against the speed that came with it.
-  claim identical(result.rpm, reading.rpm.shown) and result.findings.size == reading.peaks.size
-  claim every at, peak in reading.peaks {
-    identical(result.findings[at].hz, peak.hz.shown)
-      and identical(result.findings[at].amplitude, peak.amplitude)
-      and explains(
-        result.findings[at].explanations,
-        peak.hz.magnitude,
-        reading.rpm.magnitude,
-        gearbox,
-      )
-  }
+  claim is_judged(result, reading, gearbox)
 
   findings = reading.peaks.map(peak => Finding {
     hz: peak.hz.shown,
@@ -41,6 +30,50 @@ pub fn judge(reading: Reading, gearbox: Train) -> Report {
   })
 
   Report { rpm: reading.rpm.shown, findings }
+}
+
+// Every peak is judged, and against the speed that came with it.
+pub spec fn is_judged(report: Report, reading: Reading, gearbox: Train) -> Bool {
+  identical(report.rpm, reading.rpm.shown)
+    and report.findings.size == reading.peaks.size
+    and every at, peak in reading.peaks {
+      identical(report.findings[at].hz, peak.hz.shown)
+        and identical(report.findings[at].amplitude, peak.amplitude)
+        and explains(
+          report.findings[at].explanations,
+          peak.hz.magnitude,
+          reading.rpm.magnitude,
+          gearbox,
+        )
+    }
+}
+
+// Whether the peak is within the tolerance of one of the named part's frequencies.
+pub spec fn could_cause(name: Str, peak: Peak, reading: Reading, gearbox: Train) -> Bool {
+  opaque
+  gearbox.parts.get(name) is some(part)
+    and not fits_no_multiple(part, peak.hz.magnitude, reading.rpm.magnitude, gearbox)
+}
+
+// Whether the explanation names a part that could cause the peak, with its best multiple.
+pub spec fn is_right(one: Explanation, peak: Peak, reading: Reading, gearbox: Train) -> Bool {
+  opaque
+  gearbox.parts.get(one.part) is some(part)
+    and is_best(one.multiple, part, peak.hz.magnitude, reading.rpm.magnitude, gearbox)
+}
+
+// A judged peak's explanations are its possible causes, once each.
+pub proof fn lists_each_cause(report: Report, at: Int, reading: Reading, gearbox: Train) {
+  require is_judged(report, reading, gearbox) and 0 <= at < reading.peaks.size
+  claim every one in report.findings[at].explanations {
+    could_cause(one.part, reading.peaks[at], reading, gearbox)
+      and is_right(one, reading.peaks[at], reading, gearbox)
+  }
+
+  claim every name: Text {
+    report.findings[at].explanations.count(one => one.part == name)
+      == (if could_cause(name, reading.peaks[at], reading, gearbox) { 1 } else { 0 })
+  }
 }
 
 // No part is blamed for a peak that it doesn't fit, and each part that it fits is named once.

@@ -1,6 +1,9 @@
 // Decides what one engineer is told about one peak.
 import json { Json }
-import ./reading { Explanation, Finding }
+import ./reading {
+  Explanation, Finding, Reading, Report, could_cause, is_judged, is_right, lists_each_cause,
+}
+import ./train { Train }
 
 pub data Notice is Json {
   reading: Int,
@@ -14,16 +17,8 @@ pub data Notice is Json {
 
 // Returns none if the peak fits none of the watched parts.
 pub fn notice(reading: Int, rpm: F64, finding: Finding, watched: Set<Text>) -> Notice? {
-  claim (result is not none) == finding.explanations.any(one => watched.has(one.part))
-  claim if result is some(told) {
-    told.reading == reading
-      and identical(told.rpm, rpm)
-      and identical(told.hz, finding.hz)
-      and identical(told.amplitude, finding.amplitude)
-      and told.ambiguous == (finding.explanations.size >= 2)
-      and identical(told.matches, finding.explanations.filter(one => watched.has(one.part)))
-      and identical(told.rivals, finding.explanations.filter(one => not watched.has(one.part)))
-  }
+  claim (result is not none) == concerns(finding, watched)
+  claim if result is some(told) { tells(told, reading, rpm, finding, watched) }
 
   // A peak that looks certain has no other possible cause, and no possible cause is hidden.
   claim if result is some(told) and not told.ambiguous {
@@ -45,4 +40,123 @@ pub fn notice(reading: Int, rpm: F64, finding: Finding, watched: Set<Text>) -> N
     matches,
     rivals: finding.explanations.filter(one => not watched.has(one.part)),
   }
+}
+
+spec fn concerns(finding: Finding, watched: Set<Text>) -> Bool {
+  finding.explanations.any(one => watched.has(one.part))
+}
+
+pub spec fn tells(
+  told: Notice,
+  number: Int,
+  rpm: F64,
+  finding: Finding,
+  watched: Set<Text>,
+) -> Bool {
+  told.reading == number
+    and identical(told.rpm, rpm)
+    and identical(told.hz, finding.hz)
+    and identical(told.amplitude, finding.amplitude)
+    and told.ambiguous == (finding.explanations.size >= 2)
+    and identical(told.matches, finding.explanations.filter(one => watched.has(one.part)))
+    and identical(told.rivals, finding.explanations.filter(one => not watched.has(one.part)))
+}
+
+// The positions, in order, of the peaks that an engineer is owed a notice of.
+pub spec fn owed(report: Report, watched: Set<Text>) -> [Int] {
+  range_list(0, report.findings.size).filter(at => concerns(report.findings[at], watched))
+}
+
+// The two lemmas below say what `owed` and `tells` come to, in terms of the stand's own reading.
+
+// An engineer is owed exactly the peaks that fit their parts, in the stand's order.
+pub proof fn owed_peaks_fit(report: Report, measured: Reading, gearbox: Train, watched: Set<Text>) {
+  require is_judged(report, measured, gearbox)
+  claim owed(report, watched)
+    == range_list(0, measured.peaks.size).filter(at => fits_watched(measured, at, gearbox, watched))
+
+  prove every at in 0..measured.peaks.size {
+    concerns(report.findings[at], watched) == fits_watched(measured, at, gearbox, watched)
+  } by {
+    lists_each_cause(report, at, measured, gearbox)
+  }
+
+  filter_same(
+    range_list(0, measured.peaks.size),
+    at => concerns(report.findings[at], watched),
+    at => fits_watched(measured, at, gearbox, watched),
+  )
+}
+
+spec fn fits_watched(measured: Reading, at: Int, gearbox: Train, watched: Set<Text>) -> Bool {
+  measured.peaks.get(at) is some(peak)
+    and any name in watched { could_cause(name, peak, measured, gearbox) }
+}
+
+// A notice has the stand's own numbers, names every possible cause once and nothing else, and is
+// ambiguous exactly when two different parts could be the cause.
+pub proof fn notices_name_every_cause(
+  told: Notice,
+  report: Report,
+  at: Int,
+  measured: Reading,
+  gearbox: Train,
+  watched: Set<Text>,
+) {
+  require is_judged(report, measured, gearbox) and 0 <= at < measured.peaks.size
+  require tells(told, told.reading, report.rpm, report.findings[at], watched)
+
+  claim identical(told.rpm, measured.rpm.shown)
+    and identical(told.hz, measured.peaks[at].hz.shown)
+    and identical(told.amplitude, measured.peaks[at].amplitude)
+
+  claim every name: Text {
+    is_cause = could_cause(name, measured.peaks[at], measured, gearbox)
+    told.matches.count(one => one.part == name)
+        == (if is_cause and watched.has(name) { 1 } else { 0 })
+      and told.rivals.count(one => one.part == name)
+        == (if is_cause and not watched.has(name) { 1 } else { 0 })
+  }
+
+  claim every one in told.matches + told.rivals {
+    is_right(one, measured.peaks[at], measured, gearbox)
+  }
+
+  claim told.ambiguous == any a, _ in gearbox.parts {
+    any b, _ in gearbox.parts {
+      a != b
+        and could_cause(a, measured.peaks[at], measured, gearbox)
+        and could_cause(b, measured.peaks[at], measured, gearbox)
+    }
+  }
+
+  lists_each_cause(report, at, measured, gearbox)
+  found = report.findings[at].explanations
+  prove every name: Text {
+    told.matches.count(one => one.part == name)
+        == (if watched.has(name) { found.count(one => one.part == name) } else { 0 })
+      and told.rivals.count(one => one.part == name)
+        == (if watched.has(name) { 0 } else { found.count(one => one.part == name) })
+  } by {
+    splits_by_name(found, watched, name)
+  }
+
+  if found.size >= 2 {
+    prove found.count(one => one.part == found[0].part) == 1
+    prove found[0].part != found[1].part
+    prove gearbox.parts.has(found[0].part) and gearbox.parts.has(found[1].part)
+  } else {
+    prove every name: Text {
+      if could_cause(name, measured.peaks[at], measured, gearbox) {
+        found.size == 1 and found[0].part == name
+      }
+    }
+  }
+}
+
+proof fn splits_by_name(found: [Explanation], watched: Set<Text>, name: Text) {
+  claim found.filter(one => watched.has(one.part)).count(one => one.part == name)
+    == (if watched.has(name) { found.count(one => one.part == name) } else { 0 })
+  claim found.filter(one => not watched.has(one.part)).count(one => one.part == name)
+    == (if watched.has(name) { 0 } else { found.count(one => one.part == name) })
 }
