@@ -7,12 +7,29 @@ import ./reading { Report }
 // Twice the weight of the largest report, and thousands of ordinary ones.
 pub const default_capacity = 270_000
 
-pub shared port Published = Feed { append, drop_oldest, next_number, look_up }
+// It's written out, and not made from Feed's methods, so that callers can rely on its claim.
+pub port Published {
+  append(take report: Frozen<Report>) -> Int
+  drop_oldest() -> Bool
+  next_number() readonly -> Int
+  look_up(number: Int) readonly -> Lookup
+    claim if result is :dropped(oldest_kept) { number < oldest_kept }
+}
+
+pub shared type SharedFeed { pub feed: Feed }
+
+pub SharedFeed is Published {
+  fn append(edit self, take report: Frozen<Report>) -> Int { @feed.append(report) }
+  fn drop_oldest(edit self) -> Bool { @feed.drop_oldest() }
+  fn next_number(self) -> Int { @feed.next_number() }
+  fn look_up(self, number: Int) -> Lookup { @feed.look_up(number) }
+}
 
 type Entry { report: Frozen<Report>, weight: Size }
 
 pub type Feed { capacity: Size, entries: Deque<Entry>, oldest: Size, weight: Int }
   claim @oldest >= 1
+  claim every entry in @entries { entry.weight == items_in(entry.report.value) }
   claim @weight == @entries.map(entry => Int(entry.weight)).sum()
   // Its memory is bounded, however much is published and however slow the clients are.
   claim @weight <= @capacity or @entries.size == 1
@@ -20,6 +37,8 @@ pub type Feed { capacity: Size, entries: Deque<Entry>, oldest: Size, weight: Int
 pub type Lookup = kept(Frozen<Report>) | dropped(oldest_kept: Int) | not_yet
 
 pub fn Feed.new(capacity: Size) -> Feed {
+  claim result.next_number() == 1
+
   Feed { capacity, entries: Deque(), oldest: 1, weight: 0 }
 }
 
@@ -32,6 +51,12 @@ pub fn Feed.append(edit self, take report: Frozen<Report>) -> Int {
 
   // A number never comes to stand for another report.
   claim every number in @oldest..result { identical(@look_up(number), (old self).look_up(number)) }
+
+  // It drops no more than it has to: the newest report that it dropped wouldn't have fitted.
+  claim old @oldest <= @oldest <= result
+  claim if @oldest > old @oldest {
+    @weight + (old @entries)[@oldest - old @oldest - 1].weight > @capacity
+  }
 
   number = @next_number()
   weight = weigh(report.value)
@@ -60,13 +85,22 @@ pub fn Feed.drop_oldest(edit self) -> Bool {
 }
 
 pub fn Feed.look_up(self, number: Int) -> Lookup {
+  claim (result is :not_yet) == (number >= @next_number())
+  claim if result is :dropped(oldest_kept) { number < oldest_kept and oldest_kept == @oldest }
+
   if number < @oldest { return :dropped(@oldest) }
   entry = @entries.get(number - @oldest) else return :not_yet
   :kept(entry.report)
 }
 
+spec fn items_in(report: Report) -> Int {
+  1 + report.findings.size + report.findings.sum(finding => finding.explanations.size)
+}
+
 // Counts the report, its peaks and their explanations, which each take a similar amount of memory.
 fn weigh(report: Report) -> Size {
+  claim result == items_in(report)
+
   var weight: Size = 1
   for finding in report.findings {
     weight =

@@ -7,7 +7,7 @@ import net
 import settings
 import tasks
 import server/listener
-import ./feed { Feed, Published }
+import ./feed { Feed, Published, SharedFeed }
 import ./layout { Layout }
 import ./talk
 import ./train { Flaw, Train }
@@ -24,7 +24,7 @@ fn main() {
     fail settings.invalid("--train", "{flaw}")
   }
 
-  with Published = Feed(feed.default_capacity) {
+  with Published = SharedFeed { feed: Feed(feed.default_capacity) } {
     has_listened = listener.serve(
       address.host,
       address.port,

@@ -2,6 +2,7 @@
 import big { Nat }
 import decimal
 import json { Json }
+import server/listener
 import ./fraction { Fraction }
 import ./reading {
   Finding, Measurement, Peak, Reading, Report, could_cause, is_judged, lists_each_cause,
@@ -49,6 +50,15 @@ pub type Message =
 pub Message is Json { tag = :member("type") }
 
 pub fn Message.line(self) -> Text { json.encode(self) + "\n" }
+
+pub fn send(edit connection: listener.Connection, message: Message) {
+  claim before listener.Connection.send(_, bytes) { bytes == message.line().bytes }
+  claim if succeeds {
+    listener.Connection.send.calls.size == 1 and listener.Connection.send never failed
+  }
+
+  connection.send(message.line())
+}
 
 pub fn list_parts(gearbox: Train) -> Message {
   parts = gearbox.parts.map((name, part) => ListedPart {

@@ -64,7 +64,34 @@ pub spec fn tells(
 
 // The positions, in order, of the peaks that an engineer is owed a notice of.
 pub spec fn owed(report: Report, watched: Set<Text>) -> [Int] {
-  range_list(0, report.findings.size).filter(at => concerns(report.findings[at], watched))
+  owed_before(report.findings.size, report, watched)
+}
+
+pub spec fn owed_before(end: Int, report: Report, watched: Set<Text>) -> [Int] {
+  range_list(0, end).filter(at => is_owed(at, report, watched))
+}
+
+spec fn is_owed(at: Int, report: Report, watched: Set<Text>) -> Bool {
+  report.findings.get(at) is some(finding) and concerns(finding, watched)
+}
+
+// A peak that's owed comes just after those that are owed before it.
+pub proof fn owed_in_order(at: Int, report: Report, watched: Set<Text>) {
+  require 0 <= at < report.findings.size
+  claim if concerns(report.findings[at], watched) {
+    owed(report, watched).get(owed_before(at, report, watched).size) == at
+  }
+
+  prove range_list(0, report.findings.size)
+    == range_list(0, at) + range_list(at, report.findings.size)
+
+  filter_join(
+    range_list(0, at),
+    range_list(at, report.findings.size),
+    i => is_owed(i, report, watched),
+  )
+  prove range_list(at, report.findings.size) == [at] + range_list(at + 1, report.findings.size)
+  filter_join([at], range_list(at + 1, report.findings.size), i => is_owed(i, report, watched))
 }
 
 // The two lemmas below say what `owed` and `tells` come to, in terms of the stand's own reading.
@@ -76,14 +103,14 @@ pub proof fn owed_peaks_fit(report: Report, measured: Reading, gearbox: Train, w
     == range_list(0, measured.peaks.size).filter(at => fits_watched(measured, at, gearbox, watched))
 
   prove every at in 0..measured.peaks.size {
-    concerns(report.findings[at], watched) == fits_watched(measured, at, gearbox, watched)
+    is_owed(at, report, watched) == fits_watched(measured, at, gearbox, watched)
   } by {
     lists_each_cause(report, at, measured, gearbox)
   }
 
   filter_same(
     range_list(0, measured.peaks.size),
-    at => concerns(report.findings[at], watched),
+    at => is_owed(at, report, watched),
     at => fits_watched(measured, at, gearbox, watched),
   )
 }

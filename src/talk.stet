@@ -35,7 +35,7 @@ pub fn handle_connection(edit connection: listener.Connection, gearbox: Train) {
       Message.error(refusal)
     }
 
-    connection.send(reply.line())
+    protocol.send(edit connection, reply)
     if reply is :error(refusal) and refusal.code.ends_connection { return }
 
     // An engineer may only listen, and a stand is quiet between runs. TCP keepalive drops the dead.
