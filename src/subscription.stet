@@ -5,13 +5,18 @@ import ./protocol { Gap, Message, Refusal, WatchList }
 import ./routing { owed, tells }
 import ./train { Train }
 
-// Call `catch_up` just before changing what's watched, so that the change only applies to readings
-// that come after it.
+// `catch_up` has to come just before a change to what's watched, so that the change only applies to
+// readings that come after it. talk.stet claims that it does.
 pub type Subscription { watched: Set<Text> = Set(), next_reading: Int = 1 }
 
-pub fn Subscription.new() -> Subscription { Subscription {} }
+pub fn Subscription.new() -> Subscription {
+  claim result.watched.is_empty()
+
+  Subscription {}
+}
 
 pub fn Subscription.watch(edit self, parts: [Text], gearbox: Train) fails Refusal {
+  claim @next_reading == old @next_reading
   claim fails == parts.any(part => not gearbox.parts.has(part))
   claim every part: Text {
     @watched.has(part) == ((old @watched).has(part) or (succeeds and parts.has(part)))
@@ -22,6 +27,7 @@ pub fn Subscription.watch(edit self, parts: [Text], gearbox: Train) fails Refusa
 }
 
 pub fn Subscription.unwatch(edit self, parts: [Text], gearbox: Train) fails Refusal {
+  claim @next_reading == old @next_reading
   claim fails == parts.any(part => not gearbox.parts.has(part))
   claim every part: Text {
     @watched.has(part) == ((old @watched).has(part) and not (succeeds and parts.has(part)))

@@ -1,12 +1,13 @@
 // Handles one connection: it reads each line, runs its command, and sends the reply. Between
 // lines, it sends the peaks that the client watches.
+import cost
 import net
 import tasks
 import server/config
 import server/listener
 import ./feed { Published }
-import ./protocol { Command, Message, Refusal, max_line_size }
-import ./reading { Reading }
+import ./protocol { Command, Message, Refusal, is_receipt, max_line_size }
+import ./reading { Reading, is_judged }
 import ./subscription { Subscription }
 import ./train { Train }
 
@@ -23,6 +24,25 @@ pub const options: listener.Options = listener.Options {
 const report_added = tasks.Notify.new()
 
 pub fn handle_connection(edit connection: listener.Connection, gearbox: Train) {
+  // The readings that came before a command are delivered before it runs. So a `watch` brings no
+  // earlier reading, and an `unwatch` loses none.
+  claim before run_command(_, _, _) {
+    after listener.Connection.read_line_or(_, _, _, _) returned _ {
+      Subscription.catch_up returned _
+    }
+  }
+
+  claim never uses Subscription.watch except [run_command]
+  claim never uses Subscription.unwatch except [run_command]
+
+  // A failed delivery ends the connection, so nothing is sent twice or lost without a sign.
+  claim before protocol.send(_, _) { protocol.send never failed }
+  claim never uses listener.Connection.send except [protocol.send]
+
+  // Only `publish` changes the feed.
+  claim never uses Published.append except [publish]
+  claim never uses Published.drop_oldest except [publish]
+
   var subscription = Subscription()
   loop {
     connection.mark_idle()  // A shutdown doesn't wait for a connection that is between requests.
@@ -59,6 +79,20 @@ fn run_command(command: Command, edit subscription: Subscription, gearbox: Train
 }
 
 fn publish(measured: Reading, gearbox: Train) -> Message {
+  // The reading goes into the feed once, judged by its own speed, or not at all if it's refused.
+  claim before Published.append(report) {
+    is_judged(report.value, measured, gearbox) and not Published.append called
+  }
+
+  claim if fails { Published.append never called }
+  claim if succeeds {
+    any Published.append(report) returned number { is_receipt(result, number, report.value) }
+  }
+
+  // It never waits for an engineer, or for anything else.
+  claim never uses network
+  claim cost.wait_time() <= 0s
+
   // Old readings are only kept for slow engineers, so they give way to the stand. That may not be
   // enough, since each stalled client can also hold on to one report that has left the feed.
   while not config.has_memory_for_growth(memory_to_publish) {
