@@ -85,13 +85,7 @@ pub proof fn owed_in_order(at: Int, report: Report, watched: Set<Text>) {
   prove range_list(0, report.findings.size)
     == range_list(0, at) + range_list(at, report.findings.size)
 
-  filter_join(
-    range_list(0, at),
-    range_list(at, report.findings.size),
-    i => is_owed(i, report, watched),
-  )
   prove range_list(at, report.findings.size) == [at] + range_list(at + 1, report.findings.size)
-  filter_join([at], range_list(at + 1, report.findings.size), i => is_owed(i, report, watched))
 }
 
 // The two lemmas below say what `owed` and `tells` come to, in terms of the stand's own reading.
@@ -107,12 +101,6 @@ pub proof fn owed_peaks_fit(report: Report, measured: Reading, gearbox: Train, w
   } by {
     lists_each_cause(report, at, measured, gearbox)
   }
-
-  filter_same(
-    range_list(0, measured.peaks.size),
-    at => is_owed(at, report, watched),
-    at => fits_watched(measured, at, gearbox, watched),
-  )
 }
 
 spec fn fits_watched(measured: Reading, at: Int, gearbox: Train, watched: Set<Text>) -> Bool {

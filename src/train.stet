@@ -76,8 +76,6 @@ pub fn Train.new(layout: Layout) -> Train fails Flaw {
   var parts = shaft_parts(layout)
   for at, gear in layout.gears {
     invariant every done in layout.gears[..at] { turns_with_shaft(parts, done) }
-    invariant all_turn(parts)
-    invariant every i in 0..at { not names_gear(layout.gears[..i], layout.gears[i].name) }
     invariant every name: Text {
       has_part(parts, name, :shaft) == names_shaft(layout, name)
         and has_part(parts, name, :gear) == names_gear(layout.gears[..at], name)
@@ -153,9 +151,6 @@ fn shaft_parts(layout: Layout) -> Map<Text, Part> fails Flaw {
   var shafts = Map<Text, Part>(), to_follow: List<Text> = [layout.input_shaft]
   shafts[layout.input_shaft] = Part { kind: :shaft, order: Fraction(1) }
   while to_follow.pop() is some(shaft) {
-    invariant turns_once(shafts, layout.input_shaft)
-    invariant all_turn(shafts) and are_shafts(shafts, layout)
-
     for (a, b) in meshes {
       invariant turns_once(shafts, layout.input_shaft)
       invariant all_turn(shafts) and are_shafts(shafts, layout)
