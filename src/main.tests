@@ -287,6 +287,9 @@ test "an engineer who stops reading holds nobody up, and is told exactly what wa
 
     // The feed has room for 263 heavy readings, whose weight is 1,024.
     expect next == 701 and 0 < missed <= 700 - 263
+
+    // Someone who only joins now has missed nothing.
+    expect outline(send("late", "watch wheel\n")) == ["watching"]
   })
 }
 

@@ -71,7 +71,8 @@ pub fn Subscription.catch_up(edit self, edit connection: listener.Connection) {
 
   claim never uses protocol.send except [deliver]
 
-  // It gets to the end, and only jumps there if nothing is watched.
+  // It gets to the end, and only jumps there if nothing is watched. The end never really moves
+  // back, as Feed's claims show, but a proof doesn't know that of a port's answers.
   claim if succeeds {
     last Published.next_number returned end and (@next_reading == end or end < old @next_reading)
   }
