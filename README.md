@@ -57,19 +57,30 @@ An `error` has a `code` and a `message`. The connection stays open after `bad_ar
 
 ## What's proved and what's tested
 
-Proved, for every input:
+### Proved
 
-- In any train that's accepted, the input shaft's order is 1, and each gear's is exactly its teeth times its shaft's.
-- A part is named for a peak, once, exactly when the peak is within the tolerance of one of its multiples at the speed in the same reading. The multiple that's named is one that fits. No part is named for a peak at 0 Hz, or at a standstill.
-- A judged peak makes a message for an engineer exactly when it fits a watched part. That message names every part that fits, as a match or a rival, and is marked as ambiguous exactly when there are two or more.
-- `watch` and `unwatch` change just the parts that they name, or nothing if one is unknown.
-- Readings are numbered consecutively, and a number never comes to stand for another reading.
+These hold for every input. A proof about a result covers the calls that return, and doesn't rule out a panic.
 
-Checked each time that the broker starts: gears in mesh have exactly the same order. It's proved that no train is accepted without that.
+- **The train.** In any train that's accepted, the parts are just the file's shafts and gears, each of the right kind, and no order is 0. The input shaft's order is 1, and each gear's is exactly its teeth times its shaft's.
+- **Matching.** A part is named for a peak, once, exactly when the peak is within the tolerance of one of its multiples at the speed in the same reading. Of the multiples that fit, the nearest is named, or the lower one in a tie. No part is named for a peak at 0 Hz, or at a standstill.
+- **Publishing.** A reading goes into the feed once, or not at all if it's refused. The stand's receipt has its number, and exactly the peaks that fit no part, in order. Publishing never waits, for an engineer or for anything else.
+- **The feed.** Readings are numbered consecutively from 1, and a number never comes to stand for another reading. The feed stays within its 270,000 items, and adding a reading drops no more than it has to for that.
+- **One reading's messages.** An engineer is sent exactly the peaks that fit their parts, once each and in the stand's order, with the stand's speed, frequency and amplitude. Each message names every part that fits, as a match if it's watched and as a rival if it isn't. It's marked as ambiguous exactly when there are two or more.
+- **From one reading to the next.** While a connection watches anything, it goes through the readings in order, and neither skips nor repeats one. Each is delivered, or is inside a `missed` message because it has left the feed. After a send fails, no other peak or reply is sent.
+- **Watching.** `watch` and `unwatch` change just the parts that they name, or nothing if one is unknown. The readings that came before a command are dealt with before it runs, so a `watch` brings no earlier reading and an `unwatch` loses none.
 
-Only tested:
+The proofs begin with a file or a command that has been parsed, and end where a message is encoded and handed to the connection. Those about delivery are in pieces: `publish`, the feed, `catch_up` and `deliver`, and the lemmas in src/routing.stet that tie a message to the stand's reading. The code that joins the pieces is only tested. That's `SharedFeed`, `run_command`, and each connection's keeping of one subscription.
+
+### Checked as it runs
+
+Each time that the broker starts, it checks that gears in mesh have exactly the same order. It's proved that no train is accepted without that.
+
+### Only tested
 
 - Reading the file, commands and numbers, writing the JSON, and the value of `predicted_hz`.
-- That a sound train is accepted, and that ratios are listed in their lowest terms.
-- Delivery: each message is sent once and in order, with several stands at once, and a stalled engineer holds nobody up and is told what was missed.
-- The largest sizes, 100 engineers at once, and a shortage of memory, on the built program (test/load.py). The largest reading on the largest train holds up the broker for about 0.15 s.
+- That a sound train is accepted, that one with an undriven shaft, a gear in no mesh or a mesh on one shaft is refused, and that ratios are listed in their lowest terms. Small trains of any shape are compared with a plain model.
+- That messages do arrive: engineers are woken by a new reading, several stands can publish at once, and a stalled engineer holds nobody up. Generated sessions on the whole broker are compared with a plain model.
+- The minute of silence, the minute without reading, the longest line and a shutdown.
+- On the built program (test/load.py): the largest sizes, 100 engineers at once, `server_full`, and a shortage of memory. The largest reading on the longest train holds up the broker for about 0.15 s.
+
+A stalled engineer can affect the stand in one way. Until they're disconnected, each holds one reading in memory, which is about 12 MB for the largest reading on the longest train. If that uses up the broker's memory, new readings are refused with `out_of_memory`.
