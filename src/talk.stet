@@ -1,6 +1,5 @@
 // Handles one connection: it reads each line, runs its command, and sends the reply. Between
 // lines, it sends the peaks that the client watches.
-import cost
 import net
 import tasks
 import server/config
@@ -89,9 +88,10 @@ fn publish(measured: Reading, gearbox: Train) -> Message {
     any Published.append(report) returned number { is_receipt(result, number, report.value) }
   }
 
-  // It never waits for an engineer, or for anything else.
+  // It has no way to wait for an engineer: it can't reach a socket, sleep or wait for a task.
   claim never uses network
-  claim cost.wait_time() <= 0s
+  claim never uses Timer
+  claim never uses tasks except [config.has_memory_for_growth, wake_engineers]
 
   // Old readings are only kept for slow engineers, so they give way to the stand. That may not be
   // enough, since each stalled client can also hold on to one report that has left the feed.
@@ -103,9 +103,11 @@ fn publish(measured: Reading, gearbox: Train) -> Message {
 
   report = Frozen.of(reading.judge(measured, gearbox))
   number = Published.append(report)
-  report_added.wake_all()
+  wake_engineers()
   protocol.receipt(number, report.value)
 }
+
+fn wake_engineers() { report_added.wake_all() }
 
 // The listener calls this whenever a connection ends, unless handle_connection returned normally.
 pub fn send_goodbye(socket: net.Conn, reason: listener.EndReason) {
