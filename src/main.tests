@@ -1,6 +1,7 @@
 // These tests run the real main on a simulated network and clock, so a wait takes no time and a
 // race can be repeated.
 import json
+import runtime
 import tasks
 import server/scenarios { checkpoint, close, run_command, send_sigterm, wait, write_bytes }
 import ./gearboxes { two_stage_json }
@@ -98,6 +99,18 @@ test "the stand is told which peaks fit no part, and may carry on after a bad re
       == `{"type":"error","code":"bad_arguments","message":"NaN isn't HZ or HZ:AMPLITUDE"}` + "\n"
     expect send("stand", "peaks 1800 690:0.8 500.5 30\n")
       == `{"type":"published","reading":1,"unexplained":[500.5]}` + "\n"
+  })
+}
+
+test "a reading that there's no memory for is refused, and may be sent again" with scenarios {
+  with_broker(() => {
+    watch("ann", "wheel")
+    publish("1800 690")
+    runtime.simulate_memory_shortage(true)
+    expect send("stand", "peaks 1800 1380\n").starts_with(`{"type":"error","code":"out_of_memory",`)
+    runtime.simulate_memory_shortage(false)
+    publish("1800 1380")
+    expect outline(receive("ann")) == ["#1 690", "#2 1380"]
   })
 }
 

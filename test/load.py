@@ -167,19 +167,17 @@ def resend_until_published(stand, reading):
     return reply["reading"]
 
 
-def check_short_of_memory():
-    with broker("short of memory", LONGEST, 1_000_000, 99, STET_MEMORY="200M"):
+def check_stalled_on_different_readings():
+    # These readings together are more than twice the memory.
+    with broker("engineers who each stall on another reading", LONGEST, 1_000_000, 99, STET_MEMORY="200M"):
         stand, stalled = Client(), []
-        reading = "peaks 60" + " 1e6" * 256
-        while (reply := stand.ask(reading))["type"] == "published":
-            stalled.append(watcher(name("shaft", 0)))  # It holds on to the next reading's report.
-            assert len(stalled) < 40
-        assert reply["code"] == "out_of_memory"
+        for n in range(1, 41):
+            stalled.append(watcher(name("shaft", 0)))
+            reply = stand.ask("peaks 60" + " 1e6" * 256)
+            assert reply == {"type": "published", "reading": n, "unexplained": []}, (n, reply)
 
-        published = len(stalled)
         for client in stalled:
             client.close()
-        assert resend_until_published(stand, reading) == published + 1
 
 
 def check_feed_larger_than_memory():
@@ -238,7 +236,7 @@ check_against_fractions()
 check_largest("the longest train", LONGEST)
 check_largest("the train with the most parts", MOST_PARTS)
 check_unwatch_while_behind()
-check_short_of_memory()
+check_stalled_on_different_readings()
 check_feed_larger_than_memory()
 check_full()
 check_many_clients()
