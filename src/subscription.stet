@@ -98,6 +98,12 @@ fn deliver(edit connection: listener.Connection, number: Int, end: Int, watched:
   proved require number < end
   claim before Published.look_up(asked) { asked == number and not Published.look_up called }
 
+  // A send can wait for as long as the client likes. Nothing is sent from a report that was kept
+  // through such a wait, so a slow client can't keep one in memory after it has left the feed.
+  claim before protocol.send(_, _) {
+    after protocol.send returned _ { Published.look_up called }
+  }
+
   // Each message is the next one that's due, and none is left out.
   claim before protocol.send(_, message) {
     last Published.look_up returned found
