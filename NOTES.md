@@ -6,7 +6,7 @@
 - **What kind of tolerance is meant?** Here it's a percentage of the predicted frequency, set in the gear train's file, and its edges count as inside.
 - **Are there planetary stages?** Here every shaft's axis is fixed. A stage with a turning carrier can't be described.
 - **Who may publish or subscribe?** The spec has no sign-in, so anyone who can reach the port may do both.
-- **When memory runs out, should stalled engineers be disconnected at once?** Here they keep their minute, and each holds one reading in memory until then. So with very large readings and little memory, enough of them get the stand refused with `out_of_memory`, which falls short of rule 6.
+- **May an engineer who is far behind get only part of a reading?** Here they may, and then `missed` includes that reading. Keeping it whole for them would take up to 14 MB for each stalled engineer, at the stand's expense.
 
 ## Rules that must always hold
 1. Ratios are never rounded, however many stages the gearbox has. Gears in mesh have exactly the same tooth meeting rate.

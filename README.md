@@ -51,7 +51,7 @@ A line has up to 32 KB, and a reading up to 256 peaks. A number, such as `574.25
 Between replies, a connection that watches parts also gets:
 
 - `peak`, once for each peak that fits any of them. `matches` has the watched parts that fit, and `rivals` has all the others. `ambiguous` is true if there's more than one part in all.
-- `missed`, with a `first_reading` and a `last_reading`, if it fell so far behind that those readings are gone. The broker keeps the latest 270,000 items, counting each reading, peak and explanation as one, or fewer if memory is short. A client that reads nothing for a minute while output is waiting is disconnected.
+- `missed`, with a `first_reading` and a `last_reading`, if it fell so far behind that those readings are gone. The first of them may have been sent in part. The broker keeps the latest 270,000 items, counting each reading, peak and explanation as one, or fewer if memory is short. A client that reads nothing for a minute while output is waiting is disconnected.
 
 An `error` has a `code` and a `message`. The connection stays open after `bad_arguments`, `unknown_part` and `out_of_memory`, and is closed after `unknown_command`, `line_too_long` and `server_full`.
 
@@ -65,8 +65,8 @@ These hold for every input. A proof about a result covers the calls that return,
 - **Matching.** A part is named for a peak, once, exactly when the peak is within the tolerance of one of its multiples at the speed in the same reading. Of the multiples that fit, the nearest is named, or the lower one in a tie. No part is named for a peak at 0 Hz, or at a standstill.
 - **Publishing.** A reading goes into the feed once, or not at all if it's refused. The stand's receipt has its number, and exactly the peaks that fit no part, in order. Publishing never touches a connection, sleeps or waits for another task. It only asks how much memory is left, and wakes the engineers.
 - **The feed.** Readings are numbered consecutively from 1, and a number never comes to stand for another reading. The feed stays within its capacity unless it holds just one reading, and adding a reading drops no more than it has to for that.
-- **One reading's messages.** An engineer is sent exactly the peaks that fit their parts, once each and in the stand's order, with the stand's speed, frequency and amplitude. Each message names every part that fits, as a match if it's watched and as a rival if it isn't. It's marked as ambiguous exactly when there are two or more.
-- **From one reading to the next.** While a connection watches anything, it goes through the readings in order, and neither skips nor repeats one. Each is delivered, or is inside a `missed` message because it has left the feed. After a send fails, no other peak or reply is sent.
+- **One reading's messages.** While a reading is in the feed, an engineer is sent exactly the peaks that fit their parts, once each and in the stand's order, with the stand's speed, frequency and amplitude. Each message names every part that fits, as a match if it's watched and as a rival if it isn't. It's marked as ambiguous exactly when there are two or more.
+- **From one peak to the next.** While a connection watches anything, it goes through the peaks in order, and neither skips nor repeats one. Each that it's owed is sent, or its reading has left the feed and is inside a `missed` message. A connection only looks at a reading in a step that can't wait, and keeps just one message from it. After a send fails, no other peak or reply is sent.
 - **Watching.** `watch` and `unwatch` change just the parts that they name, or nothing if one is unknown. The readings that came before a command are dealt with before it runs, so a `watch` brings no earlier reading and an `unwatch` loses none.
 
 The proofs begin with a file or a command that has been parsed, and end where a message is encoded and handed to the connection. Those about delivery are in pieces: `publish`, the feed, `catch_up` and `deliver`, and the lemmas in src/routing.stet that tie a message to the stand's reading. The code that joins the pieces is only tested. That's `SharedFeed`, `run_command`, and each connection's keeping of one subscription.
@@ -81,6 +81,4 @@ Each time that the broker starts, it checks that gears in mesh have exactly the 
 - That a sound train is accepted, that one with an undriven shaft, a gear in no mesh or a mesh on one shaft is refused, and that ratios are listed in their lowest terms. Small trains of any shape are compared with a plain model.
 - That messages do arrive: engineers are woken by a new reading, several stands can publish at once, and a stalled engineer holds nobody up. Generated sessions on the whole broker are compared with a plain model.
 - The minute of silence, the minute without reading, the longest line and a shutdown.
-- On the built program (test/load.py): the largest sizes, 100 engineers at once, `server_full`, and a shortage of memory. The largest reading on the longest train holds up the broker for about 0.15 s.
-
-A stalled engineer can affect the stand in one way. Until they're disconnected, each holds one reading in memory, which is about 12 MB for the largest reading on the longest train. If that uses up the broker's memory, new readings are refused with `out_of_memory`.
+- On the built program (test/load.py): the largest sizes, 100 engineers at once, `server_full`, a shortage of memory, and engineers who each stall on another reading. The largest reading on the longest train holds up the broker for about 0.15 s.

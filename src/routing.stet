@@ -62,45 +62,49 @@ pub spec fn tells(
     and identical(told.rivals, finding.explanations.filter(one => not watched.has(one.part)))
 }
 
-// The positions, in order, of the peaks that an engineer is owed a notice of.
-pub spec fn owed(report: Report, watched: Set<Text>) -> [Int] {
-  owed_before(report.findings.size, report, watched)
+// Returns the position of the first peak, from `from` on, that an engineer is owed a notice of.
+pub fn first_owed(from: Size, report: Report, watched: Set<Text>) -> Size? {
+  claim if result is some(at) {
+    is_first_owed(at, from, report, watched)
+  } else {
+    owes_none(from, report, watched)
+  }
+
+  for at in from..report.findings.size {
+    if report.findings[at].explanations.any(one => watched.has(one.part)) { return at }
+  }
+
+  none
 }
 
-pub spec fn owed_before(end: Int, report: Report, watched: Set<Text>) -> [Int] {
-  range_list(0, end).filter(at => is_owed(at, report, watched))
-}
-
-spec fn is_owed(at: Int, report: Report, watched: Set<Text>) -> Bool {
+pub spec fn is_owed(at: Int, report: Report, watched: Set<Text>) -> Bool {
   report.findings.get(at) is some(finding) and concerns(finding, watched)
 }
 
-// A peak that's owed comes just after those that are owed before it.
-pub proof fn owed_in_order(at: Int, report: Report, watched: Set<Text>) {
-  require 0 <= at < report.findings.size
-  claim if concerns(report.findings[at], watched) {
-    owed(report, watched).get(owed_before(at, report, watched).size) == at
-  }
-
-  prove range_list(0, report.findings.size)
-    == range_list(0, at) + range_list(at, report.findings.size)
-
-  prove range_list(at, report.findings.size) == [at] + range_list(at + 1, report.findings.size)
+pub spec fn is_first_owed(at: Int, from: Int, report: Report, watched: Set<Text>) -> Bool {
+  from <= at
+    and is_owed(at, report, watched)
+    and every earlier in from..at { not is_owed(earlier, report, watched) }
 }
 
-// The two lemmas below say what `owed` and `tells` come to, in terms of the stand's own reading.
+pub spec fn owes_none(from: Int, report: Report, watched: Set<Text>) -> Bool {
+  every at in from..report.findings.size { not is_owed(at, report, watched) }
+}
 
-// An engineer is owed exactly the peaks that fit their parts, in the stand's order.
-pub proof fn owed_peaks_fit(report: Report, measured: Reading, gearbox: Train, watched: Set<Text>) {
+// The two lemmas below say what `is_owed` and `tells` come to, in terms of the stand's own reading.
+
+// An engineer is owed exactly the peaks that fit their parts, at their places in the stand's order.
+pub proof fn owed_peaks_fit(
+  at: Int,
+  report: Report,
+  measured: Reading,
+  gearbox: Train,
+  watched: Set<Text>,
+) {
   require is_judged(report, measured, gearbox)
-  claim owed(report, watched)
-    == range_list(0, measured.peaks.size).filter(at => fits_watched(measured, at, gearbox, watched))
+  claim is_owed(at, report, watched) == fits_watched(measured, at, gearbox, watched)
 
-  prove every at in 0..measured.peaks.size {
-    is_owed(at, report, watched) == fits_watched(measured, at, gearbox, watched)
-  } by {
-    lists_each_cause(report, at, measured, gearbox)
-  }
+  if 0 <= at < measured.peaks.size { lists_each_cause(report, at, measured, gearbox) }
 }
 
 spec fn fits_watched(measured: Reading, at: Int, gearbox: Train, watched: Set<Text>) -> Bool {

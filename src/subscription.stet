@@ -2,7 +2,7 @@
 import server/listener
 import ./feed { Lookup, Published }
 import ./protocol { Gap, Message, Refusal, WatchList }
-import ./routing { owed, tells }
+import ./routing { is_first_owed, is_owed, owes_none, tells }
 import ./train { Train }
 
 // `catch_up` has to come just before a change to what's watched, so that the change only applies to
@@ -60,13 +60,17 @@ pub fn Subscription.catch_up(edit self, edit connection: listener.Connection) {
   claim identical(@watched, old @watched)
   claim Published.next_number.calls.size <= 1
 
-  // It carries on from where it stopped, and neither skips a reading nor goes back to one.
-  claim before deliver(_, number, end, watched) {
+  // It carries on from where it stopped, and neither skips a peak nor goes back to one.
+  claim before deliver(_, from, end, watched) {
     last Published.next_number returned end
-      and number < end
+      and from.reading < end
       and identical(watched, old @watched)
       and not watched.is_empty()
-      and if deliver called { last deliver returned number } else { number == old @next_reading }
+      and if deliver called {
+        last deliver returned from
+      } else {
+        from == start_of(old @next_reading)
+      }
   }
 
   claim never uses protocol.send except [deliver]
@@ -79,7 +83,7 @@ pub fn Subscription.catch_up(edit self, edit connection: listener.Connection) {
 
   claim if succeeds and not @watched.is_empty() {
     if deliver called {
-      last deliver returned next and next == @next_reading
+      last deliver returned next and next == start_of(@next_reading)
     } else {
       @next_reading == old @next_reading
     }
@@ -87,82 +91,133 @@ pub fn Subscription.catch_up(edit self, edit connection: listener.Connection) {
 
   end = Published.next_number()
   if @watched.is_empty() { @next_reading = end }
-  while @next_reading < end {
-    @next_reading = deliver(edit connection, @next_reading, end, @watched)
-  }
+  var position = start_of(@next_reading)
+  while position.reading < end { position = deliver(edit connection, position, end, @watched) }
+  @next_reading = position.reading
 }
 
-// Sends the watched peaks of one reading, or else says which readings before `end` are gone,
-// starting with that one. Returns the number of the next reading to deliver.
-fn deliver(edit connection: listener.Connection, number: Int, end: Int, watched: Set<Text>) -> Int {
-  proved require number < end
-  claim before Published.look_up(asked) { asked == number and not Published.look_up called }
+// A reading's number, and how many of its peaks have been dealt with.
+type Position { reading: Int, peak: Size }
 
-  // A send can wait for as long as the client likes. Nothing is sent from a report that was kept
-  // through such a wait, so a slow client can't keep one in memory after it has left the feed.
-  claim before protocol.send(_, _) {
-    after protocol.send returned _ { Published.look_up called }
-  }
+fn start_of(reading: Int) -> Position { Position { reading, peak: 0 } }
 
-  // Each message is the next one that's due, and none is left out.
+// The message that's due at a position, if there is one, and where to carry on after it.
+type Step { message: Message?, next: Position }
+
+// Sends the message that's due at `from`, if there is one, and returns where to carry on.
+fn deliver(
+  edit connection: listener.Connection,
+  from: Position,
+  end: Int,
+  watched: Set<Text>,
+) -> Position {
+  proved require from.reading < end
+  claim before Published.look_up(asked) { asked == from.reading and not Published.look_up called }
+
+  // A send can wait for as long as the client likes. Only `next_step` sees a report, and it can't
+  // wait, so a slow client can't keep one in memory after it has left the feed.
+  claim never uses Published.look_up except [next_step]
+
+  // It sends the message that's due, once, and no other.
   claim before protocol.send(_, message) {
     last Published.look_up returned found
-      and is_due(message, protocol.send.calls.size, found, number, end, watched)
+      and is_due(message, found, from, end, watched)
+      and not protocol.send called
   }
 
   claim if succeeds {
     protocol.send never failed
       and last Published.look_up returned found
-      and protocol.send.calls.size == count_due(found, watched)
-      and result
-        == (if found is :dropped(oldest_kept) { min(oldest_kept, end) } else { number + 1 })
+      and (protocol.send called) == has_message(found, from, watched)
+      and follows(result, found, from, end, watched)
   }
 
-  claim if succeeds { number < result <= end }
+  claim if succeeds { result.reading < end or result == start_of(end) }
 
+  step = next_step(from, end, watched)
+  if step.message is some(message) { protocol.send(edit connection, message) }
+  step.next
+}
+
+fn next_step(from: Position, end: Int, watched: Set<Text>) -> Step uses Published {
+  proved require from.reading < end
+  claim before Published.look_up(asked) { asked == from.reading and not Published.look_up called }
+  claim last Published.look_up returned found
+    and (result.message is not none) == has_message(found, from, watched)
+    and (if result.message is some(message) { is_due(message, found, from, end, watched) })
+    and follows(result.next, found, from, end, watched)
+  claim result.next.reading < end or result.next == start_of(end)
+
+  number = from.reading
   match Published.look_up(number) {
     :kept(report) => {
-      for at, finding in report.findings {
-        invariant protocol.send.calls.size == routing.owed_before(at, report.value, watched).size
+      at = routing.first_owed(from.peak, report.value, watched)
+        else return Step { message: none, next: start_of(number + 1) }
+      notice = routing.notice(number, report.rpm, report.findings[at], watched)
+        else panic("a peak that's owed fits a watched part")
 
-        proof routing.owed_in_order(at, report.value, watched)
-        notice = routing.notice(number, report.rpm, finding, watched) else continue
-        protocol.send(edit connection, :peak(notice))
+      // Looking ahead means that a reading that was sent in full is never reported as missed.
+      next = match routing.first_owed(at + 1, report.value, watched) {
+        some(peak) => Position { reading: number, peak }
+        none => start_of(number + 1)
       }
 
-      number + 1
+      Step { message: :peak(notice), next }
     }
     :dropped(oldest_kept) => {
       gap = Gap { first_reading: number, last_reading: min(oldest_kept, end) - 1 }
-      protocol.send(edit connection, :missed(gap))
-      gap.last_reading + 1
+      Step { message: :missed(gap), next: start_of(gap.last_reading + 1) }
     }
     :not_yet => panic("every reading before the end has been published")
   }
 }
 
-spec fn count_due(found: Lookup, watched: Set<Text>) -> Int {
-  if found is :kept(report) { owed(report.value, watched).size } else { 1 }
+spec fn has_message(found: Lookup, from: Position, watched: Set<Text>) -> Bool {
+  if found is :kept(report) { not owes_none(from.peak, report.value, watched) } else { true }
 }
 
-// Whether `message` is the one that follows the first `sent` for this reading.
+// Whether `message` tells of the first peak that's owed from `from` on, or of the readings before
+// `end` that are gone.
 spec fn is_due(
   message: Message,
-  sent: Int,
   found: Lookup,
-  number: Int,
+  from: Position,
   end: Int,
   watched: Set<Text>,
 ) -> Bool {
   match found {
-    :kept(report) => message is :peak(told)
-      and owed(report.value, watched).get(sent) is some(at)
-      and report.findings.get(at) is some(finding)
-      and tells(told, number, report.rpm, finding, watched)
+    :kept(report) => message is :peak(told) and any at, finding in report.findings {
+      is_first_owed(at, from.peak, report.value, watched)
+        and tells(told, from.reading, report.rpm, finding, watched)
+    }
     :dropped(oldest_kept) => message is :missed(gap)
-      and sent == 0
-      and gap.first_reading == number
+      and gap.first_reading == from.reading
       and gap.last_reading + 1 == min(oldest_kept, end)
+    :not_yet => false
+  }
+}
+
+// Whether `next` is the second peak that's owed from `from` on, or else the start of the next
+// reading that hasn't been dealt with.
+spec fn follows(
+  next: Position,
+  found: Lookup,
+  from: Position,
+  end: Int,
+  watched: Set<Text>,
+) -> Bool {
+  match found {
+    :kept(report) => if next.reading == from.reading {
+      any at in 0..report.findings.size {
+        is_first_owed(at, from.peak, report.value, watched)
+          and is_first_owed(next.peak, at + 1, report.value, watched)
+      }
+    } else {
+      next == start_of(from.reading + 1) and every at in from.peak..report.findings.size {
+        if is_owed(at, report.value, watched) { owes_none(at + 1, report.value, watched) }
+      }
+    }
+    :dropped(oldest_kept) => next == start_of(min(oldest_kept, end))
     :not_yet => false
   }
 }

@@ -93,8 +93,7 @@ fn publish(measured: Reading, gearbox: Train) -> Message {
   claim never uses Timer
   claim never uses tasks except [config.has_memory_for_growth, wake_engineers]
 
-  // Old readings are only kept for slow engineers, so they give way to the stand. That may not be
-  // enough, since each stalled client can also hold on to one report that has left the feed.
+  // Old readings are only kept for slow engineers, so they give way to the stand.
   while not config.has_memory_for_growth(memory_to_publish) {
     if not Published.drop_oldest() {
       fail Refusal { code: :out_of_memory, message: "the reading wasn't published" }

@@ -149,13 +149,17 @@ def check_unwatch_while_behind():
 
         publish(1)
         expect_peaks(1, 1)
-        publish(2, 3)
+        publish(2)
+        assert stand.ask("peaks 60 1e6")["reading"] == 3
         engineer.socket.sendall(f"unwatch {name('shaft', 0)}\n".encode())
         expect_peaks(1, 255)
         expect_peaks(2, 1)  # The broker has now read the unwatch, and first owes readings 2 and 3.
         publish(4, 5, 6)
-        expect_peaks(2, 255)
-        assert engineer.receive() == {"type": "missed", "first_reading": 3, "last_reading": 3}
+        sent = 1
+        while (message := engineer.receive())["type"] == "peak":  # what the connection held
+            assert message["reading"] == 2
+            sent += 1
+        assert sent < 256 and message == {"type": "missed", "first_reading": 2, "last_reading": 3}
         assert engineer.receive() == {"type": "watching", "parts": []}
 
 
