@@ -16,8 +16,13 @@ PORT = int(os.environ["PORT"])
 
 
 class Client:
-    def __init__(self):
-        self.socket = socket.create_connection(("127.0.0.1", PORT), timeout=120)
+    def __init__(self, is_narrow=False):
+        self.socket = socket.socket()
+        if is_narrow:  # The system holds little for it, so the broker's sends soon have to wait.
+            self.socket.setsockopt(socket.SOL_SOCKET, socket.SO_RCVBUF, 4096)
+            self.socket.setsockopt(socket.IPPROTO_TCP, socket.TCP_MAXSEG, 536)
+        self.socket.settimeout(120)
+        self.socket.connect(("127.0.0.1", PORT))
         self.lines = self.socket.makefile("rb")
 
     def receive(self):
@@ -184,6 +189,24 @@ def check_stalled_on_different_readings():
             client.close()
 
 
+def check_stalled_crowd():
+    with broker("as many stalled engineers as are let in", MOST_PARTS, 1_000_000, 99, STET_MEMORY="128M"):
+        stand, stalled = Client(), []
+        assert stand.ask("peaks 60")["reading"] == 1
+        while len(stalled) < 800:
+            client = Client(is_narrow=True)
+            if client.ask("watch " + name("shaft", 0)).get("code") == "server_full":
+                break
+            stalled.append(client)
+
+        assert len(stalled) >= 50
+        for n in range(2, 7):
+            assert stand.ask("peaks 60" + " 1e6" * 20) == {"type": "published", "reading": n, "unexplained": []}
+
+        for client in stalled:
+            client.close()
+
+
 def check_feed_larger_than_memory():
     # Either run fills the memory long before it fills the feed.
     with broker("ordinary readings in little memory", TWO_STAGE, 6, 0.5, STET_MEMORY="48M"):
@@ -241,6 +264,7 @@ check_largest("the longest train", LONGEST)
 check_largest("the train with the most parts", MOST_PARTS)
 check_unwatch_while_behind()
 check_stalled_on_different_readings()
+check_stalled_crowd()
 check_feed_larger_than_memory()
 check_full()
 check_many_clients()
