@@ -74,6 +74,8 @@ TWO_STAGE = chain([(23, 69), (18, 77)])
 LONGEST = chain([(999_983, 1_000_000)] * 128)  # No ratio cancels. It has 385 parts.
 MOST_PARTS = idlers([1_000_000 - n for n in range(256)])  # It has 512.
 
+LONGEST_ERRORS = (b"watch " + b"\x01" * 32_700 + b"\n") * 3  # The reply spells each byte in six.
+
 
 @contextlib.contextmanager
 def broker(title, train, highest_multiple, tolerance_percent, max_files=None, **environment):
@@ -189,19 +191,24 @@ def check_stalled_on_different_readings():
             client.close()
 
 
-def check_stalled_crowd():
-    with broker("as many stalled engineers as are let in", MOST_PARTS, 1_000_000, 99, STET_MEMORY="128M"):
-        stand, stalled = Client(), []
+def check_stalled_crowd(title, train, unread, at_least):
+    """Fills the broker with engineers who send `unread` and then read nothing more. Whatever they make
+    it hold, the stand's largest readings have to reach an engineer who does read."""
+    with broker(f"a crowd that stalls on {title}", train, 1_000_000, 99, STET_MEMORY="128M") as orders:
+        stand, prompt, stalled = Client(), watcher(name("shaft", 0)), []
         assert stand.ask("peaks 60")["reading"] == 1
         while len(stalled) < 800:
             client = Client(is_narrow=True)
-            if client.ask("watch " + name("shaft", 0)).get("code") == "server_full":
+            if client.ask("watch " + " ".join(list(orders)[:500])).get("code") == "server_full":
                 break
+            client.socket.setblocking(False)
+            client.socket.send(unread)
             stalled.append(client)
 
-        assert len(stalled) >= 50
-        for n in range(2, 7):
-            assert stand.ask("peaks 60" + " 1e6" * 20) == {"type": "published", "reading": n, "unexplained": []}
+        assert len(stalled) >= at_least
+        for n in range(2, 6):
+            assert stand.ask("peaks 60" + " 1e6" * 256) == {"type": "published", "reading": n, "unexplained": []}
+            assert all(prompt.receive()["reading"] == n for _ in range(256))
 
         for client in stalled:
             client.close()
@@ -264,7 +271,10 @@ check_largest("the longest train", LONGEST)
 check_largest("the train with the most parts", MOST_PARTS)
 check_unwatch_while_behind()
 check_stalled_on_different_readings()
-check_stalled_crowd()
+check_stalled_crowd("peaks", MOST_PARTS, b"", at_least=30)
+check_stalled_crowd("lists of parts", LONGEST, b"parts\n" * 20_000, at_least=30)
+check_stalled_crowd("errors, with the most parts", MOST_PARTS, LONGEST_ERRORS, at_least=30)
+check_stalled_crowd("errors, with a small train", TWO_STAGE, LONGEST_ERRORS, at_least=100)
 check_feed_larger_than_memory()
 check_full()
 check_many_clients()
