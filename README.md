@@ -21,6 +21,8 @@ The stand is told `{"type":"published","reading":1,"unexplained":[500]}`, and th
 
 Nothing is saved, and there's no sign-in, so listen only on a network that you trust.
 
+The broker's memory limit is its machine's or its container's, unless you set one, as in `STET_MEMORY=256M`. Give it at least 128 MB. That lets in about 125 clients with a small train, or 35 with the longest, and more memory lets in more. The rest get `server_full`.
+
 ## The gear train
 
 [examples/two-stage.json](examples/two-stage.json) shows the file. Every field is required.
@@ -81,4 +83,4 @@ Each time that the broker starts, it checks that gears in mesh have exactly the 
 - That a sound train is accepted, that one with an undriven shaft, a gear in no mesh or a mesh on one shaft is refused, and that ratios are listed in their lowest terms. Small trains of any shape are compared with a plain model.
 - That messages do arrive: engineers are woken by a new reading, several stands can publish at once, and a stalled engineer holds nobody up. Generated sessions on the whole broker are compared with a plain model.
 - The minute of silence, the minute without reading, the longest line and a shutdown.
-- On the built program (test/load.py): the largest sizes, 100 engineers at once, `server_full`, a shortage of memory, and engineers who each stall on another reading. The largest reading on the longest train holds up the broker for about 0.15 s.
+- On the built program (test/load.py): the largest sizes, 100 engineers at once, `server_full`, a shortage of memory, engineers who each stall on another reading, and a broker that's full of stalled clients. The largest reading on the longest train holds up the broker for about 0.15 s.

@@ -13,11 +13,21 @@ import ./train { Train }
 // The largest report takes about 12 MB, and it's copied on its way into the feed.
 const memory_to_publish = 32 << 20
 
-pub const options: listener.Options = listener.Options {
-  shutdown_timeout: 4s,
-  read_timeout: 60s,
-  files_per_connection: 0,
-  limits: tasks.Limits { cpu: :per_slice(10s), memory: memory_to_publish },
+pub fn options(gearbox: Train) -> listener.Options {
+  listener.Options {
+    shutdown_timeout: 4s,
+    read_timeout: 60s,
+    files_per_connection: 0,
+    memory_per_connection: memory_for_client(gearbox),
+    limits: tasks.Limits { cpu: :per_slice(10s), memory: memory_to_publish },
+  }
+}
+
+// This sets how many clients are let in, so it has to cover one that has stopped reading, or a
+// crowd of them would leave the stand no memory. Each holds its buffers, a message and its JSON.
+// Only the list of parts can take more than 400 KB in all, and that's under three times its JSON.
+fn memory_for_client(gearbox: Train) -> Int {
+  (512 << 10) + 4 * protocol.list_parts(gearbox).line().size
 }
 
 const report_added = tasks.Notify.new()
