@@ -98,6 +98,13 @@ fn publish(measured: Reading, gearbox: Train) -> Message {
     any Published.append(report) returned number { is_receipt(result, number, report.value) }
   }
 
+  // Engineers hear of it without having to send anything.
+  claim after Published.append(_) returned _ { wake_engineers called }
+
+  // It only drops a reading while memory is short, and only refuses one when none is left to drop.
+  claim before Published.drop_oldest() { last config.has_memory_for_growth returned false }
+  claim if fails { last Published.drop_oldest returned false }
+
   // It has no way to wait for an engineer: it can't reach a socket, sleep or wait for a task.
   claim never uses network
   claim never uses Timer
