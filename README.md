@@ -53,7 +53,7 @@ A line has up to 32 KB, and a reading up to 256 peaks. A number, such as `574.25
 Between replies, a connection that watches parts also gets:
 
 - `peak`, once for each peak that fits any of them. `matches` has the watched parts that fit, and `rivals` has all the others. `ambiguous` is true if there's more than one part in all.
-- `missed`, with a `first_reading` and a `last_reading`, if it fell so far behind that those readings are gone. The first of them may have been sent in part. The broker keeps the latest 270,000 items, counting each reading, peak and explanation as one, or fewer if memory is short. A client that reads nothing for a minute while output is waiting is disconnected.
+- `missed`, with a `first_reading` and a `last_reading`, if it fell so far behind that those readings are gone. The first of them may have been sent in part. The broker keeps the latest 270,000 items, counting each reading, peak and explanation as one, or fewer if memory is short. A client that reads nothing for a minute while output is waiting is disconnected. So may one that reads less than about 360 KB in that minute, since its system reports progress in steps.
 
 An `error` has a `code` and a `message`. The connection stays open after `bad_arguments`, `unknown_part` and `out_of_memory`, and is closed after `unknown_command`, `line_too_long` and `server_full`.
 
