@@ -65,7 +65,7 @@ These hold for every input. A proof about a result covers the calls that return,
 
 - **The train.** In any train that's accepted, the parts are just the file's shafts and gears, each of the right kind, and no order is 0. The input shaft's order is 1, and each gear's is exactly its teeth times its shaft's.
 - **Matching.** A part is named for a peak, once, exactly when the peak is within the tolerance of one of its multiples at the speed in the same reading. Of the multiples that fit, the nearest is named, or the lower one in a tie. No part is named for a peak at 0 Hz, or at a standstill.
-- **Publishing.** A reading goes into the feed once, or not at all if it's refused. It's only refused when memory is short and no older reading is left to drop, and the engineers are woken once it's in. The stand's receipt has its number, and exactly the peaks that fit no part, in order. Publishing never touches a connection, sleeps or waits for another task. It only asks whether memory is short, and wakes the engineers.
+- **Publishing.** A reading goes into the feed once, or not at all if it's refused. It's only refused when memory is short and no older reading is left to drop. The stand's receipt has its number, and exactly the peaks that fit no part, in order. Publishing never touches a connection, sleeps or waits for another task. It only asks whether memory is short, and wakes the engineers.
 - **The feed.** Readings are numbered consecutively from 1, and a number never comes to stand for another reading. The feed stays within its capacity unless it holds just one reading, and adding a reading drops no more than it has to for that.
 - **One reading's messages.** While a reading is in the feed, an engineer is sent exactly the peaks that fit their parts, once each and in the stand's order, with the stand's speed, frequency and amplitude. Each message names every part that fits, as a match if it's watched and as a rival if it isn't. It's marked as ambiguous exactly when there are two or more.
 - **From one peak to the next.** While a connection watches anything, it goes through the peaks in order, and neither skips nor repeats one. Each that it's owed is sent, or its reading has left the feed and is inside a `missed` message. A connection only looks at a reading in a step that can't wait, and keeps just one message from it. After a send fails, no other peak or reply is sent.

@@ -114,10 +114,6 @@ fn deliver(
   proved require from.reading < end
   claim before Published.look_up(asked) { asked == from.reading and not Published.look_up called }
 
-  // A send can wait for as long as the client likes. Only `next_step` sees a report, and it can't
-  // wait, so a slow client can't keep one in memory after it has left the feed.
-  claim never uses Published.look_up except [next_step]
-
   // It sends the message that's due, once, and no other.
   claim before protocol.send(_, message) {
     last Published.look_up returned found
@@ -139,6 +135,7 @@ fn deliver(
   step.next
 }
 
+// The step owns its message, and mustn't hold the report, since it's kept while the client is slow.
 fn next_step(from: Position, end: Int, watched: Set<Text>) -> Step uses Published {
   proved require from.reading < end
   claim before Published.look_up(asked) { asked == from.reading and not Published.look_up called }

@@ -48,6 +48,10 @@ pub fn handle_connection(edit connection: listener.Connection, gearbox: Train) {
   claim before protocol.send(_, _) { protocol.send never failed }
   claim never uses listener.Connection.send except [protocol.send]
 
+  // A send can wait for as long as the client likes. Only `next_step` sees a report, and it can't
+  // wait, so a slow client can't keep one in memory after it has left the feed.
+  claim never uses Published.look_up except [subscription.next_step]
+
   // Only `publish` changes the feed.
   claim never uses Published.append except [publish]
   claim never uses Published.drop_oldest except [publish]
