@@ -1,27 +1,30 @@
 # Notes
 
 ## Open questions about the spec
-- **Is a peak ambiguous if its rival is a part that nobody watches?** The spec only speaks of two watched parts. Here it is ambiguous too, since the doubt about its cause doesn't depend on who is connected. Two gears in mesh share one tooth meeting rate, so a gear's peak is always ambiguous, with its mate as a rival.
-- **Does a gear get the peaks at its shaft's turning rate?** Here it doesn't. A shaft has its turning rate and a gear has its tooth meeting rate, so an engineer who wants both watches both. Sidebands aren't predicted.
-- **What kind of tolerance is meant?** Here it's a percentage of the predicted frequency, set in the gear train's file, and its edges count as inside.
-- **Should a loop of gears that would only jam by direction be refused?** Here it's accepted, since directions of rotation aren't modeled. Refusing it would need the file to say which meshes are internal.
-- **Are there planetary stages?** Here every shaft's axis is fixed. A stage with a turning carrier can't be described.
-- **Who may publish or subscribe?** The spec has no sign-in, so anyone who can reach the port may do both. For the same reason no place is kept for the stand, so if it reconnects while the broker is full, it gets `server_full`.
-- **May an engineer who is far behind get only part of a reading?** Here they may, and then `missed` includes that reading. Keeping it whole for them would take up to 14 MB for each stalled engineer, at the stand's expense.
-- **Does the broker have to run in less than 128 MB?** Here it starts with any limit, but rule 6 is only tested from 128 MB. Below that, the largest readings may be refused, or a crowd of stalled clients may get the stand disconnected. Below 48 MB, every reading may be refused. It could refuse to start instead.
+- **Is a sideband unshared if one of its peaks fits no other part, but a second one does?** Here it is, since nothing else could cause the first peak. The second peak's other causes are still among the family's `rivals`.
 
 ## Rules that must always hold
 1. Ratios are never rounded, however many stages the gearbox has. Gears in mesh have exactly the same tooth meeting rate.
-2. A peak is put down to a part exactly when it's within the tolerance of one of that part's frequencies.
+2. A peak is put down to a part exactly when it's within the tolerance of one of that part's frequencies, which include a gear's sidebands.
 3. A peak is judged against the speed that was reported with it, and no other.
 4. I get each peak that fits a part that I watch, once and in order, and no other peaks.
 5. I'm never led to blame my part when another could be the cause: the peak is marked as ambiguous, and names every rival.
 6. A slow engineer never holds up the stand or another engineer, and never misses a peak without being told.
+7. Turning sidebands on never removes or changes an explanation that a peak had without them.
+8. A family agrees with its own reading's peaks, and never calls a sideband unshared when another part could be the cause.
+9. I get each family of my gears once, or am told that I missed its reading.
 
 ## Other rules
 - The broker doesn't start on a train with a repeated name, a gear that's in no mesh, a mesh between gears on one shaft, a shaft that the input doesn't drive, or two paths that would turn a shaft at different speeds.
+- Every shaft's axis is fixed, so there are no planetary stages. There are no directions either, so a loop of gears that would only jam by direction is accepted.
+- No place is kept for the stand. If it reconnects while the broker is full, it gets `server_full`.
+- Less than 128 MB of memory isn't supported, though the broker starts with it.
 - Blank lines are ignored.
+- A gear doesn't get the peaks at its shaft's turning rate, unless one of its sidebands lies there. An engineer who wants both watches both.
 - If several multiples of one part fit a peak, only the nearest is named, or the lower one in a tie. That alone doesn't make the peak ambiguous.
+- If none of a gear's multiples fits a peak, the nearest of its sidebands that fits is named. Ties go to the lower frequency, then the sideband number nearer 0, then the lower multiple. There are no sidebands at or below 0 Hz.
+- Two or more different sidebands of one multiple of a gear, in one reading, are a family. A reading's families follow its peaks, in the order of `parts` and then by multiple. `watch`, `unwatch` and `missed` treat them as they treat its peaks.
+- With 100 sidebands, the largest reading on the longest train is answered within a second.
 - A reading with one bad number is refused whole.
 - A negative speed means reverse, and is judged by its size. At a speed of 0, no peak fits any part.
 - A `watch` or an `unwatch` that names an unknown part changes nothing. Repeating one is harmless.
