@@ -13,6 +13,7 @@ fn is_name(text: Str) -> Bool {
 
 pub type Teeth = Int where 1 <= it <= 1_000_000
 pub type Multiple = Int where 1 <= it <= 1_000_000
+pub type SidebandCount = Int where 0 <= it <= 100
 
 pub type Percent = Decimal(6)
 
@@ -29,4 +30,5 @@ pub data Layout is Json {
   meshes: List<(Name, Name)>,  // the pairs of gears whose teeth meet
   highest_multiple: Multiple,
   tolerance_percent: Tolerance,
+  sidebands: SidebandCount = 0,  // on each side of each multiple of a gear
 }

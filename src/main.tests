@@ -92,6 +92,12 @@ test "a file with a bad value stops the broker from starting" with scenarios {
   expect_refused_train(from, to, reason)
 }
 
+test "sidebands that aren't a whole number from 0 to 100 stop the broker from starting"
+    with scenarios {
+  value = each("101", "-1", "1.5", "null", "true", `"3"`, "[3]", "1e30")
+  expect_refused_train(`: 6,`, `: 6, "sidebands": ` + value + ",", "sidebands")
+}
+
 test "the stand is told which peaks fit no part, and may carry on after a bad reading"
     with scenarios {
   with_broker(() => {

@@ -1,20 +1,22 @@
 // Works out how fast each part of a gear train vibrates, relative to the input shaft.
 import json { Json }
 import ./fraction { Fraction, is_same }
-import ./layout { Gear, Layout, Multiple, Tolerance }
+import ./layout { Gear, Layout, Multiple, SidebandCount, Teeth, Tolerance }
 
 pub type Kind = shaft | gear
 
 pub Kind is Json
 
 // `order` is how many times a shaft turns, or a gear's teeth meet, for each turn of the input
-// shaft.
-pub data Part { kind: Kind, order: Fraction }
+// shaft. Only a gear has `teeth`, and its own shaft's order is order / teeth.
+pub data Part { kind: Kind, order: Fraction, teeth: Teeth? = none }
+  where (kind == :gear) == (teeth is not none)
 
 pub type Train {
   pub readonly parts: Map<Text, Part>,
   pub readonly highest_multiple: Multiple,
   pub readonly tolerance_percent: Tolerance,
+  pub readonly sidebands: SidebandCount,
 }
 
 pub type Flaw =
@@ -71,6 +73,7 @@ pub fn Train.new(layout: Layout) -> Train fails Flaw {
   claim if succeeds {
     result.highest_multiple == layout.highest_multiple
       and result.tolerance_percent == layout.tolerance_percent
+      and result.sidebands == layout.sidebands
   }
 
   var parts = shaft_parts(layout)
@@ -87,7 +90,7 @@ pub fn Train.new(layout: Layout) -> Train fails Flaw {
     }
 
     order = parts[gear.shaft].order.times(Fraction(gear.teeth)).reduced()
-    parts[gear.name] = Part { kind: :gear, order }
+    parts[gear.name] = Part { kind: :gear, order, teeth: gear.teeth }
   }
 
   // Where power takes two paths to a shaft, they have to agree on its speed.
@@ -99,6 +102,7 @@ pub fn Train.new(layout: Layout) -> Train fails Flaw {
     parts,
     highest_multiple: layout.highest_multiple,
     tolerance_percent: layout.tolerance_percent,
+    sidebands: layout.sidebands,
   }
 }
 
@@ -127,10 +131,11 @@ spec fn turns_once(parts: Map<Text, Part>, shaft: Str) -> Bool {
 }
 
 spec fn turns_with_shaft(parts: Map<Text, Part>, gear: Gear) -> Bool {
-  parts.get(gear.name) is some(teeth)
+  parts.get(gear.name) is some(part)
+    and part.teeth == gear.teeth
     and parts.get(gear.shaft) is some(shaft)
-    and teeth.order.top() * shaft.order.bottom()
-      == gear.teeth * shaft.order.top() * teeth.order.bottom()
+    and part.order.top() * shaft.order.bottom()
+      == gear.teeth * shaft.order.top() * part.order.bottom()
 }
 
 spec fn keeps_pace(parts: Map<Text, Part>, a: Str, b: Str) -> Bool {

@@ -14,6 +14,11 @@ fn extended(gears: [(Str, Str, Int)], meshes: [(Str, Str)]) -> Layout {
 
 test "a lone shaft is a gear train" { expect Train(chain([])).parts.keys() == ["s0"] }
 
+test "a train has no sidebands unless its file asks for them" {
+  expect Train(two_stage()).sidebands == 0
+  expect Train(Layout { ..two_stage(), sidebands: 100 }).sidebands == 100
+}
+
 test "an idler passes on its tooth meeting rate, and doesn't change the ratio" {
   with_idler = extended(
     [("idler", "stub", 31), ("pump-gear", "pump", 46)],
