@@ -1,7 +1,8 @@
-// Decides whether a frequency fits a multiple of a part's rate. Nothing here is rounded.
+// Decides whether a frequency fits a multiple of a part's rate, or one of a gear's sidebands.
+// Nothing here is rounded.
 import big { Nat }
 import ./fraction { Fraction }
-import ./layout { Multiple, Tolerance }
+import ./layout { Multiple, SidebandCount, Teeth, Tolerance }
 
 const hundred_percent = 100_000_000  // in a Tolerance's units
 
@@ -92,18 +93,26 @@ fn nearest_fit(measured: Nat, rate: Nat, highest: Multiple, tolerance: Tolerance
   // always the one that fits, since the tolerance is wider at a higher multiple.
   quotient = (try measured.div_rem(rate)).quotient
   below = if quotient.to_u64() is some(n) and n < u64(highest) { Int(n) } else { Int(highest) }
-  miss_below = if below >= 1 { miss(measured, rate, below, tolerance) } else { none }
-  miss_above = if below < highest { miss(measured, rate, below + 1, tolerance) } else { none }
+  above = if below < highest { some(below + 1) } else { none }
+  try nearer_fit(measured, rate, if below >= 1 { below } else { none }, above, tolerance)
+}
+
+// Of two multiples of `rate`, returns the nearer one that `measured` fits, or `below` in a tie.
+fn nearer_fit(measured: Nat, rate: Nat, below: Int?, above: Int?, tolerance: Tolerance) -> Int? {
+  proved require rate.value() > 0
+
+  miss_below = if below is some(n) { miss(measured, rate, n, tolerance) } else { none }
+  miss_above = if above is some(n) { miss(measured, rate, n, tolerance) } else { none }
   match (miss_below, miss_above) {
-    (some(low), some(high)) => if low.compare(high) <= 0 { below } else { below + 1 }
+    (some(low), some(high)) => if low.compare(high) <= 0 { below } else { above }
     (some(_), none) => below
-    (none, some(_)) => below + 1
+    (none, some(_)) => above
     (none, none) => none
   }
 }
 
 // Returns how far `measured` is from a multiple of `rate`, or none if that's outside the tolerance.
-fn miss(measured: Nat, rate: Nat, multiple: Multiple, tolerance: Tolerance) -> Nat? {
+fn miss(measured: Nat, rate: Nat, multiple: Size, tolerance: Tolerance) -> Nat? {
   proved require rate.value() > 0
   claim (result is not none) == is_near(measured.value(), multiple * rate.value(), tolerance)
   claim if result is some(distance) {
@@ -116,4 +125,120 @@ fn miss(measured: Nat, rate: Nat, multiple: Multiple, tolerance: Tolerance) -> N
     else panic("one is the larger")
   allowed = predicted.mul(Nat.from_u64(u64(tolerance.units)))
   if distance.mul(Nat.from_u64(hundred_percent)).compare(allowed) <= 0 { distance } else { none }
+}
+
+// A gear's multiples, each with sidebands numbered from -count to count. A *line* is a multiple or
+// one of its sidebands, and it lies at a whole multiple of the gear's turning rate: its *harmonic*.
+pub data Comb { teeth: Teeth, highest: Multiple, count: SidebandCount }
+
+// Sideband 0 is the plain multiple.
+pub data Line { multiple: Int, sideband: Int }
+
+pub spec fn Comb.has(self, multiple: Int, sideband: Int) -> Bool {
+  1 <= multiple <= @highest and -@count <= sideband <= @count
+}
+
+// Whether `hz` is within the tolerance of multiple × tooth meeting rate + sideband × turning rate,
+// where the first rate is `teeth` times the second. Nothing fits at or below 0 Hz.
+pub spec fn fits_line(
+  hz: Fraction,
+  rpm: Fraction,
+  order: Fraction,
+  teeth: Int,
+  multiple: Int,
+  sideband: Int,
+  tolerance: Tolerance,
+) -> Bool {
+  is_near(
+    teeth * (60 * hz.top() * order.bottom() * rpm.bottom()),
+    (multiple * teeth + sideband) * (order.top() * rpm.top() * hz.bottom()),
+    tolerance,
+  )
+}
+
+// Whether `line` is nearer to `hz` than the other one. Ties go to the lower frequency, then the
+// sideband nearer 0, then the lower multiple.
+pub spec fn is_preferred_line(
+  hz: Fraction,
+  rpm: Fraction,
+  order: Fraction,
+  teeth: Int,
+  line: Line,
+  multiple: Int,
+  sideband: Int,
+) -> Bool {
+  wins(
+    teeth * (60 * hz.top() * order.bottom() * rpm.bottom()),
+    order.top() * rpm.top() * hz.bottom(),
+    line.multiple * teeth + line.sideband,
+    multiple * teeth + sideband,
+  )
+    and if line.multiple * teeth + line.sideband == multiple * teeth + sideband {
+      is_plainer(line, multiple, sideband)
+    }
+}
+
+spec fn is_plainer(line: Line, multiple: Int, sideband: Int) -> Bool {
+  gap(line.sideband, 0) < gap(sideband, 0)
+    or (gap(line.sideband, 0) == gap(sideband, 0) and line.multiple <= multiple)
+}
+
+// Returns the line of a gear's comb that best explains a peak at `hz`, if there is one. It takes
+// the same time however many lines there are.
+pub fn best_line(
+  hz: Fraction,
+  rpm: Fraction,
+  order: Fraction,
+  comb: Comb,
+  tolerance: Tolerance,
+) -> Line? {
+  claim if result is some(best) {
+    comb.has(best.multiple, best.sideband)
+      and fits_line(hz, rpm, order, comb.teeth, best.multiple, best.sideband, tolerance)
+  }
+
+  claim every m in 1..=comb.highest {
+    every k in -comb.count..=comb.count {
+      if fits_line(hz, rpm, order, comb.teeth, m, k, tolerance) {
+        result is some(best) and is_preferred_line(hz, rpm, order, comb.teeth, best, m, k)
+      }
+    }
+  }
+
+  // No gear is blamed for a sensor's offset at 0 Hz, though a sideband's number may point there, or
+  // for noise while the gearbox stands still.
+  claim if hz.top() == 0 or rpm.top() == 0 { result is none }
+
+  measured =
+    Nat.from_u64(u64(60 * comb.teeth)).mul(hz.numerator).mul(order.denominator).mul(rpm.denominator)
+  rate = order.numerator.mul(rpm.numerator).mul(hz.denominator)
+  comb.line_at(try nearest_harmonic(measured, rate, comb, tolerance))
+}
+
+// Returns the nearest multiple of `rate` that's a line's harmonic and that `measured` fits, or the
+// lower one in a tie.
+fn nearest_harmonic(measured: Nat, rate: Nat, comb: Comb, tolerance: Tolerance) -> Int? {
+  quotient = (try measured.div_rem(rate)).quotient
+  last = comb.highest * comb.teeth + comb.count
+  floor = if quotient.to_u64() is some(n) and n < u64(last) { Int(n) } else { last }
+  nearer_fit(measured, rate, comb.at_or_below(floor), comb.at_or_above(floor + 1), tolerance)
+}
+
+// Returns the last harmonic from 1 to `limit` that has a line.
+fn Comb.at_or_below(self, limit: Size) -> Int? {
+  multiple = min((limit + @count) / @teeth, @highest)
+  if multiple < 1 or limit < 1 { none } else { min(limit, multiple * @teeth + @count) }
+}
+
+// Returns the first harmonic from `limit` on that has a line.
+fn Comb.at_or_above(self, limit: Size) -> Int? {
+  multiple = max((limit - @count).ceil_div(@teeth), 1)
+  if multiple > @highest { none } else { max(limit, multiple * @teeth - @count) }
+}
+
+// On a gear with few teeth, several multiples have a sideband at one harmonic. This names it after
+// the nearest multiple, or the lower one in a tie.
+fn Comb.line_at(self, harmonic: Size) -> Line {
+  multiple = ((harmonic + (@teeth - 1) / 2) / @teeth).clamp(1, @highest)
+  Line { multiple, sideband: harmonic - multiple * @teeth }
 }

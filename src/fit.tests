@@ -46,3 +46,58 @@ test "it agrees with trying every multiple, for all small cases" {
     }
   }
 }
+
+// The gear turns at 10 Hz. Returns the multiple and the sideband.
+fn line_of(millihertz: Size, comb: Comb, tolerance: Tolerance) -> (Int, Int)? {
+  hz = Fraction(millihertz, 1000)
+  line = try best_line(hz, Fraction(600), Fraction(comb.teeth), comb, tolerance)
+  (line.multiple, line.sideband)
+}
+
+test "a sideband's tolerance is a share of its own frequency, with the edges inside it" {
+  comb = Comb { teeth: 69, highest: 6, count: 3 }
+  expect line_of(656_699, comb, 0.5) is none
+  expect line_of(656_700, comb, 0.5) == (1, -3)
+  expect line_of(723_600, comb, 0.5) == (1, 3)
+  expect line_of(723_601, comb, 0.5) is none
+}
+
+test "ties go to the lower frequency, then the sideband nearer 0, then the lower multiple" {
+  expect line_of(2_095_000, Comb { teeth: 69, highest: 6, count: 3 }, 0.5) == (3, 2)
+  expect line_of(70_000, Comb { teeth: 4, highest: 6, count: 3 }, 0) == (2, -1)
+  expect line_of(60_000, Comb { teeth: 4, highest: 6, count: 3 }, 0) == (1, 2)
+}
+
+test "there are no sidebands at or below 0 Hz" {
+  comb = Comb { teeth: 2, highest: 2, count: 3 }
+  expect line_of(0, comb, 99.999999) is none
+  expect line_of(1, comb, 99.999999) == (1, -1)
+}
+
+test "the last sideband of the largest gear is found, and nothing beyond it" {
+  comb = Comb { teeth: 1_000_000, highest: 1_000_000, count: 100 }
+  expect line_of(10_000_000_001_000_000, comb, 0) == (1_000_000, 100)
+  expect line_of(10_000_000_001_010_000, comb, 0) is none
+}
+
+test "it agrees with trying every line, for all small cases" {
+  comb = Comb { teeth: each(1, 2, 3, 4, 7, 10), highest: each(1, 3), count: each(0, 1, 2, 5) }
+  for percent in [0, 2, 10, 33, 99] {
+    for hz in 0..=150 {
+      // The gear turns at 4 Hz. The best line has the least of these keys.
+      var fitting = List<(Int, Int, Int, Int, Int)>()
+      for m in 1..=comb.highest {
+        for k in -comb.count..=comb.count {
+          at = m * 4 * comb.teeth + k * 4
+          if at > 0 and 100 * (hz - at).abs() <= percent * at {
+            fitting.push(((hz - at).abs(), at, k.abs(), m, k))
+          }
+        }
+      }
+
+      tolerance = Tolerance.units(percent * 1_000_000)
+      found = best_line(Fraction(hz), Fraction(240), Fraction(comb.teeth), comb, tolerance)
+      expect found == fitting.min().map(key => Line { multiple: key.3, sideband: key.4 })
+    }
+  }
+}
