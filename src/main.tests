@@ -8,11 +8,17 @@ import ./gearboxes { two_stage_json }
 import ./protocol { Message }
 
 // Starts the broker on the example gearbox, and runs `scenario` against it.
-fn with_broker(scenario: fn()) {
+fn with_broker(scenario: fn()) { with_train(two_stage_json, scenario) }
+
+fn with_sidebands(count: Int, scenario: fn()) {
+  with_train(two_stage_json.replace(`: 6,`, `: 6, "sidebands": ` + "{count},"), scenario)
+}
+
+fn with_train(file: Str, scenario: fn()) {
   scenarios.run(
     main,
     settings: ["--listen", "127.0.0.1:8090", "--train", "train.json"],
-    files: [("train.json", two_stage_json.bytes)],
+    files: [("train.json", file.bytes)],
     scenario,
   )
 }
@@ -383,6 +389,63 @@ test "a shutdown doesn't wait for an engineer who is listening" with scenarios {
     expect since.exit_codes() == [0]
     elapsed_ms = checkpoint().at - since.at
     expect elapsed_ms < 1000
+  })
+}
+
+// At 1,800 rpm the pinion and the wheel meet at 690 Hz, and turn at 30 Hz and 10 Hz.
+const chipped_wheel = "1800 660:0.25 670:0.5 680:1 690:2 700:1 710:0.5 720:0.25"
+
+// Publishes a reading, and returns the frequencies that fit no part.
+fn unexplained_in(reading: Str) -> List<F64> {
+  :published(receipt) =
+    json.decode<Message>(send("stand", "peaks {reading}\n")) else panic("the reading was refused")
+  receipt.unexplained
+}
+
+// Shortens each peak's message to its first match, as in "680 is x1 band -1 at 680", and leaves the
+// other messages whole.
+fn named(text: Str) -> List<Text> {
+  text.lines().map(line => {
+    :peak(told) = json.decode<Message>(line) else return Text(line)
+    one = told.matches[0]
+    band = if one.sideband is some(number) { " band {number}" } else { "" }
+    "{told.hz} is x{one.multiple}{band} at {one.predicted_hz}"
+  })
+}
+
+test "with no sidebands, a chipped wheel's peaks are unexplained" with scenarios {
+  with_train(two_stage_json.replace(`: 6,`, each(`: 6,`, `: 6, "sidebands": 0,`)), () => {
+    watch("ann", "wheel")
+    expect unexplained_in(chipped_wheel) == [660.0, 670.0, 680.0, 700.0, 710.0]
+    expect outline(receive("ann")) == ["#1 690"]
+  })
+}
+
+test "a peak is named as a plain multiple if one fits, or else as the nearest sideband"
+    with scenarios {
+  with_sidebands(3, () => {
+    watch("ann", "wheel")
+    watch("bob", "pinion")
+    expect unexplained_in("1800 703.5 703.51 730 2080 2095") == [703.51]
+
+    heard = receive("ann")
+    expect named(heard)
+      == ["703.5 is x1 band 1 at 700", "2080 is x3 at 2070", "2095 is x3 band 2 at 2090"]
+    expect heard.contains(`"matches":[{"part":"wheel","multiple":3,"predicted_hz":2070}]`)
+    expect named(receive("bob")) == ["2080 is x3 at 2070", "2095 is x3 band 1 at 2100"]
+  })
+}
+
+test "one sideband makes no family, however often it's seen, and a standstill has none"
+    with scenarios {
+  with_sidebands(3, () => {
+    watch("ann", "wheel")
+    publish("1800 700 701")
+    expect named(receive("ann")) == ["700 is x1 band 1 at 700", "701 is x1 band 1 at 700"]
+    publish("1800 680")
+    expect named(receive("ann")) == ["680 is x1 band -1 at 680"]
+    expect unexplained_in("0 680 700") == [680.0, 700.0]
+    expect receive("ann") == ""
   })
 }
 

@@ -1,6 +1,6 @@
 // Judges a reading from the stand: finds the parts that could have caused each of its peaks.
 import json { Json }
-import ./fit { fits, is_preferred }
+import ./fit { Comb, Line, fits, fits_line, is_preferred, is_preferred_line }
 import ./fraction { Fraction }
 import ./train { Part, Train }
 
@@ -12,7 +12,8 @@ pub data Peak { hz: Measurement, amplitude: F64? }
 // The peaks that were measured together, and the input shaft's speed at that time.
 pub data Reading { rpm: Measurement, peaks: List<Peak> }
 
-pub data Explanation is Json { part: Text, multiple: Int, predicted_hz: F64 }
+// It has no `sideband` if it's a plain multiple.
+pub data Explanation is Json { part: Text, multiple: Int, sideband: Int? = none, predicted_hz: F64 }
 
 // A peak, with one explanation for each part that it fits.
 pub data Finding { hz: F64, amplitude: F64?, explanations: List<Explanation> }
@@ -52,14 +53,14 @@ pub spec fn is_judged(report: Report, reading: Reading, gearbox: Train) -> Bool 
 pub spec fn could_cause(name: Str, peak: Peak, reading: Reading, gearbox: Train) -> Bool {
   opaque
   gearbox.parts.get(name) is some(part)
-    and not fits_no_multiple(part, peak.hz.magnitude, reading.rpm.magnitude, gearbox)
+    and not fits_nowhere(part, peak.hz.magnitude, reading.rpm.magnitude, gearbox)
 }
 
-// Whether the explanation names a part that could cause the peak, with its best multiple.
+// Whether the explanation names a part that could cause the peak, with its best frequency.
 pub spec fn is_right(one: Explanation, peak: Peak, reading: Reading, gearbox: Train) -> Bool {
   opaque
   gearbox.parts.get(one.part) is some(part)
-    and is_best(one.multiple, part, peak.hz.magnitude, reading.rpm.magnitude, gearbox)
+    and is_best(one, part, peak.hz.magnitude, reading.rpm.magnitude, gearbox)
 }
 
 // A judged peak's explanations are its possible causes, once each.
@@ -79,18 +80,37 @@ pub proof fn lists_each_cause(report: Report, at: Int, reading: Reading, gearbox
 // No part is blamed for a peak that it doesn't fit, and each part that it fits is named once.
 spec fn explains(found: [Explanation], hz: Fraction, rpm: Fraction, gearbox: Train) -> Bool {
   are_sound(found, hz, rpm, gearbox) and every name, part in gearbox.parts {
-    fits_no_multiple(part, hz, rpm, gearbox) or found.count(one => one.part == name) == 1
+    fits_nowhere(part, hz, rpm, gearbox) or found.count(one => one.part == name) == 1
   }
 }
 
 spec fn are_sound(found: [Explanation], hz: Fraction, rpm: Fraction, gearbox: Train) -> Bool {
   every one in found {
-    gearbox.parts.get(one.part) is some(part) and is_best(one.multiple, part, hz, rpm, gearbox)
+    gearbox.parts.get(one.part) is some(part) and is_best(one, part, hz, rpm, gearbox)
   }
 }
 
+// A sideband is only named if none of the part's plain multiples fits.
+spec fn is_best(one: Explanation, part: Part, hz: Fraction, rpm: Fraction, gearbox: Train) -> Bool {
+  match one.sideband {
+    none => is_best_multiple(one.multiple, part, hz, rpm, gearbox)
+    some(sideband) => fits_no_multiple(part, hz, rpm, gearbox)
+      and is_best_sideband(Line { multiple: one.multiple, sideband }, part, hz, rpm, gearbox)
+  }
+}
+
+spec fn fits_nowhere(part: Part, hz: Fraction, rpm: Fraction, gearbox: Train) -> Bool {
+  fits_no_multiple(part, hz, rpm, gearbox) and fits_no_sideband(part, hz, rpm, gearbox)
+}
+
 // The multiple fits, and of all that do, it's the nearest, or the lower one in a tie.
-spec fn is_best(multiple: Int, part: Part, hz: Fraction, rpm: Fraction, gearbox: Train) -> Bool {
+spec fn is_best_multiple(
+  multiple: Int,
+  part: Part,
+  hz: Fraction,
+  rpm: Fraction,
+  gearbox: Train,
+) -> Bool {
   1 <= multiple <= gearbox.highest_multiple
     and fits(hz, rpm, part.order, multiple, gearbox.tolerance_percent)
     and every k in 1..=gearbox.highest_multiple {
@@ -106,6 +126,42 @@ spec fn fits_no_multiple(part: Part, hz: Fraction, rpm: Fraction, gearbox: Train
   }
 }
 
+spec fn is_best_sideband(
+  line: Line,
+  part: Part,
+  hz: Fraction,
+  rpm: Fraction,
+  gearbox: Train,
+) -> Bool {
+  part.teeth is some(teeth)
+    and 1 <= line.multiple <= gearbox.highest_multiple
+    and -gearbox.sidebands <= line.sideband <= gearbox.sidebands
+    and line.sideband != 0
+    and fits_line(
+      hz, rpm, part.order, teeth, line.multiple, line.sideband, gearbox.tolerance_percent,
+    )
+    and every m in 1..=gearbox.highest_multiple {
+      every k in -gearbox.sidebands..=gearbox.sidebands {
+        if k != 0 and fits_line(hz, rpm, part.order, teeth, m, k, gearbox.tolerance_percent) {
+          is_preferred_line(hz, rpm, part.order, teeth, line, m, k)
+        }
+      }
+    }
+}
+
+// A shaft has no sidebands.
+spec fn fits_no_sideband(part: Part, hz: Fraction, rpm: Fraction, gearbox: Train) -> Bool {
+  if part.teeth is some(teeth) {
+    every m in 1..=gearbox.highest_multiple {
+      every k in -gearbox.sidebands..=gearbox.sidebands {
+        k == 0 or not fits_line(hz, rpm, part.order, teeth, m, k, gearbox.tolerance_percent)
+      }
+    }
+  } else {
+    true
+  }
+}
+
 fn explain(hz: Fraction, rpm: Fraction, gearbox: Train) -> List<Explanation> {
   claim explains(result, hz, rpm, gearbox)
 
@@ -114,17 +170,32 @@ fn explain(hz: Fraction, rpm: Fraction, gearbox: Train) -> List<Explanation> {
     invariant every one in found { not _rest.has(one.part) }
     invariant every done, done_part in gearbox.parts {
       _rest.has(done)
-        or fits_no_multiple(done_part, hz, rpm, gearbox)
+        or fits_nowhere(done_part, hz, rpm, gearbox)
         or found.count(one => one.part == done) == 1
     }
 
-    multiple = fit.best_multiple(
-      hz, rpm, part.order, gearbox.highest_multiple, gearbox.tolerance_percent,
-    ) else continue
-    predicted_hz = rpm.times(Fraction(multiple, 60)).times(part.order).to_float()
-      else panic("a prediction is near a measured frequency, which is far below the largest float")
-    found.push(Explanation { part: name, multiple, predicted_hz })
+    found.push(explain_by(name, part, hz, rpm, gearbox) else continue)
   }
 
   found
+}
+
+fn explain_by(name: Str, part: Part, hz: Fraction, rpm: Fraction, gearbox: Train) -> Explanation? {
+  claim if result is some(one) {
+    one.part == name and is_best(one, part, hz, rpm, gearbox)
+  } else {
+    fits_nowhere(part, hz, rpm, gearbox)
+  }
+
+  highest = gearbox.highest_multiple
+  tolerance = gearbox.tolerance_percent
+  if fit.best_multiple(hz, rpm, part.order, highest, tolerance) is some(multiple) {
+    return Explanation { part: name, multiple, predicted_hz: part.predict(rpm, multiple) }
+  }
+
+  if gearbox.sidebands == 0 { return none }
+  comb = Comb { teeth: try part.teeth, highest, count: gearbox.sidebands }
+  Line { multiple, sideband } = try fit.best_line(hz, rpm, part.order, comb, tolerance)
+  predicted_hz = part.predict(rpm, multiple * comb.teeth + sideband, comb.teeth)
+  Explanation { part: name, multiple, sideband, predicted_hz }
 }

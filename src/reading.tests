@@ -1,12 +1,18 @@
 import ./gearboxes { chain, two_stage }
+import ./layout { Layout, SidebandCount, Tolerance }
 
 fn measured(n: Size) -> Measurement { Measurement { magnitude: Fraction(n), shown: F64(n) } }
 
-// Returns each peak's explanations, as in "wheel x2 at 1150".
+// Returns each peak's explanations, as in "wheel x2 at 1150", or "wheel x2 band -1 at 1140".
 fn causes(gearbox: Train, rpm: Size, frequencies: [Size]) -> List<Text> {
   peaks = frequencies.map(hz => Peak { hz: measured(hz), amplitude: none })
   judge(Reading { rpm: measured(rpm), peaks }, gearbox).findings.map(finding => {
-    finding.explanations.map(one => "{one.part} x{one.multiple} at {one.predicted_hz}").join(", ")
+    finding.explanations
+      .map(one => {
+        band = if one.sideband is some(number) { " band {number}" } else { "" }
+        "{one.part} x{one.multiple}{band} at {one.predicted_hz}"
+      })
+      .join(", ")
   })
 }
 
@@ -57,4 +63,33 @@ test "it names the same parts as a plain model of a chain of gears" (
   gearbox = Train(chain(stages.map(((a, b)) => (Int(a), Int(b)))))
   found = explain(Fraction(hz), Fraction(60 * turns_per_second), gearbox)
   expect found.map(one => one.part).sorted() == expected.sorted()
+}
+
+test "a gear's sidebands are spaced by its own shaft's rate, and a shaft has none" {
+  expect causes(Train(Layout { ..two_stage(), sidebands: 3 }), 1800, [680, 660, 210, 70, 650]) == [
+    "wheel x1 band -1 at 680",
+    "pinion x1 band -1 at 660, wheel x1 band -3 at 660",
+    "lay-pinion x1 band 3 at 210",
+    "",
+    "",
+  ]
+}
+
+test "a plain multiple that fits is named, even when a sideband is nearer" {
+  expect causes(Train(Layout { ..two_stage(), sidebands: 3 }), 1800, [2080, 2081])
+    == ["pinion x3 at 2070, wheel x3 at 2070", "wheel x3 band 1 at 2080"]
+}
+
+test "turning sidebands on only adds explanations, and each of those is a sideband" (
+  stages: Stages,
+  turns_per_second: Turns,
+  sidebands: SidebandCount,
+  tolerance_percent: Tolerance,
+  hz: u8,
+) {
+  plain = Layout { ..chain(stages.map(((a, b)) => (Int(a), Int(b)))), tolerance_percent }
+  rpm = Fraction(60 * turns_per_second)
+  found = explain(Fraction(hz), rpm, Train(Layout { ..plain, sidebands }))
+  expect found.filter(one => one.sideband is none) == explain(Fraction(hz), rpm, Train(plain))
+  expect found.all(one => one.sideband != 0)
 }

@@ -12,6 +12,12 @@ pub Kind is Json
 pub data Part { kind: Kind, order: Fraction, teeth: Teeth? = none }
   where (kind == :gear) == (teeth is not none)
 
+// Returns numerator / denominator times the part's rate, in Hz. It's only rounded at the end.
+pub fn Part.predict(self, rpm: Fraction, numerator: Size, denominator: Teeth = 1) -> F64 {
+  rpm.times(Fraction(numerator, 60 * denominator)).times(@order).to_float()
+    else panic("a prediction is near a measured frequency, which is far below the largest float")
+}
+
 pub type Train {
   pub readonly parts: Map<Text, Part>,
   pub readonly highest_multiple: Multiple,
