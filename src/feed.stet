@@ -98,6 +98,7 @@ spec fn items_in(report: Report) -> Int {
 }
 
 // Counts the report, its peaks and their explanations, which each take a similar amount of memory.
+// Families aren't counted, since there's at most one for every two explanations.
 fn weigh(report: Report) -> Size {
   claim result == items_in(report)
 

@@ -1,5 +1,6 @@
 // Judges a reading from the stand: finds the parts that could have caused each of its peaks.
 import json { Json }
+import ./family { Family, find_families }
 import ./fit { Comb, Line, fits, fits_line, is_preferred, is_preferred_line }
 import ./fraction { Fraction }
 import ./train { Part, Train }
@@ -19,7 +20,7 @@ pub data Explanation is Json { part: Text, multiple: Int, sideband: Int? = none,
 pub data Finding { hz: F64, amplitude: F64?, explanations: List<Explanation> }
 
 // A reading that has been judged.
-pub data Report { rpm: F64, findings: List<Finding> }
+pub data Report { rpm: F64, findings: List<Finding>, families: List<Family> = [] }
 
 pub fn judge(reading: Reading, gearbox: Train) -> Report {
   claim is_judged(result, reading, gearbox)
@@ -30,7 +31,8 @@ pub fn judge(reading: Reading, gearbox: Train) -> Report {
     explanations: explain(peak.hz.magnitude, reading.rpm.magnitude, gearbox),
   })
 
-  Report { rpm: reading.rpm.shown, findings }
+  families = find_families(findings, reading.rpm.magnitude, gearbox)
+  Report { rpm: reading.rpm.shown, findings, families }
 }
 
 // Every peak is judged, and against the speed that came with it.
