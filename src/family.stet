@@ -1,6 +1,8 @@
-// Finds a reading's families: two or more different sidebands of one multiple of a gear.
+// Finds and describes a reading's families: two or more different sidebands of one multiple of a
+// gear.
+import json { Json }
 import ./fraction { Fraction }
-import ./reading { Finding }
+import ./reading { Finding, Report }
 import ./train { Train }
 
 // What a peak is named as for one part. `peak` is its position in the reading.
@@ -43,7 +45,7 @@ fn members_by_part(findings: [Finding]) -> Map<Str, List<Member>> {
 }
 
 // Returns the members' sideband numbers, ascending and once each.
-pub fn sidebands_of(members: [Member]) -> List<Int> {
+fn sidebands_of(members: [Member]) -> List<Int> {
   ascending(members.filter_map(member => member.sideband))
 }
 
@@ -51,4 +53,58 @@ fn ascending(take numbers: List<Int>) -> List<Int> {
   numbers.sort()
   numbers.dedup()
   numbers
+}
+
+// What the engineers who watch a family's gear are told.
+pub data FamilyNotice is Json {
+  reading: Int,
+  rpm: F64,
+  part: Text,
+  multiple: Int,
+  spacing_hz: F64,
+  sidebands: List<Int>,
+  unshared: List<Int>,  // the sidebands with a peak that fits no other part
+  rivals: List<Text>,   // every other part that fits one of the sidebands' peaks
+  ratio: F64?,
+}
+
+pub fn Family.notice(self, reading: Int, report: Report, gearbox: Train) -> FamilyNotice {
+  alone = @members.filter(member => report.findings[member.peak].explanations.size == 1)
+  FamilyNotice {
+    reading,
+    rpm: report.rpm,
+    part: @part,
+    multiple: @multiple,
+    spacing_hz: @spacing_hz,
+    sidebands: sidebands_of(@members),
+    unshared: sidebands_of(alone),
+    rivals: @rivals(report.findings, gearbox),
+    ratio: @ratio(report.findings),
+  }
+}
+
+fn Family.rivals(self, findings: [Finding], gearbox: Train) -> List<Text> {
+  var causes = Set<Str>()
+  for member in @members {
+    if member.sideband is none { continue }
+    for one in findings[member.peak].explanations { causes.add(one.part) }
+  }
+
+  gearbox.parts.keys().filter(name => name != @part and causes.has(name))
+}
+
+// Returns the sum of the sidebands' amplitudes over the plain multiple's, or none if there's no
+// plain multiple or a member has no amplitude above 0.
+fn Family.ratio(self, findings: [Finding]) -> F64? {
+  var largest = Map<Int?, F64>()
+  for member in @members {
+    amplitude = try findings[member.peak].amplitude
+    if amplitude <= 0.0 { return none }
+    edit kept = largest.get_or_insert(member.sideband, amplitude)
+    if amplitude > kept { kept = amplitude }
+  }
+
+  // They're added in ascending order, so that the stand's order can't change the rounding.
+  plain = try largest.get(none)
+  sidebands_of(@members).sum(sideband => largest[sideband]) / plain
 }
