@@ -69,6 +69,8 @@ pub data FamilyNotice is Json {
 }
 
 pub fn Family.notice(self, reading: Int, report: Report, gearbox: Train) -> FamilyNotice {
+  claim describes(result, reading, self, report, gearbox)
+
   alone = @members.filter(member => report.findings[member.peak].explanations.size == 1)
   FamilyNotice {
     reading,
@@ -81,6 +83,51 @@ pub fn Family.notice(self, reading: Int, report: Report, gearbox: Train) -> Fami
     rivals: @rivals(report.findings, gearbox),
     ratio: @ratio(report.findings),
   }
+}
+
+// It says all that's in a notice, except for the ratio.
+pub spec fn describes(
+  told: FamilyNotice,
+  number: Int,
+  family: Family,
+  report: Report,
+  gearbox: Train,
+) -> Bool {
+  opaque
+  told.reading == number
+    and identical(told.rpm, report.rpm)
+    and told.part == family.part
+    and told.multiple == family.multiple
+    and identical(told.spacing_hz, family.spacing_hz)
+    and lists_sidebands(told.sidebands, family.members)
+    and lists_sidebands(told.unshared, family.members.filter(member => is_alone(member, report)))
+    and told.rivals == gearbox.parts.keys().filter(name => is_rival(name, family, report.findings))
+}
+
+spec fn lists_sidebands(numbers: [Int], members: [Member]) -> Bool {
+  is_ascending(numbers) and every number: Int {
+    numbers.has(number) == any member in members { member.sideband == number }
+  }
+}
+
+spec fn is_ascending(numbers: [Int]) -> Bool {
+  every later in 0..numbers.size {
+    every earlier in 0..later { numbers[earlier] < numbers[later] }
+  }
+}
+
+spec fn is_alone(member: Member, report: Report) -> Bool {
+  report.findings.get(member.peak) is some(finding) and finding.explanations.size == 1
+}
+
+spec fn is_rival(name: Str, family: Family, findings: [Finding]) -> Bool {
+  name != family.part and any member in family.members { shares_sideband(name, member, findings) }
+}
+
+spec fn shares_sideband(name: Str, member: Member, findings: [Finding]) -> Bool {
+  member.sideband is not none
+    and findings.get(member.peak) is some(finding)
+    and any one in finding.explanations { one.part == name }
 }
 
 fn Family.rivals(self, findings: [Finding], gearbox: Train) -> List<Text> {

@@ -449,6 +449,125 @@ test "one sideband makes no family, however often it's seen, and a standstill ha
   })
 }
 
+test "a chipped wheel is told from its pinion by the sidebands that it doesn't share"
+    with scenarios {
+  with_sidebands(3, () => {
+    watch("ann", "wheel")
+    watch("bob", "pinion")
+    expect unexplained_in(chipped_wheel).is_empty()
+
+    heard = receive("ann")
+    expect named(heard) == [
+      "660 is x1 band -3 at 660",
+      "670 is x1 band -2 at 670",
+      "680 is x1 band -1 at 680",
+      "690 is x1 at 690",
+      "700 is x1 band 1 at 700",
+      "710 is x1 band 2 at 710",
+      "720 is x1 band 3 at 720",
+      `{"type":"family","reading":1,"rpm":1800,"part":"wheel","multiple":1,"spacing_hz":10,`
+        + `"sidebands":[-3,-2,-1,1,2,3],"unshared":[-2,-1],`
+        + `"rivals":["pinion","lay-pinion","bull-gear"],"ratio":1.75}`,
+    ]
+    expect heard.lines()[..7].map(line => line.contains(`"ambiguous":true`))
+      == [true, false, false, true, true, true, true]
+    expect heard.lines()[2]
+      == `{"type":"peak","reading":1,"rpm":1800,"hz":680,"amplitude":1,"ambiguous":false,`
+        + `"matches":[{"part":"wheel","multiple":1,"sideband":-1,"predicted_hz":680}],"rivals":[]}`
+
+    other = receive("bob")
+    expect named(other) == [
+      "660 is x1 band -1 at 660",
+      "690 is x1 at 690",
+      "720 is x1 band 1 at 720",
+      `{"type":"family","reading":1,"rpm":1800,"part":"pinion","multiple":1,"spacing_hz":30,`
+        + `"sidebands":[-1,1],"unshared":[],"rivals":["wheel","lay-pinion","bull-gear"],`
+        + `"ratio":0.25}`,
+    ]
+    expect other.count(`"ambiguous":true`) == 3
+  })
+}
+
+test "a family in reverse has a positive spacing, and a ratio only with every amplitude"
+    with scenarios {
+  (peaks, count, ratio) = each(
+    ("680:1 700:1 701:3 690:8", 4, `,"ratio":0.5`),
+    ("680:1 700:1 701 690:8", 4, ""),
+    ("680:1 700:1 701:3", 3, ""),
+  )
+  with_sidebands(3, () => {
+    watch("ann", "wheel")
+    publish("-1800 {peaks}")
+    expect receive("ann").lines()[count..] == [
+      `{"type":"family","reading":1,"rpm":-1800,"part":"wheel","multiple":1,"spacing_hz":10,`
+        + `"sidebands":[-1,1],"unshared":[-1],"rivals":["lay-pinion"]`
+        + ratio
+        + "}",
+    ]
+  })
+}
+
+// Shortens each family's message to most of what it says, and leaves the others out.
+fn families_in(text: Str) -> List<Text> {
+  text.lines().filter_map(line => {
+    :family(told) = json.decode<Message>(line) else return none
+    some("{told.part} x{told.multiple} {told.sidebands} {told.unshared} {told.rivals.join(" ")}")
+  })
+}
+
+test "families follow their reading's peaks, in the order of the parts and then by multiple"
+    with scenarios {
+  with_sidebands(3, () => {
+    watch("cat", "bull-gear wheel")
+    _ = send("stand", "peaks 1800 1370 1390 177.66 182.34 680 700\npeaks 1800 690\n")
+
+    heard = receive("cat")
+    expect outline(heard).join(", ")
+      == "#1 1370, #1 1390, #1 177.66, #1 182.34, #1 680, #1 700, family, family, family, #2 690"
+    expect families_in(heard) == [
+      "wheel x1 [-1, 1] [-1] lay-pinion",
+      "wheel x2 [-1, 1] [-1, 1] ",
+      "bull-gear x1 [-1, 1] [-1, 1] ",
+    ]
+    expect not heard.contains("ratio")
+    expect json.parse(heard.lines()[8]).at("spacing_hz").float() == 180.0 / 77.0
+  })
+}
+
+test "a worm's sidebands overlap its other multiples, and stop above 0 Hz" with scenarios {
+  file = `{"input_shaft": "in", "meshes": [["worm", "wheel"]], "gears": [`
+    + `{"name": "worm", "shaft": "in", "teeth": 2}, {"name": "wheel", "shaft": "out", "teeth": 40}`
+    + `], "highest_multiple": 2, "tolerance_percent": 1, "sidebands": 3}`
+  with_train(file, () => {
+    watch("ann", "worm")
+    expect unexplained_in("600 0 10 30 50 60 70 80") == [0.0, 80.0]
+
+    heard = receive("ann")
+    expect named(heard)[..5] == [
+      "10 is x1 band -1 at 10",
+      "30 is x1 band 1 at 30",
+      "50 is x2 band 1 at 50",
+      "60 is x2 band 2 at 60",
+      "70 is x2 band 3 at 70",
+    ]
+    expect heard.lines().size == 7
+    expect families_in(heard) == ["worm x1 [-1, 1] [1] in", "worm x2 [1, 2, 3] [1, 2, 3] "]
+  })
+}
+
+test "an engineer gets a gear's families from a watch until an unwatch" with scenarios {
+  with_sidebands(3, () => {
+    watch("shaft", "layshaft")
+    publish("1800 670 680 10")
+    expect outline(send("ann", "watch wheel\n")) == ["watching"]
+    expect outline(send("ann", "peaks 1800 670 680\nunwatch wheel\n"))
+      == ["published", "#2 670", "#2 680", "family", "watching"]
+    publish("1800 670 680")
+    expect receive("ann") == ""
+    expect outline(receive("shaft")) == ["#1 10"]
+  })
+}
+
 // The rest of this file compares the broker with a plain model, which shares none of its rules'
 // code.
 

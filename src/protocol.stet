@@ -3,6 +3,7 @@ import big { Nat }
 import decimal
 import json { Json }
 import server/listener
+import ./family { FamilyNotice }
 import ./fraction { Fraction }
 import ./reading {
   Finding, Measurement, Peak, Reading, Report, could_cause, is_judged, lists_each_cause,
@@ -45,6 +46,7 @@ pub type Message =
   | published(Receipt)
   | error(Refusal)
   | peak(Notice)
+  | family(FamilyNotice)
   | missed(Gap)
 
 pub Message is Json { tag = :member("type") }

@@ -1,4 +1,4 @@
-// Decides what one engineer is told about one peak.
+// Decides what one engineer is told about one peak, and which of a reading's messages they're owed.
 import json { Json }
 import ./reading {
   Explanation, Finding, Reading, Report, could_cause, is_judged, is_right, lists_each_cause,
@@ -62,7 +62,8 @@ pub spec fn tells(
     and identical(told.rivals, finding.explanations.filter(one => not watched.has(one.part)))
 }
 
-// Returns the position of the first peak, from `from` on, that an engineer is owed a notice of.
+// A report's *items* are its peaks and then its families. Returns the position of the first item,
+// from `from` on, that an engineer is owed a notice of.
 pub fn first_owed(from: Size, report: Report, watched: Set<Text>) -> Size? {
   claim if result is some(at) {
     is_first_owed(at, from, report, watched)
@@ -74,11 +75,16 @@ pub fn first_owed(from: Size, report: Report, watched: Set<Text>) -> Size? {
     if report.findings[at].explanations.any(one => watched.has(one.part)) { return at }
   }
 
+  for at in max(from, report.findings.size)..report.item_count() {
+    if watched.has(report.families[at - report.findings.size].part) { return at }
+  }
+
   none
 }
 
 pub spec fn is_owed(at: Int, report: Report, watched: Set<Text>) -> Bool {
-  report.findings.get(at) is some(finding) and concerns(finding, watched)
+  (report.findings.get(at) is some(finding) and concerns(finding, watched))
+    or (report.families.get(at - report.findings.size) is some(family) and watched.has(family.part))
 }
 
 pub spec fn is_first_owed(at: Int, from: Int, report: Report, watched: Set<Text>) -> Bool {
@@ -88,7 +94,7 @@ pub spec fn is_first_owed(at: Int, from: Int, report: Report, watched: Set<Text>
 }
 
 pub spec fn owes_none(from: Int, report: Report, watched: Set<Text>) -> Bool {
-  every at in from..report.findings.size { not is_owed(at, report, watched) }
+  every at in from..report.item_count() { not is_owed(at, report, watched) }
 }
 
 // The two lemmas below say what `is_owed` and `tells` come to, in terms of the stand's own reading.
@@ -101,7 +107,7 @@ pub proof fn owed_peaks_fit(
   gearbox: Train,
   watched: Set<Text>,
 ) {
-  require is_judged(report, measured, gearbox)
+  require is_judged(report, measured, gearbox) and at < measured.peaks.size
   claim is_owed(at, report, watched) == fits_watched(measured, at, gearbox, watched)
 
   if 0 <= at < measured.peaks.size { lists_each_cause(report, at, measured, gearbox) }

@@ -1,7 +1,9 @@
 // The parts that one connection watches, and how far it has read the feed.
 import server/listener
 import ./feed { Lookup, Published }
+import ./family { describes }
 import ./protocol { Gap, Message, Refusal, WatchList }
+import ./reading { Report }
 import ./routing { is_first_owed, is_owed, owes_none, tells }
 import ./train { Train }
 
@@ -54,17 +56,18 @@ pub fn Subscription.is_behind(self) -> Bool {
   not @watched.is_empty() and @next_reading < Published.next_number()
 }
 
-// Sends the watched peaks of the readings that have been published so far. It leaves those that
-// arrive meanwhile for the next call, so that a busy stand can't keep a command waiting.
-pub fn Subscription.catch_up(edit self, edit connection: listener.Connection) {
+// Sends the watched peaks and families of the readings that have been published so far. It leaves
+// those that arrive meanwhile for the next call, so that a busy stand can't keep a command waiting.
+pub fn Subscription.catch_up(edit self, edit connection: listener.Connection, gearbox: Train) {
   claim identical(@watched, old @watched)
   claim Published.next_number.calls.size <= 1
 
-  // It carries on from where it stopped, and neither skips a peak nor goes back to one.
-  claim before deliver(_, from, end, watched) {
+  // It carries on from where it stopped, and neither skips an item nor goes back to one.
+  claim before deliver(_, from, end, watched, used) {
     last Published.next_number returned end
       and from.reading < end
       and identical(watched, old @watched)
+      and identical(used, gearbox)
       and not watched.is_empty()
       and if deliver called {
         last deliver returned from
@@ -92,14 +95,18 @@ pub fn Subscription.catch_up(edit self, edit connection: listener.Connection) {
   end = Published.next_number()
   if @watched.is_empty() { @next_reading = end }
   var position = start_of(@next_reading)
-  while position.reading < end { position = deliver(edit connection, position, end, @watched) }
+  while position.reading < end {
+    position = deliver(edit connection, position, end, @watched, gearbox)
+  }
+
   @next_reading = position.reading
 }
 
-// A reading's number, and how many of its peaks have been dealt with.
-type Position { reading: Int, peak: Size }
+// A reading's number, and how many of its items (its peaks and then its families) have been dealt
+// with.
+type Position { reading: Int, item: Size }
 
-fn start_of(reading: Int) -> Position { Position { reading, peak: 0 } }
+fn start_of(reading: Int) -> Position { Position { reading, item: 0 } }
 
 // The message that's due at a position, if there is one, and where to carry on after it.
 type Step { message: Message?, next: Position }
@@ -110,6 +117,7 @@ fn deliver(
   from: Position,
   end: Int,
   watched: Set<Text>,
+  gearbox: Train,
 ) -> Position {
   proved require from.reading < end
   claim before Published.look_up(asked) { asked == from.reading and not Published.look_up called }
@@ -117,7 +125,7 @@ fn deliver(
   // It sends the message that's due, once, and no other.
   claim before protocol.send(_, message) {
     last Published.look_up returned found
-      and is_due(message, found, from, end, watched)
+      and is_due(message, found, from, end, watched, gearbox)
       and not protocol.send called
   }
 
@@ -130,36 +138,34 @@ fn deliver(
 
   claim if succeeds { result.reading < end or result == start_of(end) }
 
-  step = next_step(from, end, watched)
+  step = next_step(from, end, watched, gearbox)
   if step.message is some(message) { protocol.send(edit connection, message) }
   step.next
 }
 
 // The step owns its message, and mustn't hold the report, since it's kept while the client is slow.
-fn next_step(from: Position, end: Int, watched: Set<Text>) -> Step uses Published {
+fn next_step(from: Position, end: Int, watched: Set<Text>, gearbox: Train) -> Step uses Published {
   proved require from.reading < end
   claim before Published.look_up(asked) { asked == from.reading and not Published.look_up called }
   claim last Published.look_up returned found
     and (result.message is not none) == has_message(found, from, watched)
-    and (if result.message is some(message) { is_due(message, found, from, end, watched) })
+    and (if result.message is some(message) { is_due(message, found, from, end, watched, gearbox) })
     and follows(result.next, found, from, end, watched)
   claim result.next.reading < end or result.next == start_of(end)
 
   number = from.reading
   match Published.look_up(number) {
     :kept(report) => {
-      at = routing.first_owed(from.peak, report.value, watched)
+      at = routing.first_owed(from.item, report.value, watched)
         else return Step { message: none, next: start_of(number + 1) }
-      notice = routing.notice(number, report.rpm, report.findings[at], watched)
-        else panic("a peak that's owed fits a watched part")
 
       // Looking ahead means that a reading that was sent in full is never reported as missed.
       next = match routing.first_owed(at + 1, report.value, watched) {
-        some(peak) => Position { reading: number, peak }
+        some(item) => Position { reading: number, item }
         none => start_of(number + 1)
       }
 
-      Step { message: :peak(notice), next }
+      Step { message: message_at(at, number, report.value, watched, gearbox), next }
     }
     :dropped(oldest_kept) => {
       gap = Gap { first_reading: number, last_reading: min(oldest_kept, end) - 1 }
@@ -169,11 +175,46 @@ fn next_step(from: Position, end: Int, watched: Set<Text>) -> Step uses Publishe
   }
 }
 
-spec fn has_message(found: Lookup, from: Position, watched: Set<Text>) -> Bool {
-  if found is :kept(report) { not owes_none(from.peak, report.value, watched) } else { true }
+fn message_at(
+  at: Size,
+  number: Int,
+  report: Report,
+  watched: Set<Text>,
+  gearbox: Train,
+) -> Message {
+  claim tells_item(result, at, number, report, watched, gearbox)
+
+  if at >= report.findings.size {
+    return :family(report.families[at - report.findings.size].notice(number, report, gearbox))
+  }
+
+  notice = routing.notice(number, report.rpm, report.findings[at], watched)
+    else panic("a peak that's owed fits a watched part")
+  :peak(notice)
 }
 
-// Whether `message` tells of the first peak that's owed from `from` on, or of the readings before
+spec fn tells_item(
+  message: Message,
+  at: Int,
+  number: Int,
+  report: Report,
+  watched: Set<Text>,
+  gearbox: Train,
+) -> Bool {
+  if report.findings.get(at) is some(finding) {
+    message is :peak(told) and tells(told, number, report.rpm, finding, watched)
+  } else {
+    message is :family(told)
+      and report.families.get(at - report.findings.size) is some(one)
+      and describes(told, number, one, report, gearbox)
+  }
+}
+
+spec fn has_message(found: Lookup, from: Position, watched: Set<Text>) -> Bool {
+  if found is :kept(report) { not owes_none(from.item, report.value, watched) } else { true }
+}
+
+// Whether `message` tells of the first item that's owed from `from` on, or of the readings before
 // `end` that are gone.
 spec fn is_due(
   message: Message,
@@ -181,11 +222,12 @@ spec fn is_due(
   from: Position,
   end: Int,
   watched: Set<Text>,
+  gearbox: Train,
 ) -> Bool {
   match found {
-    :kept(report) => message is :peak(told) and any at, finding in report.findings {
-      is_first_owed(at, from.peak, report.value, watched)
-        and tells(told, from.reading, report.rpm, finding, watched)
+    :kept(report) => any at in 0..report.item_count() {
+      is_first_owed(at, from.item, report.value, watched)
+        and tells_item(message, at, from.reading, report.value, watched, gearbox)
     }
     :dropped(oldest_kept) => message is :missed(gap)
       and gap.first_reading == from.reading
@@ -194,7 +236,7 @@ spec fn is_due(
   }
 }
 
-// Whether `next` is the second peak that's owed from `from` on, or else the start of the next
+// Whether `next` is the second item that's owed from `from` on, or else the start of the next
 // reading that hasn't been dealt with.
 spec fn follows(
   next: Position,
@@ -205,12 +247,12 @@ spec fn follows(
 ) -> Bool {
   match found {
     :kept(report) => if next.reading == from.reading {
-      any at in 0..report.findings.size {
-        is_first_owed(at, from.peak, report.value, watched)
-          and is_first_owed(next.peak, at + 1, report.value, watched)
+      any at in 0..report.item_count() {
+        is_first_owed(at, from.item, report.value, watched)
+          and is_first_owed(next.item, at + 1, report.value, watched)
       }
     } else {
-      next == start_of(from.reading + 1) and every at in from.peak..report.findings.size {
+      next == start_of(from.reading + 1) and every at in from.item..report.item_count() {
         if is_owed(at, report.value, watched) { owes_none(at + 1, report.value, watched) }
       }
     }

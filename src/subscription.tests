@@ -1,30 +1,47 @@
+import ./family { Family }
 import ./feed { Feed, SharedFeed }
-import ./reading { Explanation, Finding, Report }
+import ./gearboxes { two_stage }
+import ./reading { Explanation, Finding }
 
-// Each peak's frequency is its position, and it fits the wheel or else the pinion.
-fn report_of(fits_wheel: [Bool]) -> Frozen<Report> {
-  findings = List.filled_by(fits_wheel.size, at => {
-    part = if fits_wheel[at] { "wheel" } else { "pinion" }
-    explanations: List<Explanation> = [Explanation { part, multiple: 1, predicted_hz: F64(at) }]
-    Finding { hz: F64(at), amplitude: none, explanations }
-  })
-
-  Frozen.of(Report { rpm: 1800.0, findings })
+fn gear(is_wheel: Bool) -> Str {
+  if is_wheel { "wheel" } else { "pinion" }
 }
 
-type Peaks = List<Bool> where it.size <= 8
-type Count = Int where 1 <= it <= 8
+// Each peak's frequency is its position, and so is each family's multiple. Each is the wheel's or
+// else the pinion's.
+fn report_of(peaks: [Bool], families: [Bool]) -> Frozen<Report> {
+  findings = List.filled_by(peaks.size, at => {
+    one = Explanation { part: gear(peaks[at]), multiple: 1, predicted_hz: F64(at) }
+    Finding { hz: F64(at), amplitude: none, explanations: [one] }
+  })
 
-test "a reading that leaves the feed partway is missed only if some of its peaks weren't sent" (
-  fits_wheel: Peaks,
+  Frozen.of(Report {
+    rpm: 1800.0,
+    findings,
+    families: List.filled_by(families.size, at => Family {
+      part: gear(families[at]),
+      multiple: at,
+      spacing_hz: 10.0,
+      members: [],
+    }),
+  })
+}
+
+type Items = List<Bool> where it.size <= 8
+type Count = Int where 1 <= it <= 16
+
+test "a reading that leaves the feed partway is missed only if some of its items weren't sent" (
+  peaks: Items,
+  families: Items,
   sent_before_drop: Count,
 ) with Published = SharedFeed { feed: Feed(100) } {
-  _ = Published.append(report_of(fits_wheel))
+  _ = Published.append(report_of(peaks, families))
   var position = start_of(1), heard = List<Text>()
   while position.reading < 2 {
-    step = next_step(position, 2, Set.of([Text("wheel")]))
+    step = next_step(position, 2, Set.of([Text("wheel")]), Train(two_stage()))
     match step.message {
       some(:peak(told)) => heard.push("{told.hz}")
+      some(:family(told)) => heard.push("family {told.multiple}")
       some(other) => heard.push(other.line())
       none => {}
     }
@@ -34,8 +51,12 @@ test "a reading that leaves the feed partway is missed only if some of its peaks
   }
 
   var expected = List<Text>()
-  for at, is_wheel in fits_wheel {
+  for at, is_wheel in peaks {
     if is_wheel { expected.push("{at}") }
+  }
+
+  for at, is_wheel in families {
+    if is_wheel { expected.push("family {at}") }
   }
 
   if expected.size > sent_before_drop {

@@ -1,5 +1,5 @@
 // Handles one connection: it reads each line, runs its command, and sends the reply. Between
-// lines, it sends the peaks that the client watches.
+// lines, it sends the peaks and families of the parts that the client watches.
 import net
 import tasks
 import server/config
@@ -60,7 +60,7 @@ pub fn handle_connection(edit connection: listener.Connection, gearbox: Train) {
   loop {
     connection.mark_idle()  // A shutdown doesn't wait for a connection that is between requests.
     input = connection.read_line_or(max_line_size, report_added, () => subscription.is_behind())
-    subscription.catch_up(edit connection)
+    subscription.catch_up(edit connection, gearbox)
     line = (input else continue).utf8_lossy()
     if line.is_blank() { continue }
 
