@@ -571,15 +571,16 @@ test "an engineer gets a gear's families from a watch until an unwatch" with sce
 // The rest of this file compares the broker with a plain model, which shares none of its rules'
 // code.
 
-// The example's parts, in the broker's order. Each one's order is top / bottom.
-table ModelPart | label: Str   | top: Int | bottom: Int {
-  input         | "input"      | 1        | 1
-  layshaft      | "layshaft"   | 1        | 3
-  output        | "output"     | 6        | 77
-  pinion        | "pinion"     | 23       | 1
-  wheel         | "wheel"      | 23       | 1
-  lay_pinion    | "lay-pinion" | 6        | 1
-  bull_gear     | "bull-gear"  | 6        | 1
+// The example's parts, in the broker's order. Each one's order is top / bottom, and a gear's own
+// shaft's is shaft_top / bottom.
+table ModelPart | label: Str   | top: Int | bottom: Int | shaft_top: Int? {
+  input         | "input"      | 1        | 1           | none
+  layshaft      | "layshaft"   | 1        | 3           | none
+  output        | "output"     | 6        | 77          | none
+  pinion        | "pinion"     | 23       | 1           | 1
+  wheel         | "wheel"      | 69       | 3           | 1
+  lay_pinion    | "lay-pinion" | 18       | 3           | 1
+  bull_gear     | "bull-gear"  | 462      | 77          | 6
 }
 
 // Returns the multiple, up to the sixth, that `hz` is within 0.5% of.
@@ -592,6 +593,25 @@ fn ModelPart.multiple(self, rpm: Int, hz: Int) -> Int? {
   none
 }
 
+// Returns the multiple and the sideband that explain `hz`, by trying them all.
+fn ModelPart.cause(self, rpm: Int, hz: Int, sidebands: Int) -> (Int, Int?)? {
+  if @multiple(rpm, hz) is some(plain) { return (plain, none) }
+  shaft_top = try @shaft_top
+  var fitting = List<(Int, Int, Int, Int, Int)>()
+  for m in 1..=6 {
+    for k in -sidebands..=sidebands {
+      predicted = (m * @top + k * shaft_top) * rpm.abs()
+      distance = (60 * hz * @bottom - predicted).abs()
+      if k != 0 and predicted > 0 and 200 * distance <= predicted {
+        fitting.push((distance, predicted, k.abs(), m, k))
+      }
+    }
+  }
+
+  (_, _, _, multiple, sideband) = try fitting.min()
+  (multiple, some(sideband))
+}
+
 table Speed | rpm: Int {
   normal    | 1800
   fast      | 4620
@@ -599,11 +619,13 @@ table Speed | rpm: Int {
   stopped   | 0
 }
 
-// At 1,800 rpm they have from no cause to three.
-const model_frequencies = [690, 10, 30, 7, 180, 77, 500, 30]
+// At 1,800 rpm the first eight have from no cause to three, and the rest are near gears' multiples.
+const model_frequencies = [
+  690, 10, 30, 7, 180, 77, 500, 30, 1390, 680, 170, 720, 660, 1370, 681, 190,
+]
 
 type Engineer = ann | bob
-type PeakCount = Int where 0 <= it <= 8
+type PeakCount = Int where 0 <= it <= 16
 
 type Action =
   | watch(Engineer, ModelPart, ModelPart)
@@ -615,23 +637,38 @@ type Action =
 
 type Actions = List<Action> where it.size <= 24
 
-// Shortens each peak's message to all that it says, except for its predictions.
+fn cause_text(part: Str, multiple: Int, sideband: Int?) -> Text {
+  if sideband is some(number) { "{part} x{multiple} band {number}" } else { "{part} x{multiple}" }
+}
+
+// Shortens each message to all that it says, except for its predictions and its spacing.
 fn in_full(text: Str) -> List<Text> {
-  text.lines().map(line => {
-    :peak(told) = json.decode<Message>(line) else return Text(line)
-    matches = told.matches.map(one => (one.part, one.multiple))
-    rivals = told.rivals.map(one => (one.part, one.multiple))
-    "#{told.reading} {told.rpm} {told.hz} {told.ambiguous} {matches} {rivals}"
+  text.lines().map(line => match json.decode<Message>(line) {
+    :peak(told) => {
+      matches = told.matches.map(one => cause_text(one.part, one.multiple, one.sideband))
+      rivals = told.rivals.map(one => cause_text(one.part, one.multiple, one.sideband))
+      "#{told.reading} {told.rpm} {told.hz} {told.ambiguous} {matches} {rivals}"
+    }
+    :family(told) => "#{told.reading} {told.rpm} {told.part} x{told.multiple} "
+      + "{told.sidebands} {told.unshared} {told.rivals}"
+    else => Text(line)
   })
 }
 
 // Returns the same lines for one reading, from the model.
-fn owed(number: Int, rpm: Int, frequencies: [Int], watched: [ModelPart]) -> List<Text> {
+fn owed(
+  number: Int,
+  rpm: Int,
+  frequencies: [Int],
+  watched: [ModelPart],
+  sidebands: Int,
+) -> List<Text> {
   var lines = List<Text>()
   for hz in frequencies {
-    var matches = List<(Str, Int)>(), rivals = List<(Str, Int)>()
+    var matches = List<Text>(), rivals = List<Text>()
     for part in ModelPart.all {
-      cause = (part.label, part.multiple(rpm, hz) else continue)
+      (multiple, sideband) = part.cause(rpm, hz, sidebands) else continue
+      cause = cause_text(part.label, multiple, sideband)
       if watched.has(part) { matches.push(cause) } else { rivals.push(cause) }
     }
 
@@ -640,16 +677,46 @@ fn owed(number: Int, rpm: Int, frequencies: [Int], watched: [ModelPart]) -> List
     }
   }
 
+  for gear in ModelPart.all.filter(part => watched.has(part)) {
+    lines += owed_families(gear, rpm, frequencies, sidebands).map(line => "#{number} {rpm} {line}")
+  }
+
+  lines
+}
+
+fn owed_families(gear: ModelPart, rpm: Int, frequencies: [Int], sidebands: Int) -> List<Text> {
+  causes = frequencies.map(hz => gear.cause(rpm, hz, sidebands))
+  var lines = List<Text>()
+  for multiple in 1..=6 {
+    var found = List<Int>(), unshared = List<Int>(), rivals = List<ModelPart>()
+    for k in -sidebands..=sidebands {
+      for at, hz in frequencies {
+        if causes[at] != (multiple, some(k)) { continue }
+        others =
+          ModelPart.all.filter(part => part != gear and part.cause(rpm, hz, sidebands) is not none)
+        found.push_unique(k)
+        if others.is_empty() { unshared.push_unique(k) }
+        rivals += others
+      }
+    }
+
+    names = ModelPart.all.filter(part => rivals.has(part)).map(part => part.label)
+    if found.size >= 2 {
+      lines.push("{gear.label} x{multiple} {found} {unshared} {names}")
+    }
+  }
+
   lines
 }
 
 test "what each engineer gets agrees with a plain model" (actions: Actions) with scenarios {
   set_time_limit(120s)
-  with_broker(() => {
+  sidebands = each(0, 3, 20)  // With 20, the lay-pinion's overlap, and reach below 0 Hz.
+  with_sidebands(sidebands, () => {
     var watched: List<List<ModelPart>> = [[], []], number = 0
 
     // The last reading shows what's watched in the end.
-    for action in actions + [Action.publish(:normal, 8)] {
+    for action in actions + [Action.publish(:normal, 16)] {
       match action {
         :watch(who, a, b) => {
           expect outline(send(who.name, "watch {a.label} {b.label}\n")) == ["watching"]
@@ -670,11 +737,18 @@ test "what each engineer gets agrees with a plain model" (actions: Actions) with
         }
         :publish(speed, count) => {
           number += 1
-          publish_and_compare("stand", number, speed.rpm, model_frequencies[..count], watched)
+          publish_and_compare(
+            "stand",
+            number,
+            speed.rpm,
+            model_frequencies[..count],
+            watched,
+            sidebands,
+          )
         }
         :publish_own(who, speed) => {
           number += 1
-          publish_and_compare(who.name, number, speed.rpm, model_frequencies, watched)
+          publish_and_compare(who.name, number, speed.rpm, model_frequencies, watched, sidebands)
         }
       }
     }
@@ -687,16 +761,18 @@ fn publish_and_compare(
   rpm: Int,
   frequencies: [Int],
   watched: [List<ModelPart>],
+  sidebands: Int,
 ) {
   (receipt, after_receipt) =
     send(sender, "peaks {rpm} {frequencies.map(hz => "{hz}").join(" ")}\n").cut('\n')
-  unexplained = frequencies.filter(hz => ModelPart.all.all(part => part.multiple(rpm, hz) is none))
+  unexplained =
+    frequencies.filter(hz => ModelPart.all.all(part => part.cause(rpm, hz, sidebands) is none))
   listed = unexplained.map(hz => "{hz}").join(",")
   expect receipt
     == `{"type":"published","reading":` + "{number}" + `,"unexplained":[` + listed + "]}"
 
   for who in Engineer.all {
     heard = if who.name == sender { Text(after_receipt else "") } else { receive(who.name) }
-    expect in_full(heard) == owed(number, rpm, frequencies, watched[Int(who)])
+    expect in_full(heard) == owed(number, rpm, frequencies, watched[Int(who)], sidebands)
   }
 }
