@@ -73,17 +73,22 @@ def idlers(counts):
 TWO_STAGE = chain([(23, 69), (18, 77)])
 LONGEST = chain([(999_983, 1_000_000)] * 128)  # No ratio cancels. It has 385 parts.
 MOST_PARTS = idlers([1_000_000 - n for n in range(256)])  # It has 512.
+ALIKE = idlers([1000] * 256)  # At 60 rpm every shaft turns at 1 Hz, and every gear meets at 1,000 Hz.
+
+# On ALIKE each peak fits all 512 parts, and each gear has 128 families with 511 rivals.
+MOST_FAMILIES = "peaks 60" + "".join(f" {1000 * m - 1}:1 {1000 * m + 1}:1" for m in range(1, 129))
 
 LONGEST_ERRORS = (b"watch " + b"\x01" * 32_700 + b"\n") * 3  # The reply spells each byte in six.
 
 
 @contextlib.contextmanager
-def broker(title, train, highest_multiple, tolerance_percent, max_files=None, **environment):
+def broker(title, train, highest_multiple, tolerance_percent, max_files=None, sidebands=None, **environment):
     """Serves the train, and yields each part's order."""
     gears, meshes, orders = train
     with open("train.json", "w") as file:
         json.dump({"input_shaft": name("shaft", 0), "gears": gears, "meshes": meshes,
-                   "highest_multiple": highest_multiple, "tolerance_percent": tolerance_percent}, file)
+                   "highest_multiple": highest_multiple, "tolerance_percent": tolerance_percent}
+                  | ({} if sidebands is None else {"sidebands": sidebands}), file)
 
     command = [os.environ["PROGRAM"], "--listen", f"127.0.0.1:{PORT}", "--train", "train.json"]
     limit_files = max_files and (lambda: resource.setrlimit(resource.RLIMIT_NOFILE, (max_files, max_files)))
@@ -118,6 +123,90 @@ def check_against_fractions():
                 assert {one["part"]: (one["multiple"], one["predicted_hz"]) for one in peak["matches"]} == {
                     part: (k, float(k * rates[part])) for part, k in expected.items()}
                 assert peak["ambiguous"] == (len(expected) > 1)
+
+
+def best_fit(hz, rate, spacing, highest, sidebands, tolerance):
+    """Returns a part's explanation for a peak, by trying every multiple and then every sideband."""
+    for numbers in ([0], [k for k in range(-sidebands, sidebands + 1) if k and spacing]):
+        fitting = [(abs(hz - at), at, abs(k), m, k) for m in range(1, highest + 1) for k in numbers
+                   if (at := m * rate + k * spacing) > 0 and abs(hz - at) <= at * tolerance]
+        if fitting:
+            _, at, _, m, k = min(fitting)
+            return {"multiple": m, "predicted_hz": float(at)} | ({"sideband": k} if k else {})
+    return None
+
+
+def family_of(part, multiple, peaks):
+    """Returns what the peaks, each (amplitude, explanations), say of a family, or None if there's none."""
+    named = [(causes[part].get("sideband", 0), amplitude, causes) for amplitude, causes in peaks
+             if causes.get(part, {}).get("multiple") == multiple]
+    numbers = sorted({k for k, _, _ in named if k})
+    if len(numbers) < 2:
+        return None
+    family = {"part": part, "multiple": multiple, "sidebands": numbers,
+              "unshared": sorted({k for k, _, causes in named if k and len(causes) == 1}),
+              "rivals": {other for k, _, causes in named if k for other in causes} - {part}}
+    if any(k == 0 for k, _, _ in named) and all(a is not None and a > 0 for _, a, _ in named):
+        largest = {k: max(a for other, a, _ in named if other == k) for k, _, _ in named}
+        family["ratio"] = sum(largest[k] for k in numbers) / largest[0]
+    return family
+
+
+def check_sidebands_against_fractions(seed):
+    rng = random.Random(seed)
+    train = chain([(rng.choice([1, 2, 4, 7, 23]), rng.choice([3, 6, 40, 69])) for _ in range(2)])
+    count, percent = rng.choice([1, 3, 8]), rng.choice(["0", "0.1", "0.5", "4", "30"])
+    with broker(f"{count} sidebands within {percent}%", train, 3, float(percent), sidebands=count) as orders:
+        stand, engineer, tolerance = Client(), watcher(*orders), Fraction(percent) / 100
+        parts = [part["name"] for part in stand.ask("parts")["parts"]]
+        for reading in range(1, 21):
+            rpm = rng.choice([-1, 1]) * 60 * 69 * 69 * rng.randint(1, 9)  # Every rate is a short decimal.
+            rates = {part: orders[part] * abs(rpm) / 60 for part in parts}
+            spacings = {gear["name"]: rates[gear["shaft"]] for gear in train[0]}
+            gear, words, peaks = rng.choice(list(spacings)), [], []
+            for _ in range(16):
+                # A peak is on a line or midway to the next, and maybe at an edge or just past it.
+                hz = rates[gear] * rng.choice([1, 1, 1, 2, 3, 4])
+                hz += spacings[gear] * Fraction(rng.choice([0, rng.randint(-2 * count - 2, 2 * count + 2)]), 2)
+                hz = max(int(hz * (1 + rng.randint(-1, 1) * tolerance) * 10**20) + rng.choice([-1, 0, 0, 1]), 0)
+                amplitude = rng.choice([None, 0, -1]) if rng.random() < 0.04 else rng.randint(1, 64) / 8
+                words.append(f"{hz}e-20" + ("" if amplitude is None else f":{amplitude}"))
+                peaks.append((amplitude, {part: one for part in parts if (one := best_fit(
+                    Fraction(hz, 10**20), rates[part], spacings.get(part, 0), 3, count, tolerance))}))
+
+            assert stand.ask(f"peaks {rpm} {' '.join(words)}")["unexplained"] == [
+                float(word.split(":")[0]) for word, (_, causes) in zip(words, peaks) if not causes]
+            for _, causes in peaks:
+                if causes:
+                    assert engineer.receive()["matches"] == [{"part": part} | one for part, one in causes.items()]
+            for family in filter(None, (family_of(part, m, peaks) for part in parts for m in (1, 2, 3))):
+                assert engineer.receive() == family | {
+                    "type": "family", "reading": reading, "rpm": rpm, "spacing_hz": float(spacings[family["part"]]),
+                    "rivals": [part for part in parts if part in family["rivals"]]}
+
+        assert engineer.ask("parts")["type"] == "parts"  # Nothing else was sent.
+
+
+def check_stalled_on_families():
+    count = 30_000
+    with broker(f"{count} families for an engineer who has stalled", TWO_STAGE, 6, 0.5, sidebands=3):
+        stand, engineer = Client(), watcher(name("driven", 0))
+        for n in range(1, count + 1):
+            reply = stand.ask("peaks 1800 660:0.25 670:0.5 680:1 690:2 700:1 710:0.5 720:0.25")
+            assert reply == {"type": "published", "reading": n, "unexplained": []}
+
+        whole, missed = [660, 670, 680, 690, 700, 710, 720, "family"], 0
+        reading, sent = 1, 0
+        while reading <= count:
+            message = engineer.receive()
+            if message["type"] == "missed":
+                assert message["first_reading"] == reading <= message["last_reading"] < count
+                reading, sent, missed = message["last_reading"] + 1, 0, missed + 1
+            else:
+                assert (message["reading"], message.get("hz", message["type"])) == (reading, whole[sent])
+                reading, sent = (reading, sent + 1) if sent < 7 else (reading + 1, 0)
+
+        assert missed > 0 and engineer.ask("parts")["type"] == "parts"
 
 
 def check_largest(title, train):
@@ -267,6 +356,9 @@ def check_many_clients():
 
 
 check_against_fractions()
+for seed in range(12):
+    check_sidebands_against_fractions(seed)
+check_stalled_on_families()
 check_largest("the longest train", LONGEST)
 check_largest("the train with the most parts", MOST_PARTS)
 check_unwatch_while_behind()
