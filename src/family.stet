@@ -3,14 +3,14 @@
 import json { Json }
 import ./fraction { Fraction }
 import ./reading { Finding, Report }
-import ./train { Train }
+import ./train { PartName, Train }
 
 // What a peak is named as for one part. `peak` is its position in the reading.
 pub data Member { peak: Size, multiple: Int, sideband: Int? }
 
 // The members are all the peaks that are named for this gear and multiple, including the plain one.
 // The rivals aren't kept, since one reading can have 32,768 families with 511 rivals each.
-pub data Family { part: Text, multiple: Int, spacing_hz: F64, members: List<Member> }
+pub data Family { part: PartName, multiple: Int, spacing_hz: F64, members: List<Member> }
 
 // Returns the families in the order of the parts, and then by ascending multiple.
 pub fn find_families(findings: [Finding], rpm: Fraction, gearbox: Train) -> List<Family> {
@@ -25,7 +25,7 @@ pub fn find_families(findings: [Finding], rpm: Fraction, gearbox: Train) -> List
       members = candidates.filter(member => member.multiple == multiple)
       if sidebands_of(members).size < 2 { continue }
       spacing_hz = part.predict(rpm, 1, teeth)
-      families.push(Family { part: name, multiple, spacing_hz, members })
+      families.push(Family { part: part.name, multiple, spacing_hz, members })
     }
   }
 
@@ -137,7 +137,7 @@ fn Family.rivals(self, findings: [Finding], gearbox: Train) -> List<Text> {
     for one in findings[member.peak].explanations { causes.add(one.part) }
   }
 
-  gearbox.parts.keys().filter(name => name != @part and causes.has(name))
+  gearbox.parts.keys().filter(name => name != @part.value and causes.has(name))
 }
 
 // Returns the sum of the sidebands' amplitudes over the plain multiple's, or none if there's no

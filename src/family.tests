@@ -45,7 +45,7 @@ test "families come in the order of the parts, and then by multiple" {
 fn told(peaks: Str) -> FamilyNotice {
   gearbox = example()
   report = report_of(peaks, gearbox)
-  family = report.families.first_where(one => one.part == "wheel") else panic("there's none")
+  family = report.families.first_where(one => one.part.value == "wheel") else panic("there's none")
   family.notice(1, report, gearbox)
 }
 

@@ -3,7 +3,7 @@ import json { Json }
 import ./family { Family, find_families }
 import ./fit { Comb, Line, fits, fits_line, is_preferred, is_preferred_line }
 import ./fraction { Fraction }
-import ./train { Part, Train }
+import ./train { Part, PartName, Train }
 
 // A number from the stand. Its exact size is what's judged, and the float is only passed on.
 pub data Measurement { magnitude: Fraction, shown: F64 }
@@ -14,7 +14,12 @@ pub data Peak { hz: Measurement, amplitude: F64? }
 pub data Reading { rpm: Measurement, peaks: List<Peak> }
 
 // It has no `sideband` if it's a plain multiple.
-pub data Explanation is Json { part: Text, multiple: Int, sideband: Int? = none, predicted_hz: F64 }
+pub data Explanation is Json {
+  part: PartName,
+  multiple: Int,
+  sideband: Int? = none,
+  predicted_hz: F64,
+}
 
 // A peak, with one explanation for each part that it fits.
 pub data Finding { hz: F64, amplitude: F64?, explanations: List<Explanation> }
@@ -170,7 +175,7 @@ fn explain(hz: Fraction, rpm: Fraction, gearbox: Train) -> List<Explanation> {
   claim explains(result, hz, rpm, gearbox)
 
   var found = List<Explanation>()
-  for name, part in gearbox.parts {
+  for _, part in gearbox.parts {
     invariant every one in found { not _rest.has(one.part) }
     invariant every done, done_part in gearbox.parts {
       _rest.has(done)
@@ -178,15 +183,15 @@ fn explain(hz: Fraction, rpm: Fraction, gearbox: Train) -> List<Explanation> {
         or found.count(one => one.part == done) == 1
     }
 
-    found.push(explain_by(name, part, hz, rpm, gearbox) else continue)
+    found.push(explain_by(part, hz, rpm, gearbox) else continue)
   }
 
   found
 }
 
-fn explain_by(name: Str, part: Part, hz: Fraction, rpm: Fraction, gearbox: Train) -> Explanation? {
+fn explain_by(part: Part, hz: Fraction, rpm: Fraction, gearbox: Train) -> Explanation? {
   claim if result is some(one) {
-    one.part == name and is_best(one, part, hz, rpm, gearbox)
+    one.part == part.name and is_best(one, part, hz, rpm, gearbox)
   } else {
     fits_nowhere(part, hz, rpm, gearbox)
   }
@@ -194,12 +199,12 @@ fn explain_by(name: Str, part: Part, hz: Fraction, rpm: Fraction, gearbox: Train
   highest = gearbox.highest_multiple
   tolerance = gearbox.tolerance_percent
   if fit.best_multiple(hz, rpm, part.order, highest, tolerance) is some(multiple) {
-    return Explanation { part: name, multiple, predicted_hz: part.predict(rpm, multiple) }
+    return Explanation { part: part.name, multiple, predicted_hz: part.predict(rpm, multiple) }
   }
 
   if gearbox.sidebands == 0 { return none }
   comb = Comb { teeth: try part.teeth, highest, count: gearbox.sidebands }
   Line { multiple, sideband } = try fit.best_line(hz, rpm, part.order, comb, tolerance)
   predicted_hz = part.predict(rpm, multiple * comb.teeth + sideband, comb.teeth)
-  Explanation { part: name, multiple, sideband, predicted_hz }
+  Explanation { part: part.name, multiple, sideband, predicted_hz }
 }

@@ -62,7 +62,7 @@ test "it names the same parts as a plain model of a chain of gears" (
 
   gearbox = Train(chain(stages.map(((a, b)) => (Int(a), Int(b)))))
   found = explain(Fraction(hz), Fraction(60 * turns_per_second), gearbox)
-  expect found.map(one => one.part).sorted() == expected.sorted()
+  expect found.map(one => one.part.value).sorted() == expected.sorted()
 }
 
 test "a gear's sidebands are spaced by its own shaft's rate, and a shaft has none" {

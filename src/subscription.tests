@@ -2,9 +2,10 @@ import ./family { Family }
 import ./feed { Feed, SharedFeed }
 import ./gearboxes { two_stage }
 import ./reading { Explanation, Finding }
+import ./train { PartName }
 
-fn gear(is_wheel: Bool) -> Str {
-  if is_wheel { "wheel" } else { "pinion" }
+fn gear(is_wheel: Bool) -> PartName {
+  Frozen.of(Text(if is_wheel { "wheel" } else { "pinion" }))
 }
 
 // Each peak's frequency is its position, and so is each family's multiple. Each is the wheel's or

@@ -10,7 +10,7 @@ import ./reading { Reading, is_judged }
 import ./subscription { Subscription }
 import ./train { Train }
 
-// The largest report takes about 12 MB, and it's copied on its way into the feed.
+// The largest report takes about 10 MB, and it's copied on its way into the feed.
 const memory_to_publish = 32 << 20
 
 pub fn options(gearbox: Train) -> listener.Options {

@@ -7,9 +7,12 @@ pub type Kind = shaft | gear
 
 pub Kind is Json
 
+// A report can name parts over 160,000 times, so the text is shared.
+pub type PartName = Frozen<Text>
+
 // `order` is how many times a shaft turns, or a gear's teeth meet, for each turn of the input
 // shaft. Only a gear has `teeth`, and its own shaft's order is order / teeth.
-pub data Part { kind: Kind, order: Fraction, teeth: Teeth? = none }
+pub data Part { name: PartName, kind: Kind, order: Fraction, teeth: Teeth? = none }
   where (kind == :gear) == (teeth is not none)
 
 // Returns numerator / denominator times the part's rate, in Hz. It's only rounded at the end.
@@ -23,6 +26,11 @@ pub type Train {
   pub readonly highest_multiple: Multiple,
   pub readonly tolerance_percent: Tolerance,
   pub readonly sidebands: SidebandCount,
+}
+  claim are_named(@parts)
+
+pub spec fn are_named(parts: Map<Text, Part>) -> Bool {
+  every name, part in parts { part.name.value == name }
 }
 
 pub type Flaw =
@@ -96,7 +104,7 @@ pub fn Train.new(layout: Layout) -> Train fails Flaw {
     }
 
     order = parts[gear.shaft].order.times(Fraction(gear.teeth)).reduced()
-    parts[gear.name] = Part { kind: :gear, order, teeth: gear.teeth }
+    parts[gear.name] = Part { name: Frozen.of(gear.name), kind: :gear, order, teeth: gear.teeth }
   }
 
   // Where power takes two paths to a shaft, they have to agree on its speed.
@@ -160,7 +168,12 @@ fn shaft_parts(layout: Layout) -> Map<Text, Part> fails Flaw {
 
   meshes = meshed_gears(layout)
   var shafts = Map<Text, Part>(), to_follow: List<Text> = [layout.input_shaft]
-  shafts[layout.input_shaft] = Part { kind: :shaft, order: Fraction(1) }
+  shafts[layout.input_shaft] = Part {
+    name: Frozen.of(layout.input_shaft),
+    kind: :shaft,
+    order: Fraction(1),
+  }
+
   while to_follow.pop() is some(shaft) {
     for (a, b) in meshes {
       invariant turns_once(shafts, layout.input_shaft)
@@ -169,7 +182,7 @@ fn shaft_parts(layout: Layout) -> Map<Text, Part> fails Flaw {
       (driver, driven) = if a.shaft == shaft { (a, b) } else { (b, a) }
       if driver.shaft != shaft or shafts.has(driven.shaft) { continue }
       order = shafts[shaft].order.times(Fraction(driver.teeth, driven.teeth)).reduced()
-      shafts[driven.shaft] = Part { kind: :shaft, order }
+      shafts[driven.shaft] = Part { name: Frozen.of(driven.shaft), kind: :shaft, order }
       to_follow.push(driven.shaft)
     }
   }

@@ -229,6 +229,50 @@ def check_largest(title, train):
             client.close()
 
 
+def publish_in_a_second(stand, reading):
+    start = time.monotonic()
+    assert stand.ask(reading).get("unexplained") == []
+    assert time.monotonic() - start < 1
+
+
+def check_largest_with_sidebands():
+    # This train is as long as LONGEST, but its gears all meet within 0.0002% of one rate.
+    level = chain([(999_001 + 7 * n + (-1) ** n, 999_008 + 7 * n) for n in range(128)])
+
+    # The peaks are too low for any gear's multiples. On the level train, they fit a sideband of every gear.
+    for title, train, hz, causes in [("the longest train", LONGEST, 9000, 129), ("a level train", level, 9989.5, 385)]:
+        with broker(f"the largest reading with 100 sidebands on {title}", train, 1_000_000, 99, sidebands=100):
+            stand, engineer = Client(), watcher(name("shaft", 0))
+            number = f"{hz:.1f}".ljust(39, "0") + "7"
+            publish_in_a_second(stand, f"peaks {'60.'.ljust(39, '0')}7" + f" {number}:{number}" * 256)
+            for _ in range(256):
+                rivals = engineer.receive()["rivals"]
+                assert (len(rivals) + 1, sum("sideband" in one for one in rivals)) == (causes, causes - 129)
+
+
+def check_most_families():
+    with broker("the most families", ALIKE, 1_000_000, 0, sidebands=100, STET_MEMORY="128M"):
+        gears = [gear["name"] for gear in ALIKE[0]]
+        stand, engineer = Client(), watcher(gears[-1])
+        parts = [part["name"] for part in stand.ask("parts")["parts"]]
+        stalled = [watcher(*gears) for _ in range(20)]  # Each is owed over a gigabyte.
+        publish_in_a_second(stand, MOST_FAMILIES)
+        for client in stalled:  # They stall among the families.
+            assert all(client.lines.readline().startswith(b'{"type":"peak"') for _ in range(256))
+            assert client.receive()["type"] == "family"
+
+        for reading in range(1, 6):
+            assert all(len(engineer.receive()["rivals"]) == 511 for _ in range(256))
+            for multiple in range(1, 129):
+                assert engineer.receive() == {
+                    "type": "family", "reading": reading, "rpm": 60, "part": gears[-1], "multiple": multiple,
+                    "spacing_hz": 1, "sidebands": [-1, 1], "unshared": [], "rivals": parts[:-1]}
+            publish_in_a_second(stand, MOST_FAMILIES)
+
+        for client in stalled + [engineer]:
+            client.close()
+
+
 def check_unwatch_while_behind():
     # The feed has room for two of these readings, and the connection for less than one.
     with broker("an unwatch from an engineer who is behind", LONGEST, 1_000_000, 99):
@@ -280,10 +324,12 @@ def check_stalled_on_different_readings():
             client.close()
 
 
-def check_stalled_crowd(title, train, unread, at_least):
+def check_stalled_crowd(title, train, unread, at_least, reading="peaks 60" + " 1e6" * 256,
+                        tolerance_percent=99, sidebands=None):
     """Fills the broker with engineers who send `unread` and then read nothing more. Whatever they make
     it hold, the stand's largest readings have to reach an engineer who does read."""
-    with broker(f"a crowd that stalls on {title}", train, 1_000_000, 99, STET_MEMORY="128M") as orders:
+    with broker(f"a crowd that stalls on {title}", train, 1_000_000, tolerance_percent, sidebands=sidebands,
+                STET_MEMORY="128M") as orders:
         stand, prompt, stalled = Client(), watcher(name("shaft", 0)), []
         assert stand.ask("peaks 60")["reading"] == 1
         while len(stalled) < 800:
@@ -296,7 +342,7 @@ def check_stalled_crowd(title, train, unread, at_least):
 
         assert len(stalled) >= at_least
         for n in range(2, 6):
-            assert stand.ask("peaks 60" + " 1e6" * 256) == {"type": "published", "reading": n, "unexplained": []}
+            assert stand.ask(reading) == {"type": "published", "reading": n, "unexplained": []}
             assert all(prompt.receive()["reading"] == n for _ in range(256))
 
         for client in stalled:
@@ -361,9 +407,13 @@ for seed in range(12):
 check_stalled_on_families()
 check_largest("the longest train", LONGEST)
 check_largest("the train with the most parts", MOST_PARTS)
+check_largest_with_sidebands()
+check_most_families()
 check_unwatch_while_behind()
 check_stalled_on_different_readings()
 check_stalled_crowd("peaks", MOST_PARTS, b"", at_least=30)
+check_stalled_crowd("peaks with sidebands", ALIKE, b"", at_least=30, reading=MOST_FAMILIES, tolerance_percent=0,
+                    sidebands=100)
 check_stalled_crowd("lists of parts", LONGEST, b"parts\n" * 20_000, at_least=30)
 check_stalled_crowd("errors, with the most parts", MOST_PARTS, LONGEST_ERRORS, at_least=30)
 check_stalled_crowd("errors, with a small train", TWO_STAGE, LONGEST_ERRORS, at_least=100)
