@@ -46,10 +46,15 @@ fn members_by_part(findings: [Finding]) -> Map<Str, List<Member>> {
 
 // Returns the members' sideband numbers, ascending and once each.
 fn sidebands_of(members: [Member]) -> List<Int> {
+  claim lists_sidebands(result, members)
+
   ascending(members.filter_map(member => member.sideband))
 }
 
 fn ascending(take numbers: List<Int>) -> List<Int> {
+  claim is_ascending(result)
+  claim every number: Int { result.has(number) == (old numbers).has(number) }
+
   numbers.sort()
   numbers.dedup()
   numbers
@@ -131,8 +136,14 @@ spec fn shares_sideband(name: Str, member: Member, findings: [Finding]) -> Bool 
 }
 
 fn Family.rivals(self, findings: [Finding], gearbox: Train) -> List<Text> {
+  claim result == gearbox.parts.keys().filter(name => is_rival(name, self, findings))
+
   var causes = Set<Str>()
-  for member in @members {
+  for at, member in @members {
+    invariant every name: Text {
+      causes.has(name) == any done in @members[..at] { shares_sideband(name, done, findings) }
+    }
+
     if member.sideband is none { continue }
     for one in findings[member.peak].explanations { causes.add(one.part) }
   }

@@ -99,7 +99,7 @@ fn nearest_fit(measured: Nat, rate: Nat, highest: Multiple, tolerance: Tolerance
 
 // Of two multiples of `rate`, returns the nearer one that `measured` fits, or `below` in a tie.
 fn nearer_fit(measured: Nat, rate: Nat, below: Int?, above: Int?, tolerance: Tolerance) -> Int? {
-  proved require rate.value() > 0
+  proved require rate.value() > 0 and (below else 1) >= 1 and (above else 1) >= 1
 
   miss_below = if below is some(n) { miss(measured, rate, n, tolerance) } else { none }
   miss_above = if above is some(n) { miss(measured, rate, n, tolerance) } else { none }
@@ -113,7 +113,7 @@ fn nearer_fit(measured: Nat, rate: Nat, below: Int?, above: Int?, tolerance: Tol
 
 // Returns how far `measured` is from a multiple of `rate`, or none if that's outside the tolerance.
 fn miss(measured: Nat, rate: Nat, multiple: Size, tolerance: Tolerance) -> Nat? {
-  proved require rate.value() > 0
+  proved require rate.value() > 0 and multiple >= 1
   claim (result is not none) == is_near(measured.value(), multiple * rate.value(), tolerance)
   claim if result is some(distance) {
     distance.value() == gap(measured.value(), multiple * rate.value())
@@ -136,6 +136,10 @@ pub data Line { multiple: Int, sideband: Int }
 
 pub spec fn Comb.has(self, multiple: Int, sideband: Int) -> Bool {
   1 <= multiple <= @highest and -@count <= sideband <= @count
+}
+
+spec fn Comb.covers(self, harmonic: Int) -> Bool {
+  any multiple in 1..=@highest { @has(multiple, harmonic - multiple * @teeth) }
 }
 
 // Whether `hz` is within the tolerance of multiple × tooth meeting rate + sideband × turning rate,
@@ -212,33 +216,126 @@ pub fn best_line(
   measured =
     Nat.from_u64(u64(60 * comb.teeth)).mul(hz.numerator).mul(order.denominator).mul(rpm.denominator)
   rate = order.numerator.mul(rpm.numerator).mul(hz.denominator)
+  prove measured.value() == comb.teeth * (60 * hz.top() * order.bottom() * rpm.bottom())
+  prove rate.value() == order.top() * rpm.top() * hz.bottom()
+  prove every m in 1..=comb.highest {
+    every k in -comb.count..=comb.count { comb.covers(m * comb.teeth + k) }
+  } by {
+    covers_line(comb, m, m * comb.teeth + k)
+  }
+
   comb.line_at(try nearest_harmonic(measured, rate, comb, tolerance))
 }
 
 // Returns the nearest multiple of `rate` that's a line's harmonic and that `measured` fits, or the
 // lower one in a tie.
 fn nearest_harmonic(measured: Nat, rate: Nat, comb: Comb, tolerance: Tolerance) -> Int? {
+  claim if result is some(best) {
+    best >= 1 and comb.covers(best) and is_near(measured.value(), best * rate.value(), tolerance)
+  }
+
+  claim every n: Int {
+    if comb.covers(n) and is_near(measured.value(), n * rate.value(), tolerance) {
+      result is some(best) and wins(measured.value(), rate.value(), best, n)
+    }
+  }
+
   quotient = (try measured.div_rem(rate)).quotient
   last = comb.highest * comb.teeth + comb.count
   floor = if quotient.to_u64() is some(n) and n < u64(last) { Int(n) } else { last }
-  nearer_fit(measured, rate, comb.at_or_below(floor), comb.at_or_above(floor + 1), tolerance)
+  below = comb.at_or_below(floor)
+  above = comb.at_or_above(floor + 1)
+
+  // If any line fits, so does the first one on that side of the peak, and it's no further away.
+  prove every n: Int {
+    if comb.covers(n) and is_near(measured.value(), n * rate.value(), tolerance) {
+      (if n <= floor { below } else { above }) is some(first)
+        and is_near(measured.value(), first * rate.value(), tolerance)
+        and wins(measured.value(), rate.value(), first, n)
+    }
+  } by {
+    prove 1 <= n <= last
+    if (if n <= floor { below } else { above }) is some(first) {
+      nearer_fits_too(measured.value(), rate.value(), first, n, tolerance)
+    }
+  }
+
+  nearer_fit(measured, rate, below, above, tolerance)
+}
+
+proof fn nearer_fits_too(measured: Int, rate: Int, near: Int, far: Int, tolerance: Tolerance) {
+  require rate > 0 and measured >= 0 and is_near(measured, far * rate, tolerance)
+  require (far <= near and near * rate <= measured) or (near <= far and measured < near * rate)
+  claim is_near(measured, near * rate, tolerance) and wins(measured, rate, near, far)
+}
+
+proof fn covers_line(comb: Comb, multiple: Int, harmonic: Int) {
+  require comb.has(multiple, harmonic - multiple * comb.teeth)
+  claim comb.covers(harmonic)
+}
+
+// Sideband 0 fits just what its plain multiple does.
+pub proof fn line_0_is_plain(
+  hz: Fraction,
+  rpm: Fraction,
+  order: Fraction,
+  teeth: Teeth,
+  multiple: Int,
+  tolerance: Tolerance,
+) {
+  claim fits_line(hz, rpm, order, teeth, multiple, 0, tolerance)
+    == fits(hz, rpm, order, multiple, tolerance)
+
+  scales(
+    60 * hz.top() * order.bottom() * rpm.bottom(),
+    multiple * (order.top() * rpm.top() * hz.bottom()),
+    teeth,
+    tolerance,
+  )
+}
+
+proof fn scales(measured: Int, predicted: Int, factor: Int, tolerance: Tolerance) {
+  require factor > 0
+  claim is_near(factor * measured, factor * predicted, tolerance)
+    == is_near(measured, predicted, tolerance)
 }
 
 // Returns the last harmonic from 1 to `limit` that has a line.
 fn Comb.at_or_below(self, limit: Size) -> Int? {
+  claim if result is some(found) { 1 <= found <= limit and @covers(found) }
+  claim every n in 1..=limit {
+    if @covers(n) { result is some(found) and n <= found }
+  }
+
   multiple = min((limit + @count) / @teeth, @highest)
+  proof if multiple >= 1 and limit >= 1 {
+    covers_line(self, multiple, min(limit, multiple * @teeth + @count))
+  }
+
   if multiple < 1 or limit < 1 { none } else { min(limit, multiple * @teeth + @count) }
 }
 
 // Returns the first harmonic from `limit` on that has a line.
 fn Comb.at_or_above(self, limit: Size) -> Int? {
+  claim if result is some(found) { limit <= found and @covers(found) }
+  claim every n: Int {
+    if limit <= n and @covers(n) { result is some(found) and found <= n }
+  }
+
   multiple = max((limit - @count).ceil_div(@teeth), 1)
+  proof if multiple <= @highest {
+    covers_line(self, multiple, max(limit, multiple * @teeth - @count))
+  }
+
   if multiple > @highest { none } else { max(limit, multiple * @teeth - @count) }
 }
 
 // On a gear with few teeth, several multiples have a sideband at one harmonic. This names it after
 // the nearest multiple, or the lower one in a tie.
 fn Comb.line_at(self, harmonic: Size) -> Line {
+  claim 1 <= result.multiple <= @highest and result.multiple * @teeth + result.sideband == harmonic
+  claim every m in 1..=@highest { is_plainer(result, m, harmonic - m * @teeth) }
+
   multiple = ((harmonic + (@teeth - 1) / 2) / @teeth).clamp(1, @highest)
   Line { multiple, sideband: harmonic - multiple * @teeth }
 }

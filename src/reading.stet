@@ -205,6 +205,7 @@ fn explain_by(part: Part, hz: Fraction, rpm: Fraction, gearbox: Train) -> Explan
   if gearbox.sidebands == 0 { return none }
   comb = Comb { teeth: try part.teeth, highest, count: gearbox.sidebands }
   Line { multiple, sideband } = try fit.best_line(hz, rpm, part.order, comb, tolerance)
+  proof fit.line_0_is_plain(hz, rpm, part.order, comb.teeth, multiple, tolerance)
   predicted_hz = part.predict(rpm, multiple * comb.teeth + sideband, comb.teeth)
   Explanation { part: part.name, multiple, sideband, predicted_hz }
 }
