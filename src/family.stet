@@ -1,9 +1,12 @@
 // Finds and describes a reading's families: two or more different sidebands of one multiple of a
 // gear.
+part proofs/family
+
 import json { Json }
 import ./fraction { Fraction }
-import ./reading { Finding, Report }
-import ./train { PartName, Train }
+import ./layout { Teeth }
+import ./reading { Finding, Reading, Report, could_cause, is_judged, lists_each_cause }
+import ./train { Part, PartName, Train }
 
 // What a peak is named as for one part. `peak` is its position in the reading.
 pub data Member { peak: Size, multiple: Int, sideband: Int? }
@@ -12,36 +15,198 @@ pub data Member { peak: Size, multiple: Int, sideband: Int? }
 // The rivals aren't kept, since one reading can have 32,768 families with 511 rivals each.
 pub data Family { part: PartName, multiple: Int, spacing_hz: F64, members: List<Member> }
 
+// Whether the peak is named as the member says, for this part.
+pub spec fn is_named(member: Member, name: Str, findings: [Finding]) -> Bool {
+  findings.get(member.peak) is some(finding) and any one in finding.explanations {
+    one.part.value == name and one.multiple == member.multiple and one.sideband == member.sideband
+  }
+}
+
+// Whether the peaks are named as two different sidebands of this multiple of a part.
+pub spec fn is_family(name: Str, multiple: Int, findings: [Finding]) -> Bool {
+  opaque
+  any a: Member {
+    any b: Member {
+      is_named(a, name, findings) and is_named(b, name, findings) and are_pair(a, b, multiple)
+    }
+  }
+}
+
+spec fn are_pair(a: Member, b: Member, multiple: Int) -> Bool {
+  a.multiple == multiple
+    and b.multiple == multiple
+    and a.sideband is some(first)
+    and b.sideband is some(second)
+    and first != second
+}
+
+// Whether it's a real family, with all the peaks that are named for its multiple and no others.
+pub spec fn is_whole(family: Family, findings: [Finding]) -> Bool {
+  opaque
+  is_family(family.part.value, family.multiple, findings) and every member: Member {
+    family.members.has(member)
+      == (member.multiple == family.multiple and is_named(member, family.part.value, findings))
+  }
+}
+
+pub spec fn includes(families: [Family], name: Str, multiple: Int) -> Bool {
+  any family in families { family.part.value == name and family.multiple == multiple }
+}
+
+// Whether they're in the order of the names and then by ascending multiple, so with no repeats.
+pub spec fn are_in_order(families: [Family], names: [Text]) -> Bool {
+  every later in 0..families.size {
+    every earlier in 0..later { precedes(families[earlier], families[later], names) }
+  }
+}
+
+spec fn precedes(a: Family, b: Family, names: [Text]) -> Bool {
+  names.find(a.part.value) is some(first)
+    and names.find(b.part.value) is some(second)
+    and (first < second or (first == second and a.multiple < b.multiple))
+}
+
+pub spec fn are_families(families: [Family], findings: [Finding], gearbox: Train) -> Bool {
+  opaque
+  are_in_order(families, gearbox.parts.keys())
+    and (every family in families { is_whole(family, findings) })
+    and every name, part in gearbox.parts {
+      every multiple: Int {
+        if gearbox.sidebands > 0
+            and part.teeth is not none
+            and is_family(name, multiple, findings) {
+          includes(families, name, multiple)
+        }
+      }
+    }
+}
+
 // Returns the families in the order of the parts, and then by ascending multiple.
 pub fn find_families(findings: [Finding], rpm: Fraction, gearbox: Train) -> List<Family> {
+  claim are_families(result, findings, gearbox)
+
   var families = List<Family>()
   if gearbox.sidebands == 0 { return families }
 
   named = members_by_part(findings)
-  for name, part in gearbox.parts {
+  names = gearbox.parts.keys()
+  for at, name in names {
+    invariant every family in families { is_whole(family, findings) }
+    invariant every family in families {
+      names.find(family.part.value) is some(place) and place < at
+    }
+
+    invariant are_in_order(families, names)
+    invariant every done in names[..at] {
+      every multiple: Int {
+        if gearbox.parts[done].teeth is not none and is_family(done, multiple, findings) {
+          includes(families, done, multiple)
+        }
+      }
+    }
+
+    part = gearbox.parts[name]
     teeth = part.teeth else continue
     candidates = named.get(name) else continue
-    for multiple in ascending(candidates.map(member => member.multiple)) {
-      members = candidates.filter(member => member.multiple == multiple)
-      if sidebands_of(members).size < 2 { continue }
-      spacing_hz = part.predict(rpm, 1, teeth)
-      families.push(Family { part: part.name, multiple, spacing_hz, members })
+    prove names.find(name) == at
+    families.append(gear_families(part, teeth, candidates, findings, rpm))
+  }
+
+  families
+}
+
+fn gear_families(
+  gear: Part,
+  teeth: Teeth,
+  candidates: [Member],
+  findings: [Finding],
+  rpm: Fraction,
+) -> List<Family> {
+  proved require every member: Member {
+    candidates.has(member) == is_named(member, gear.name.value, findings)
+  }
+
+  claim every family in result {
+    family.part.value == gear.name.value and is_whole(family, findings)
+  }
+
+  claim is_ascending(result.map(family => family.multiple))
+  claim every multiple: Int {
+    if is_family(gear.name.value, multiple, findings) {
+      includes(result, gear.name.value, multiple)
     }
+  }
+
+  var families = List<Family>()
+  multiples = ascending(candidates.map(member => member.multiple))
+  for at, multiple in multiples {
+    invariant every family in families {
+      family.part.value == gear.name.value and is_whole(family, findings)
+    }
+
+    invariant every family in families {
+      every later in multiples[at..] { family.multiple < later }
+    }
+
+    invariant is_ascending(families.map(family => family.multiple))
+    invariant every done in multiples[..at] {
+      if is_family(gear.name.value, done, findings) { includes(families, gear.name.value, done) }
+    }
+
+    members = candidates.filter(member => member.multiple == multiple)
+    prove every member: Member {
+      members.has(member)
+        == (member.multiple == multiple and is_named(member, gear.name.value, findings))
+    }
+
+    sidebands = sidebands_of(members)
+    proof two_make_a_family(sidebands, members, gear.name.value, multiple, findings)
+    if sidebands.size < 2 { continue }
+    spacing_hz = gear.predict(rpm, 1, teeth)
+    families.push(Family { part: gear.name, multiple, spacing_hz, members })
   }
 
   families
 }
 
 fn members_by_part(findings: [Finding]) -> Map<Str, List<Member>> {
+  claim every name: Text {
+    every member: Member {
+      holds(result, name, member) == is_named(member, name, findings)
+    }
+  }
+
   var named = Map<Str, List<Member>>()
   for peak, finding in findings {
-    for one in finding.explanations {
+    invariant every name: Text {
+      every member: Member {
+        holds(named, name, member) == (member.peak < peak and is_named(member, name, findings))
+      }
+    }
+
+    for at, one in finding.explanations {
+      invariant every name: Text {
+        every member: Member {
+          holds(named, name, member)
+            == ((member.peak < peak and is_named(member, name, findings))
+              or (member.peak == peak and any done in finding.explanations[..at] {
+                done.part.value == name
+                  and done.multiple == member.multiple
+                  and done.sideband == member.sideband
+              }))
+        }
+      }
+
       member = Member { peak, multiple: one.multiple, sideband: one.sideband }
       named.get_or_insert(one.part, []).push(member)
     }
   }
 
   named
+}
+
+spec fn holds(named: Map<Str, List<Member>>, name: Str, member: Member) -> Bool {
+  named.get(name) is some(members) and members.has(member)
 }
 
 // Returns the members' sideband numbers, ascending and once each.

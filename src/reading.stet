@@ -1,6 +1,6 @@
 // Judges a reading from the stand: finds the parts that could have caused each of its peaks.
 import json { Json }
-import ./family { Family, find_families }
+import ./family { Family, are_families, find_families }
 import ./fit { Comb, Line, fits, fits_line, is_preferred, is_preferred_line }
 import ./fraction { Fraction }
 import ./train { Part, PartName, Train }
@@ -42,9 +42,10 @@ pub fn judge(reading: Reading, gearbox: Train) -> Report {
   Report { rpm: reading.rpm.shown, findings, families }
 }
 
-// Every peak is judged, and against the speed that came with it.
+// Every peak is judged, and against the speed that came with it. The families are its own peaks'.
 pub spec fn is_judged(report: Report, reading: Reading, gearbox: Train) -> Bool {
   identical(report.rpm, reading.rpm.shown)
+    and are_families(report.families, report.findings, gearbox)
     and report.findings.size == reading.peaks.size
     and every at, peak in reading.peaks {
       identical(report.findings[at].hz, peak.hz.shown)
@@ -83,6 +84,46 @@ pub proof fn lists_each_cause(report: Report, at: Int, reading: Reading, gearbox
   claim every name: Text {
     report.findings[at].explanations.count(one => one.part == name)
       == (if could_cause(name, reading.peaks[at], reading, gearbox) { 1 } else { 0 })
+  }
+}
+
+// Turning sidebands on never removes or changes an explanation that a peak had without them.
+pub proof fn sidebands_only_add(
+  plain: Report,
+  report: Report,
+  at: Int,
+  reading: Reading,
+  without: Train,
+  gearbox: Train,
+) {
+  require is_judged(plain, reading, without) and is_judged(report, reading, gearbox)
+  require without.sidebands == 0 and identical(without.parts, gearbox.parts)
+  require without.highest_multiple == gearbox.highest_multiple
+    and without.tolerance_percent == gearbox.tolerance_percent
+  require 0 <= at < reading.peaks.size
+
+  claim every before in plain.findings[at].explanations {
+    any now in report.findings[at].explanations {
+      now.part == before.part
+        and now.multiple == before.multiple
+        and now.sideband == before.sideband
+    }
+  }
+
+  hz = reading.peaks[at].hz.magnitude
+  found = report.findings[at].explanations
+  prove explains(plain.findings[at].explanations, hz, reading.rpm.magnitude, without)
+  prove explains(found, hz, reading.rpm.magnitude, gearbox)
+  prove every before in plain.findings[at].explanations {
+    found.first_where(one => one.part == before.part) is some(now)
+      and now.multiple == before.multiple
+      and now.sideband == before.sideband
+  } by {
+    part = gearbox.parts[before.part]
+    prove before.sideband is none
+      and is_best_multiple(before.multiple, part, hz, reading.rpm.magnitude, gearbox)
+    prove not fits_no_multiple(part, hz, reading.rpm.magnitude, gearbox)
+    prove found.count(one => one.part == before.part) == 1
   }
 }
 
