@@ -141,23 +141,14 @@ fn gear_families(
   multiples = ascending(candidates.map(member => member.multiple))
   for at, multiple in multiples {
     invariant every family in families {
-      family.part.value == gear.name.value and is_whole(family, findings)
-    }
-
-    invariant every family in families {
       every later in multiples[at..] { family.multiple < later }
     }
 
-    invariant is_ascending(families.map(family => family.multiple))
     invariant every done in multiples[..at] {
       if is_family(gear.name.value, done, findings) { includes(families, gear.name.value, done) }
     }
 
     members = candidates.filter(member => member.multiple == multiple)
-    prove every member: Member {
-      members.has(member)
-        == (member.multiple == multiple and is_named(member, gear.name.value, findings))
-    }
 
     sidebands = sidebands_of(members)
     proof two_make_a_family(sidebands, members, gear.name.value, multiple, findings)
@@ -178,12 +169,6 @@ fn members_by_part(findings: [Finding]) -> Map<Str, List<Member>> {
 
   var named = Map<Str, List<Member>>()
   for peak, finding in findings {
-    invariant every name: Text {
-      every member: Member {
-        holds(named, name, member) == (member.peak < peak and is_named(member, name, findings))
-      }
-    }
-
     for at, one in finding.explanations {
       invariant every name: Text {
         every member: Member {

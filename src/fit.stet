@@ -220,8 +220,6 @@ pub fn best_line(
   prove rate.value() == order.top() * rpm.top() * hz.bottom()
   prove every m in 1..=comb.highest {
     every k in -comb.count..=comb.count { comb.covers(m * comb.teeth + k) }
-  } by {
-    covers_line(comb, m, m * comb.teeth + k)
   }
 
   comb.line_at(try nearest_harmonic(measured, rate, comb, tolerance))
@@ -254,7 +252,6 @@ fn nearest_harmonic(measured: Nat, rate: Nat, comb: Comb, tolerance: Tolerance) 
         and wins(measured.value(), rate.value(), first, n)
     }
   } by {
-    prove 1 <= n <= last
     if (if n <= floor { below } else { above }) is some(first) {
       nearer_fits_too(measured.value(), rate.value(), first, n, tolerance)
     }
@@ -285,19 +282,6 @@ pub proof fn line_0_is_plain(
 ) {
   claim fits_line(hz, rpm, order, teeth, multiple, 0, tolerance)
     == fits(hz, rpm, order, multiple, tolerance)
-
-  scales(
-    60 * hz.top() * order.bottom() * rpm.bottom(),
-    multiple * (order.top() * rpm.top() * hz.bottom()),
-    teeth,
-    tolerance,
-  )
-}
-
-proof fn scales(measured: Int, predicted: Int, factor: Int, tolerance: Tolerance) {
-  require factor > 0
-  claim is_near(factor * measured, factor * predicted, tolerance)
-    == is_near(measured, predicted, tolerance)
 }
 
 // Returns the last harmonic from 1 to `limit` that has a line.

@@ -14,14 +14,6 @@ pub proof fn each_family_is_listed_once(
   claim every at, family in report.families {
     not includes(report.families[..at], family.part.value, family.multiple)
   }
-
-  prove every member: Member {
-    if is_named(member, name, report.findings) and member.sideband is not none {
-      gearbox.sidebands > 0 and gearbox.parts.get(name) is some(part) and part.teeth is not none
-    }
-  } by {
-    lists_each_cause(report, member.peak, measured, gearbox)
-  }
 }
 
 // A notice has just the sidebands that its reading's peaks are named as. One is unshared exactly
@@ -59,7 +51,6 @@ pub proof fn notices_agree_with_peaks(
   }
 
   family = report.families[at]
-  prove is_whole(family, report.findings)
   prove every member: Member {
     is_sideband(member, told, report)
       == (family.members.has(member) and member.sideband is not none)
@@ -79,24 +70,10 @@ pub proof fn notices_agree_with_peaks(
           and name != told.part
           and shares_sideband(name, member, report.findings))
     }
-  } by {
-    other_causes(member, told, report, measured, gearbox)
   }
 
   prove every name: Text {
     told.rivals.has(name) == (gearbox.parts.has(name) and is_rival(name, family, report.findings))
-  }
-
-  prove every name: Text {
-    every member: Member {
-      if is_sideband(member, told, report)
-          and is_other_cause(name, member, told, measured, gearbox) {
-        told.rivals.has(name)
-      }
-    }
-  } by {
-    prove family.members.has(member) and shares_sideband(name, member, report.findings)
-    prove is_rival(name, family, report.findings)
   }
 }
 
@@ -136,13 +113,6 @@ proof fn other_causes(
   }
 
   lists_each_cause(report, member.peak, measured, gearbox)
-  found = report.findings[member.peak].explanations
-  if found.size >= 2 {
-    prove found.count(one => one.part == found[0].part) == 1
-    prove found[0].part != found[1].part
-    prove is_other_cause(found[0].part, member, told, measured, gearbox)
-      or is_other_cause(found[1].part, member, told, measured, gearbox)
-  }
 }
 
 proof fn two_make_a_family(
@@ -159,19 +129,12 @@ proof fn two_make_a_family(
 
   claim (sidebands.size >= 2) == is_family(name, multiple, findings)
 
-  if sidebands.size >= 2 {
-    prove sidebands.has(sidebands[0]) and sidebands.has(sidebands[1])
-    if members.first_where(member => member.sideband == sidebands[0]) is some(a)
-        and members.first_where(member => member.sideband == sidebands[1]) is some(b) {
-      prove is_named(a, name, findings) and is_named(b, name, findings) and are_pair(a, b, multiple)
-    }
-  } else {
+  if sidebands.size < 2 {
     prove every a: Member {
       if is_named(a, name, findings) and a.multiple == multiple and a.sideband is some(number) {
         sidebands.size == 1 and sidebands[0] == number
       }
     } by {
-      prove members.has(a)
       prove if a.sideband is some(number) { sidebands.has(number) }
     }
   }
