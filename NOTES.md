@@ -18,12 +18,11 @@
 - The broker doesn't start on a train with a repeated name, a gear that's in no mesh, a mesh between gears on one shaft, a shaft that the input doesn't drive, or two paths that would turn a shaft at different speeds.
 - Every shaft's axis is fixed, so there are no planetary stages. There are no directions either, so a loop of gears that would only jam by direction is accepted.
 - No place is kept for the stand. If it reconnects while the broker is full, it gets `server_full`.
-- Less than 128 MB of memory isn't supported, though the broker starts with it.
 - Blank lines are ignored.
 - A gear doesn't get the peaks at its shaft's turning rate, unless one of its sidebands lies there. An engineer who wants both watches both.
 - If several multiples of one part fit a peak, only the nearest is named, or the lower one in a tie. That alone doesn't make the peak ambiguous.
 - If none of a gear's multiples fits a peak, the nearest of its sidebands that fits is named. Ties go to the lower frequency, then the sideband number nearer 0, then the lower multiple. There are no sidebands at or below 0 Hz.
-- Two or more different sidebands of one multiple of a gear, in one reading, are a family. A reading's families follow its peaks, in the order of `parts` and then by multiple. `watch`, `unwatch` and `missed` treat them as they treat its peaks.
+- A reading's families come in the order of `parts`, and then by ascending multiple. `watch`, `unwatch` and `missed` treat them as they treat its peaks. They don't count toward the 270,000 items that are kept.
 - With 100 sidebands, the largest reading on the longest train is answered within a second.
 - A reading with one bad number is refused whole.
 - A negative speed means reverse, and is judged by its size. At a speed of 0, no peak fits any part.

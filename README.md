@@ -21,11 +21,34 @@ The stand is told `{"type":"published","reading":1,"unexplained":[500]}`, and th
 
 Nothing is saved, and there's no sign-in, so listen only on a network that you trust.
 
-The broker's memory limit is its machine's or its container's, unless you set one, as in `STET_MEMORY=256M`. Give it at least 128 MB. That lets in about 125 clients with a small train, or 35 with the longest, and more memory lets in more. The rest get `server_full`.
+The broker's memory limit is its machine's or its container's, unless you set one, as in `STET_MEMORY=256M`. Less than 128 MB isn't supported. That much lets in about 125 clients with a small train, or 35 with the longest, and more memory lets in more. The rest get `server_full`.
+
+## Tracing a chipped tooth
+
+Two gears in mesh share a tooth meeting rate, so a peak there can't say which is damaged. Sidebands can: they lie on either side of that rate, spaced by the damaged gear's own turning rate. Add `"sidebands": 3` to the example's file. At 1,800 rpm the pinion and the wheel meet at 690 Hz, the pinion turns at 30 Hz and the wheel at 10 Hz. The stand reports:
+
+    peaks 1800 660:0.25 670:0.5 680:1 690:2 700:1 710:0.5 720:0.25
+
+The engineer who watches `wheel` gets all seven peaks, and then their family. The third message and the eighth are:
+
+    {"type":"peak","reading":1,"rpm":1800,"hz":680,"amplitude":1,"ambiguous":false,"matches":[{"part":"wheel","multiple":1,"sideband":-1,"predicted_hz":680}],"rivals":[]}
+    {"type":"family","reading":1,"rpm":1800,"part":"wheel","multiple":1,"spacing_hz":10,"sidebands":[-3,-2,-1,1,2,3],"unshared":[-2,-1],"rivals":["pinion","lay-pinion","bull-gear"],"ratio":1.75}
+
+The one who watches `pinion` gets 660, 690 and 720 Hz, all ambiguous, and then:
+
+    {"type":"family","reading":1,"rpm":1800,"part":"pinion","multiple":1,"spacing_hz":30,"sidebands":[-1,1],"unshared":[],"rivals":["wheel","lay-pinion","bull-gear"],"ratio":0.25}
+
+Nothing but the wheel explains 670 and 680 Hz, while the wheel explains all of the pinion's sidebands too. So the chipped tooth is on the wheel.
+
+This has three limits:
+
+- A sideband within the tolerance of its multiple can't be told from it.
+- A sideband beyond `sidebands` may be taken for another gear's.
+- `ratio` means nothing if the amplitudes are in decibels.
 
 ## The gear train
 
-[examples/two-stage.json](examples/two-stage.json) shows the file. Every field is required.
+[examples/two-stage.json](examples/two-stage.json) shows the file. Every field but `sidebands` is required.
 
 | Field | Meaning |
 |-|-|
@@ -34,8 +57,9 @@ The broker's memory limit is its machine's or its container's, unless you set on
 | `meshes` | The pairs of gears whose teeth meet |
 | `highest_multiple` | The multiples of each rate from 1 to this are tried. At most 1,000,000 |
 | `tolerance_percent` | How far a peak may be from a prediction, as a share of the prediction. Below 100, with up to 6 places |
+| `sidebands` | How many sidebands each multiple of a gear has on either side, from 0 to 100. Without it there are none |
 
-Shafts and gears are both *parts*. A name is 1 to 64 ASCII letters, digits, `-`, `_` or `.`. A part's *order* is how often a shaft turns, or a gear's teeth meet, for each turn of the input shaft. Its predicted frequencies are multiple × order × rpm / 60.
+Shafts and gears are both *parts*. A name is 1 to 64 ASCII letters, digits, `-`, `_` or `.`. A part's *order* is how often a shaft turns, or a gear's teeth meet, for each turn of the input shaft. Its predicted frequencies are multiple × order × rpm / 60. A gear's sideband adds its number × the turning rate of the gear's own shaft, and a shaft has no sidebands. A part is named once for a peak: by a plain multiple if one fits, or else by the nearest sideband that does.
 
 ## The protocol
 
@@ -52,7 +76,12 @@ A line has up to 32 KB, and a reading up to 256 peaks. A number, such as `574.25
 
 Between replies, a connection that watches parts also gets:
 
-- `peak`, once for each peak that fits any of them. `matches` has the watched parts that fit, and `rivals` has all the others. `ambiguous` is true if there's more than one part in all.
+- `peak`, once for each peak that fits any of them. `matches` has the watched parts that fit, and `rivals` has all the others, whether or not anyone watches them. `ambiguous` is true if there's more than one part in all. An explanation has a `sideband` unless it's a plain multiple.
+- `family`, when a reading's peaks are named as two or more different sidebands of one multiple of a watched gear. A reading's families follow its peaks. Each has `reading`, `rpm`, `part`, `multiple` and:
+  - `spacing_hz`, the gear's turning rate, which is positive in reverse too.
+  - `sidebands`, the numbers found, in ascending order, and `unshared`, those of them with a peak that fits no other part.
+  - `rivals`, every other part that fits any of these sidebands' peaks, in the order of `parts`.
+  - `ratio`, the sum of the sidebands' amplitudes over the plain multiple's. Where several peaks are named alike, the largest counts. It's left out if no peak is named as the plain multiple, or if any peak named for this gear and multiple lacks an amplitude above 0.
 - `missed`, with a `first_reading` and a `last_reading`, if it fell so far behind that those readings are gone. The first of them may have been sent in part. The broker keeps the latest 270,000 items, counting each reading, peak and explanation as one, or fewer if memory is short. A client that reads nothing for a minute while output is waiting is disconnected. So may one that reads less than about 360 KB in that minute, since its system reports progress in steps.
 
 An `error` has a `code` and a `message`. The connection stays open after `bad_arguments`, `unknown_part` and `out_of_memory`, and is closed after `unknown_command`, `line_too_long` and `server_full`.
@@ -63,15 +92,17 @@ An `error` has a `code` and a `message`. The connection stays open after `bad_ar
 
 These hold for every input. A proof about a result covers the calls that return, and doesn't rule out a panic.
 
-- **The train.** In any train that's accepted, the parts are just the file's shafts and gears, each of the right kind, and no order is 0. The input shaft's order is 1, and each gear's is exactly its teeth times its shaft's.
-- **Matching.** A part is named for a peak, once, exactly when the peak is within the tolerance of one of its multiples at the speed in the same reading. Of the multiples that fit, the nearest is named, or the lower one in a tie. No part is named for a peak at 0 Hz, or at a standstill.
+- **The train.** In any train that's accepted, the parts are just the file's shafts and gears, each of the right kind, and no order is 0. The input shaft's order is 1, and each gear has the file's teeth, and an order that's exactly its teeth times its shaft's.
+- **Matching.** A part is named for a peak, once, exactly when the peak is within the tolerance of one of its multiples or sidebands at the speed in the same reading. Of the multiples that fit, the nearest is named, or the lower one in a tie. If none fits, the nearest sideband that fits is named, and ties go to the lower frequency, then the number nearer 0, then the lower multiple. No part is named for a peak at 0 Hz, or at a standstill.
+- **Turning sidebands on.** With the same parts, highest multiple and tolerance, each part that's named for a peak without sidebands is still named with them, by the same plain multiple.
+- **Families.** A reading has a family for a gear and a multiple, once, exactly when its own peaks are named as two or more different sidebands of that multiple. They're in the order of the parts, and then by multiple. A family's message has just those sidebands, in ascending order. One is unshared exactly when it has a peak that fits no other part, and the rivals are exactly the other parts that fit any of those peaks, in the order of the parts.
 - **Publishing.** A reading goes into the feed once, or not at all if it's refused. It's only refused when memory is short and no older reading is left to drop. The stand's receipt has its number, and exactly the peaks that fit no part, in order. Publishing never touches a connection, sleeps or waits for another task. It only asks whether memory is short, and wakes the engineers.
 - **The feed.** Readings are numbered consecutively from 1, and a number never comes to stand for another reading. The feed stays within its capacity unless it holds just one reading, and adding a reading drops no more than it has to for that.
-- **One reading's messages.** While a reading is in the feed, an engineer is sent exactly the peaks that fit their parts, once each and in the stand's order, with the stand's speed, frequency and amplitude. Each message names every part that fits, as a match if it's watched and as a rival if it isn't. It's marked as ambiguous exactly when there are two or more.
-- **From one peak to the next.** While a connection watches anything, it goes through the peaks in order, and neither skips nor repeats one. Each that it's owed is sent, or its reading has left the feed and is inside a `missed` message. A connection only looks at a reading in a step that can't wait, and keeps just one message from it. After a send fails, no other peak or reply is sent.
+- **One reading's messages.** While a reading is in the feed, an engineer is sent exactly the peaks that fit their parts, once each and in the stand's order, with the stand's speed, frequency and amplitude. Each message names every part that fits, as a match if it's watched and as a rival if it isn't. It's marked as ambiguous exactly when there are two or more. After the peaks come exactly the families of their gears, once each and in order.
+- **From one message to the next.** While a connection watches anything, it goes through the peaks and families in order, and neither skips nor repeats one. Each that it's owed is sent, or its reading has left the feed and is inside a `missed` message. A connection only looks at a reading in a step that can't wait, and keeps just one message from it. After a send fails, nothing else is sent.
 - **Watching.** `watch` and `unwatch` change just the parts that they name, or nothing if one is unknown. The readings that came before a command are dealt with before it runs, so a `watch` brings no earlier reading and an `unwatch` loses none.
 
-The proofs begin with a file or a command that has been parsed, and end where a message is encoded and handed to the connection. Those about delivery are in pieces: `publish`, the feed, `catch_up` and `deliver`, and the lemmas in src/routing.stet that tie a message to the stand's reading. The code that joins the pieces is only tested. That's `SharedFeed`, `run_command`, and each connection's keeping of one subscription.
+The proofs begin with a file or a command that has been parsed, and end where a message is encoded and handed to the connection. Those about delivery are in pieces: `publish`, the feed, `catch_up` and `deliver`, and the lemmas in src/routing.stet and src/proofs/family.stet that tie a message to the stand's reading. The code that joins the pieces is only tested. That's `SharedFeed`, `run_command`, and each connection's keeping of one subscription.
 
 ### Checked as it runs
 
@@ -79,8 +110,8 @@ Each time that the broker starts, it checks that gears in mesh have exactly the 
 
 ### Only tested
 
-- Reading the file, commands and numbers, writing the JSON, and the value of `predicted_hz`.
+- Reading the file, commands and numbers, writing the JSON, the values of `predicted_hz` and `spacing_hz`, and all that's said of `ratio`.
 - That a sound train is accepted, that one with an undriven shaft, a gear in no mesh or a mesh on one shaft is refused, and that ratios are listed in their lowest terms. Small trains of any shape are compared with a plain model.
 - That messages do arrive: engineers are woken by a new reading, several stands can publish at once, and a stalled engineer holds nobody up. Generated sessions on the whole broker are compared with a plain model.
 - The minute of silence, the minute without reading, the longest line and a shutdown.
-- On the built program (test/load.py): the largest sizes, 100 engineers at once, `server_full`, a shortage of memory, engineers who each stall on another reading, and a broker that's full of stalled clients. The largest reading on the longest train holds up the broker for about 0.15 s.
+- On the built program (test/load.py): the largest sizes, 100 engineers at once, `server_full`, a shortage of memory, engineers who each stall on another reading, a broker that's full of stalled clients, and the reading with the most families. Sidebands and families are compared with exact fractions on random trains. The largest reading on the longest train holds up the broker for about 0.1 s, or up to about 0.2 s with sidebands, which is tested to be under a second.
