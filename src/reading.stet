@@ -27,7 +27,7 @@ pub data Finding { hz: F64, amplitude: F64?, explanations: List<Explanation> }
 // A reading that has been judged.
 pub data Report { rpm: F64, findings: List<Finding>, families: List<Family> = [] }
 
-pub fn Report.item_count(self) -> Int { @findings.size + @families.size }
+pub spec fn Report.item_count(self) -> Int { @findings.size + @families.size }
 
 pub fn judge(reading: Reading, gearbox: Train) -> Report {
   claim is_judged(result, reading, gearbox)

@@ -75,7 +75,7 @@ pub fn first_owed(from: Size, report: Report, watched: Set<Text>) -> Size? {
     if report.findings[at].explanations.any(one => watched.has(one.part)) { return at }
   }
 
-  for at in max(from, report.findings.size)..report.item_count() {
+  for at in max(from, report.findings.size)..report.findings.size + report.families.size {
     if watched.has(report.families[at - report.findings.size].part) { return at }
   }
 
