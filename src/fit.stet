@@ -220,6 +220,8 @@ pub fn best_line(
   prove rate.value() == order.top() * rpm.top() * hz.bottom()
   prove every m in 1..=comb.highest {
     every k in -comb.count..=comb.count { comb.covers(m * comb.teeth + k) }
+  } by {
+    covers_line(comb, m, m * comb.teeth + k)  // Every line's harmonic is among those searched.
   }
 
   comb.line_at(try nearest_harmonic(measured, rate, comb, tolerance))

@@ -129,7 +129,14 @@ proof fn two_make_a_family(
 
   claim (sidebands.size >= 2) == is_family(name, multiple, findings)
 
-  if sidebands.size < 2 {
+  if sidebands.size >= 2 {
+    // The pair is a member of each of the first two sidebands.
+    prove sidebands.has(sidebands[0]) and sidebands.has(sidebands[1])
+    if members.first_where(member => member.sideband == sidebands[0]) is some(a)
+        and members.first_where(member => member.sideband == sidebands[1]) is some(b) {
+      prove is_named(a, name, findings) and is_named(b, name, findings) and are_pair(a, b, multiple)
+    }
+  } else {
     prove every a: Member {
       if is_named(a, name, findings) and a.multiple == multiple and a.sideband is some(number) {
         sidebands.size == 1 and sidebands[0] == number
