@@ -1,11 +1,13 @@
 # Notes
 
 ## Open questions about the spec
-- **Is a sideband unshared if one of its peaks fits no other part, but a second one does?** Here it is, since nothing else could cause the first peak. The second peak's other causes are still among the family's `rivals`.
+- **Should half a line count for a part when another explanation is within the tolerance?** The ticket on line spacing only asks for it on peaks that would come back unexplained. Here it counts on the others too, since leaving it out breaks rules 5, 7 and 8. With the two-stage example and lines 0.5 Hz apart:
+  - At 480 rpm the layshaft turns at 2.667 Hz, and the stand reports 2.5. That's within the tolerance of the output shaft's fourth multiple, which would be blamed alone. Here the peak goes to both, as ambiguous.
+  - At 62.4 rpm a peak at 6 Hz is within half a line of the bull-gear's first multiple, and within the tolerance of its sideband -3. Turning sidebands on would change that explanation, and remove the input shaft's and the lay-pinion's. Here all three stay.
 
 ## Rules that must always hold
 1. Ratios are never rounded, however many stages the gearbox has. Gears in mesh have exactly the same tooth meeting rate.
-2. A peak is put down to a part exactly when it's within the tolerance of one of that part's frequencies, which include a gear's sidebands.
+2. A peak is put down to a part exactly when it's within the tolerance, or within half a line, of one of that part's frequencies, which include a gear's sidebands. The two are never added.
 3. A peak is judged against the speed that was reported with it, and no other.
 4. I get each peak that fits a part that I watch, once and in order, and no other peaks.
 5. I'm never led to blame my part when another could be the cause: the peak is marked as ambiguous, and names every rival.
@@ -13,6 +15,8 @@
 7. Turning sidebands on never removes or changes an explanation that a peak had without them.
 8. A family agrees with its own reading's peaks, and never calls a sideband unshared when another part could be the cause.
 9. I get each family of my gears once, or am told that I missed its reading.
+10. While the gearbox turns, a part's frequency that's rounded to the nearest line never comes back unexplained, unless it rounds to 0 Hz.
+11. With a `line_spacing_hz` of 0, or without it, only the tolerance counts.
 
 ## Other rules
 - The broker doesn't start on a train with a repeated name, a gear that's in no mesh, a mesh between gears on one shaft, a shaft that the input doesn't drive, or two paths that would turn a shaft at different speeds.
@@ -22,10 +26,12 @@
 - A gear doesn't get the peaks at its shaft's turning rate, unless one of its sidebands lies there. An engineer who wants both watches both.
 - If several multiples of one part fit a peak, only the nearest is named, or the lower one in a tie. That alone doesn't make the peak ambiguous.
 - If none of a gear's multiples fits a peak, the nearest of its sidebands that fits is named. Ties go to the lower frequency, then the sideband number nearer 0, then the lower multiple. There are no sidebands at or below 0 Hz.
+- In both of those choices, a frequency that fits by the tolerance comes before a nearer one that only fits by half a line. But a multiple that fits either way comes before any sideband.
+- One peak that fits no other part is enough to make its sideband unshared. The other causes of its other peaks are still among the family's `rivals`.
 - A reading's families come in the order of `parts`, and then by ascending multiple. `watch`, `unwatch` and `missed` treat them as they treat its peaks. They don't count toward the 270,000 items that are kept.
 - With 100 sidebands, the largest reading on the longest train is answered within a second.
 - A reading with one bad number is refused whole.
-- A negative speed means reverse, and is judged by its size. At a speed of 0, no peak fits any part.
+- A negative speed means reverse, and is judged by its size. At a speed of 0, no peak fits any part, and a peak at 0 Hz never does.
 - A `watch` or an `unwatch` that names an unknown part changes nothing. Repeating one is harmless.
 - A connection may be silent for 60 s before its first command or partway through a line, and otherwise for as long as it likes. But when the broker is full, one that has sent nothing for its first 5 s may be closed with `server_full` to let another in.
 - A line that's cut off by the end of its connection is ignored.
