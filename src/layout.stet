@@ -20,6 +20,14 @@ pub type Percent = Decimal(6)
 // At 100%, every prediction would reach down to 0 Hz.
 pub type Tolerance = Percent where 0 <= it < 100
 
+pub type Hertz = Decimal(9)
+pub type LineSpacing = Hertz where 0 <= it <= 1000
+
+// A bare Decimal would be read from a string too, and the spacing has to be a number.
+pub type UnquotedSpacing = number(LineSpacing)
+
+pub UnquotedSpacing is Json { tag = :untagged }
+
 pub data Gear is Json { name: Name, shaft: Name, teeth: Teeth }
 
 type Gears = List<Gear> where it.size <= max_gears, "must have at most 256 gears"
@@ -30,5 +38,6 @@ pub data Layout is Json {
   meshes: List<(Name, Name)>,  // the pairs of gears whose teeth meet
   highest_multiple: Multiple,
   tolerance_percent: Tolerance,
-  sidebands: SidebandCount = 0,  // on each side of each multiple of a gear
+  sidebands: SidebandCount = 0,                   // on each side of each multiple of a gear
+  line_spacing_hz: UnquotedSpacing = :number(0),  // between the analyser's lines
 }

@@ -14,6 +14,12 @@ fn with_sidebands(count: Int, scenario: fn()) {
   with_train(two_stage_json.replace(`: 6,`, `: 6, "sidebands": ` + "{count},"), scenario)
 }
 
+// The same, with the analyser's lines `spacing` Hz apart.
+fn with_lines(spacing: Str, sidebands: Int, scenario: fn()) {
+  fields = `: 6, "line_spacing_hz": ` + spacing + `, "sidebands": ` + "{sidebands},"
+  with_train(two_stage_json.replace(`: 6,`, fields), scenario)
+}
+
 fn with_train(file: Str, scenario: fn()) {
   scenarios.run(
     main,
@@ -102,6 +108,27 @@ test "sidebands that aren't a whole number from 0 to 100 stop the broker from st
     with scenarios {
   value = each("101", "-1", "1.5", "null", "true", `"3"`, "[3]", "1e30")
   expect_refused_train(`: 6,`, `: 6, "sidebands": ` + value + ",", "sidebands")
+}
+
+test "the broker starts with a line spacing from 0 to 1,000 that has up to 9 places"
+    with scenarios {
+  with_lines(each("0", "0.000000001", "0.732421875", "5e-1", "1000"), 0, () => publish("1800 690"))
+}
+
+test "any other line spacing stops the broker from starting" with scenarios {
+  value = each(
+    "-0.5",
+    "1000.5",
+    "0.0000000001",
+    "1000.000000001",
+    "0.5000000001",
+    "1e30",
+    "null",
+    "true",
+    `"0.5"`,
+    "[0.5]",
+  )
+  expect_refused_train(`: 6,`, `: 6, "line_spacing_hz": ` + value + ",", "line_spacing_hz")
 }
 
 test "the stand is told which peaks fit no part, and may carry on after a bad reading"

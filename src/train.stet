@@ -1,7 +1,7 @@
 // Works out how fast each part of a gear train vibrates, relative to the input shaft.
 import json { Json }
 import ./fraction { Fraction, is_same }
-import ./layout { Gear, Layout, Multiple, SidebandCount, Teeth, Tolerance }
+import ./layout { Gear, Layout, LineSpacing, Multiple, SidebandCount, Teeth, Tolerance }
 
 pub type Kind = shaft | gear
 
@@ -26,6 +26,7 @@ pub type Train {
   pub readonly highest_multiple: Multiple,
   pub readonly tolerance_percent: Tolerance,
   pub readonly sidebands: SidebandCount,
+  pub readonly line_spacing_hz: LineSpacing,
 }
   claim are_named(@parts)
 
@@ -88,6 +89,7 @@ pub fn Train.new(layout: Layout) -> Train fails Flaw {
     result.highest_multiple == layout.highest_multiple
       and result.tolerance_percent == layout.tolerance_percent
       and result.sidebands == layout.sidebands
+      and layout.line_spacing_hz == :number(result.line_spacing_hz)
   }
 
   var parts = shaft_parts(layout)
@@ -112,11 +114,13 @@ pub fn Train.new(layout: Layout) -> Train fails Flaw {
     if not parts[a].order.equals(parts[b].order) { fail Flaw.jammed(a, b) }
   }
 
+  :number(line_spacing_hz) = layout.line_spacing_hz
   Train {
     parts,
     highest_multiple: layout.highest_multiple,
     tolerance_percent: layout.tolerance_percent,
     sidebands: layout.sidebands,
+    line_spacing_hz,
   }
 }
 
