@@ -2,41 +2,75 @@
 // Nothing here is rounded.
 import big { Nat }
 import ./fraction { Fraction }
-import ./layout { Multiple, SidebandCount, Teeth, Tolerance }
+import ./layout { LineSpacing, Multiple, SidebandCount, Teeth, Tolerance }
 
 const hundred_percent = 100_000_000  // in a Tolerance's units
+const one_hertz = 1_000_000_000      // in a LineSpacing's units
 
-// Whether `hz` is within the tolerance of multiple × order × rpm / 60, with the denominators
-// multiplied out. Nothing fits a gearbox that's standing still.
+// A peak fits a frequency if it's within the tolerance of it, or within half the analyser's line
+// spacing. The two are never added.
+pub data Allowance { tolerance: Tolerance, line_spacing: LineSpacing }
+
+// Whether `hz` fits multiple × order × rpm / 60, with the denominators multiplied out. Nothing fits
+// a gearbox that's standing still.
 pub spec fn fits(
   hz: Fraction,
   rpm: Fraction,
   order: Fraction,
   multiple: Int,
-  tolerance: Tolerance,
+  allowance: Allowance,
 ) -> Bool {
   is_near(
     60 * hz.top() * order.bottom() * rpm.bottom(),
     multiple * (order.top() * rpm.top() * hz.bottom()),
-    tolerance,
+    allowance.tolerance,
+    60 * allowance.line_spacing.units * hz.bottom() * order.bottom() * rpm.bottom(),
   )
 }
 
-spec fn is_near(measured: Int, predicted: Int, tolerance: Tolerance) -> Bool {
+// Here and below, `spacing` is the line spacing in billionths of the unit that `measured` is in.
+spec fn is_near(measured: Int, predicted: Int, tolerance: Tolerance, spacing: Int) -> Bool {
+  is_in_tolerance(measured, predicted, tolerance) or is_in_half_line(measured, predicted, spacing)
+}
+
+spec fn is_in_tolerance(measured: Int, predicted: Int, tolerance: Tolerance) -> Bool {
   predicted > 0 and 100 * 1_000_000 * gap(measured, predicted) <= tolerance.units * predicted
+}
+
+spec fn is_in_half_line(measured: Int, predicted: Int, spacing: Int) -> Bool {
+  measured > 0 and predicted > 0 and 2 * 1_000_000_000 * gap(measured, predicted) <= spacing
 }
 
 spec fn gap(a: Int, b: Int) -> Int {
   if a < b { b - a } else { a - b }
 }
 
-// Whether multiple `a` predicts a frequency that's nearer to `hz` than `b` does, or as near and no
-// higher.
-pub spec fn is_preferred(hz: Fraction, rpm: Fraction, order: Fraction, a: Int, b: Int) -> Bool {
-  wins(60 * hz.top() * order.bottom() * rpm.bottom(), order.top() * rpm.top() * hz.bottom(), a, b)
+// Whether multiple `a` explains `hz` at least as well as `b` does.
+pub spec fn is_preferred(
+  hz: Fraction,
+  rpm: Fraction,
+  order: Fraction,
+  a: Int,
+  b: Int,
+  tolerance: Tolerance,
+) -> Bool {
+  wins(
+    60 * hz.top() * order.bottom() * rpm.bottom(),
+    order.top() * rpm.top() * hz.bottom(),
+    a,
+    b,
+    tolerance,
+  )
 }
 
-spec fn wins(measured: Int, rate: Int, a: Int, b: Int) -> Bool {
+// One that's within the tolerance beats one that isn't. Otherwise the nearer wins, or the lower.
+spec fn wins(measured: Int, rate: Int, a: Int, b: Int, tolerance: Tolerance) -> Bool {
+  is_a_in = is_in_tolerance(measured, a * rate, tolerance)
+  is_b_in = is_in_tolerance(measured, b * rate, tolerance)
+  if is_a_in == is_b_in { is_nearer(measured, rate, a, b) } else { is_a_in }
+}
+
+spec fn is_nearer(measured: Int, rate: Int, a: Int, b: Int) -> Bool {
   gap(measured, a * rate) < gap(measured, b * rate)
     or (gap(measured, a * rate) == gap(measured, b * rate) and a <= b)
 }
@@ -47,20 +81,22 @@ pub fn best_multiple(
   rpm: Fraction,
   order: Fraction,
   highest: Multiple,
-  tolerance: Tolerance,
+  allowance: Allowance,
 ) -> Multiple? {
-  claim if result is some(best) { best <= highest and fits(hz, rpm, order, best, tolerance) }
+  claim if result is some(best) { best <= highest and fits(hz, rpm, order, best, allowance) }
   claim if result is none {
-    every k in 1..=highest { not fits(hz, rpm, order, k, tolerance) }
+    every k in 1..=highest { not fits(hz, rpm, order, k, allowance) }
   }
 
   claim if result is some(best) {
     every k in 1..=highest {
-      if fits(hz, rpm, order, k, tolerance) { is_preferred(hz, rpm, order, best, k) }
+      if fits(hz, rpm, order, k, allowance) {
+        is_preferred(hz, rpm, order, best, k, allowance.tolerance)
+      }
     }
   }
 
-  // However wide the tolerance is, no part is blamed for a sensor's offset at 0 Hz, or for noise
+  // However wide the allowance is, no part is blamed for a sensor's offset at 0 Hz, or for noise
   // while the gearbox stands still.
   claim if hz.top() == 0 or rpm.top() == 0 { result is none }
 
@@ -72,18 +108,43 @@ pub fn best_multiple(
 
   measured = Nat.from_u64(60).mul(hz.numerator).mul(order.denominator).mul(rpm.denominator)
   rate = order.numerator.mul(rpm.numerator).mul(hz.denominator)
-  nearest_fit(measured, rate, highest, tolerance)
+  spacing = scaled_spacing(allowance.line_spacing, 60, hz, rpm, order)
+  nearest_fit(measured, rate, highest, allowance.tolerance, spacing)
 }
 
-// Returns the nearest multiple of `rate` that `measured` fits, or the lower one in a tie.
-fn nearest_fit(measured: Nat, rate: Nat, highest: Multiple, tolerance: Tolerance) -> Multiple? {
+// Multiplies the line spacing by `factor` and the denominators, as the frequencies are.
+fn scaled_spacing(
+  spacing: LineSpacing,
+  factor: Size,
+  hz: Fraction,
+  rpm: Fraction,
+  order: Fraction,
+) -> Nat {
+  claim result.value() == factor * spacing.units * hz.bottom() * order.bottom() * rpm.bottom()
+
+  if spacing == 0 { return Nat.zero() }
+  Nat.from_u64(u64(factor))
+    .mul(Nat.from_u64(u64(spacing.units)))
+    .mul(hz.denominator)
+    .mul(order.denominator)
+    .mul(rpm.denominator)
+}
+
+// Returns the multiple of `rate` that `measured` fits best.
+fn nearest_fit(
+  measured: Nat,
+  rate: Nat,
+  highest: Multiple,
+  tolerance: Tolerance,
+  spacing: Nat,
+) -> Multiple? {
   claim if result is some(best) {
-    best <= highest and is_near(measured.value(), best * rate.value(), tolerance)
+    best <= highest and is_near(measured.value(), best * rate.value(), tolerance, spacing.value())
   }
 
   claim every k in 1..=highest {
-    if is_near(measured.value(), k * rate.value(), tolerance) {
-      result is some(best) and wins(measured.value(), rate.value(), best, k)
+    if is_near(measured.value(), k * rate.value(), tolerance, spacing.value()) {
+      result is some(best) and wins(measured.value(), rate.value(), best, k, tolerance)
     }
   }
 
@@ -94,29 +155,47 @@ fn nearest_fit(measured: Nat, rate: Nat, highest: Multiple, tolerance: Tolerance
   quotient = (try measured.div_rem(rate)).quotient
   below = if quotient.to_u64() is some(n) and n < u64(highest) { Int(n) } else { Int(highest) }
   above = if below < highest { some(below + 1) } else { none }
-  try nearer_fit(measured, rate, if below >= 1 { below } else { none }, above, tolerance)
+  try nearer_fit(measured, rate, if below >= 1 { below } else { none }, above, tolerance, spacing)
 }
 
-// Of two multiples of `rate`, returns the nearer one that `measured` fits, or `below` in a tie.
-fn nearer_fit(measured: Nat, rate: Nat, below: Int?, above: Int?, tolerance: Tolerance) -> Int? {
+// Of two multiples of `rate`, returns the one that `measured` fits better, or `below` in a tie.
+fn nearer_fit(
+  measured: Nat,
+  rate: Nat,
+  below: Int?,
+  above: Int?,
+  tolerance: Tolerance,
+  spacing: Nat,
+) -> Int? {
   proved require rate.value() > 0 and (below else 1) >= 1 and (above else 1) >= 1
 
-  miss_below = if below is some(n) { miss(measured, rate, n, tolerance) } else { none }
-  miss_above = if above is some(n) { miss(measured, rate, n, tolerance) } else { none }
+  miss_below = if below is some(n) { miss(measured, rate, n, tolerance, spacing) } else { none }
+  miss_above = if above is some(n) { miss(measured, rate, n, tolerance, spacing) } else { none }
   match (miss_below, miss_above) {
-    (some(low), some(high)) => if low.compare(high) <= 0 { below } else { above }
+    (some(low), some(high)) => if low.is_no_worse_than(high) { below } else { above }
     (some(_), none) => below
     (none, some(_)) => above
     (none, none) => none
   }
 }
 
-// Returns how far `measured` is from a multiple of `rate`, or none if that's outside the tolerance.
-fn miss(measured: Nat, rate: Nat, multiple: Size, tolerance: Tolerance) -> Nat? {
+// How far a peak is from a frequency that it fits.
+data Miss { distance: Nat, is_in_tolerance: Bool }
+
+fn Miss.is_no_worse_than(self, other: Miss) -> Bool {
+  if @is_in_tolerance != other.is_in_tolerance { return @is_in_tolerance }
+  @distance.compare(other.distance) <= 0
+}
+
+// Returns how far `measured` is from a multiple of `rate`, or none if it doesn't fit that multiple.
+fn miss(measured: Nat, rate: Nat, multiple: Size, tolerance: Tolerance, spacing: Nat) -> Miss? {
   proved require rate.value() > 0 and multiple >= 1
-  claim (result is not none) == is_near(measured.value(), multiple * rate.value(), tolerance)
-  claim if result is some(distance) {
-    distance.value() == gap(measured.value(), multiple * rate.value())
+  claim (result is not none)
+    == is_near(measured.value(), multiple * rate.value(), tolerance, spacing.value())
+  claim if result is some(found) {
+    found.distance.value() == gap(measured.value(), multiple * rate.value())
+      and found.is_in_tolerance
+        == is_in_tolerance(measured.value(), multiple * rate.value(), tolerance)
   }
 
   predicted = rate.mul(Nat.from_u64(u64(multiple)))
@@ -124,7 +203,13 @@ fn miss(measured: Nat, rate: Nat, multiple: Size, tolerance: Tolerance) -> Nat? 
     else predicted.checked_sub(measured)
     else panic("one is the larger")
   allowed = predicted.mul(Nat.from_u64(u64(tolerance.units)))
-  if distance.mul(Nat.from_u64(hundred_percent)).compare(allowed) <= 0 { distance } else { none }
+  if distance.mul(Nat.from_u64(hundred_percent)).compare(allowed) <= 0 {
+    return Miss { distance, is_in_tolerance: true }
+  }
+
+  if spacing.is_zero() or measured.is_zero() { return none }
+  if distance.mul(Nat.from_u64(2 * one_hertz)).compare(spacing) > 0 { return none }
+  Miss { distance, is_in_tolerance: false }
 }
 
 // A gear's multiples, each with sidebands numbered from -count to count. A *line* is a multiple or
@@ -142,8 +227,8 @@ spec fn Comb.covers(self, harmonic: Int) -> Bool {
   any multiple in 1..=@highest { @has(multiple, harmonic - multiple * @teeth) }
 }
 
-// Whether `hz` is within the tolerance of multiple × tooth meeting rate + sideband × turning rate,
-// where the first rate is `teeth` times the second. Nothing fits at or below 0 Hz.
+// Whether `hz` fits multiple × tooth meeting rate + sideband × turning rate, where the first rate
+// is `teeth` times the second. Nothing fits at or below 0 Hz.
 pub spec fn fits_line(
   hz: Fraction,
   rpm: Fraction,
@@ -151,17 +236,18 @@ pub spec fn fits_line(
   teeth: Int,
   multiple: Int,
   sideband: Int,
-  tolerance: Tolerance,
+  allowance: Allowance,
 ) -> Bool {
   is_near(
     teeth * (60 * hz.top() * order.bottom() * rpm.bottom()),
     (multiple * teeth + sideband) * (order.top() * rpm.top() * hz.bottom()),
-    tolerance,
+    allowance.tolerance,
+    teeth * (60 * allowance.line_spacing.units * hz.bottom() * order.bottom() * rpm.bottom()),
   )
 }
 
-// Whether `line` is nearer to `hz` than the other one. Ties go to the lower frequency, then the
-// sideband nearer 0, then the lower multiple.
+// Whether `line` explains `hz` at least as well as the other one. Ties go to the lower frequency,
+// then the sideband nearer 0, then the lower multiple.
 pub spec fn is_preferred_line(
   hz: Fraction,
   rpm: Fraction,
@@ -170,12 +256,14 @@ pub spec fn is_preferred_line(
   line: Line,
   multiple: Int,
   sideband: Int,
+  tolerance: Tolerance,
 ) -> Bool {
   wins(
     teeth * (60 * hz.top() * order.bottom() * rpm.bottom()),
     order.top() * rpm.top() * hz.bottom(),
     line.multiple * teeth + line.sideband,
     multiple * teeth + sideband,
+    tolerance,
   )
     and if line.multiple * teeth + line.sideband == multiple * teeth + sideband {
       is_plainer(line, multiple, sideband)
@@ -194,17 +282,18 @@ pub fn best_line(
   rpm: Fraction,
   order: Fraction,
   comb: Comb,
-  tolerance: Tolerance,
+  allowance: Allowance,
 ) -> Line? {
   claim if result is some(best) {
     comb.has(best.multiple, best.sideband)
-      and fits_line(hz, rpm, order, comb.teeth, best.multiple, best.sideband, tolerance)
+      and fits_line(hz, rpm, order, comb.teeth, best.multiple, best.sideband, allowance)
   }
 
   claim every m in 1..=comb.highest {
     every k in -comb.count..=comb.count {
-      if fits_line(hz, rpm, order, comb.teeth, m, k, tolerance) {
-        result is some(best) and is_preferred_line(hz, rpm, order, comb.teeth, best, m, k)
+      if fits_line(hz, rpm, order, comb.teeth, m, k, allowance) {
+        result is some(best)
+          and is_preferred_line(hz, rpm, order, comb.teeth, best, m, k, allowance.tolerance)
       }
     }
   }
@@ -216,6 +305,7 @@ pub fn best_line(
   measured =
     Nat.from_u64(u64(60 * comb.teeth)).mul(hz.numerator).mul(order.denominator).mul(rpm.denominator)
   rate = order.numerator.mul(rpm.numerator).mul(hz.denominator)
+  spacing = scaled_spacing(allowance.line_spacing, 60 * comb.teeth, hz, rpm, order)
   prove measured.value() == comb.teeth * (60 * hz.top() * order.bottom() * rpm.bottom())
   prove rate.value() == order.top() * rpm.top() * hz.bottom()
   prove every m in 1..=comb.highest {
@@ -224,19 +314,26 @@ pub fn best_line(
     covers_line(comb, m, m * comb.teeth + k)  // Every line's harmonic is among those searched.
   }
 
-  comb.line_at(try nearest_harmonic(measured, rate, comb, tolerance))
+  comb.line_at(try nearest_harmonic(measured, rate, comb, allowance.tolerance, spacing))
 }
 
-// Returns the nearest multiple of `rate` that's a line's harmonic and that `measured` fits, or the
-// lower one in a tie.
-fn nearest_harmonic(measured: Nat, rate: Nat, comb: Comb, tolerance: Tolerance) -> Int? {
+// Of the multiples of `rate` that are a line's harmonic, returns the one that `measured` fits best.
+fn nearest_harmonic(
+  measured: Nat,
+  rate: Nat,
+  comb: Comb,
+  tolerance: Tolerance,
+  spacing: Nat,
+) -> Int? {
   claim if result is some(best) {
-    best >= 1 and comb.covers(best) and is_near(measured.value(), best * rate.value(), tolerance)
+    best >= 1
+      and comb.covers(best)
+      and is_near(measured.value(), best * rate.value(), tolerance, spacing.value())
   }
 
   claim every n: Int {
-    if comb.covers(n) and is_near(measured.value(), n * rate.value(), tolerance) {
-      result is some(best) and wins(measured.value(), rate.value(), best, n)
+    if comb.covers(n) and is_near(measured.value(), n * rate.value(), tolerance, spacing.value()) {
+      result is some(best) and wins(measured.value(), rate.value(), best, n, tolerance)
     }
   }
 
@@ -248,24 +345,32 @@ fn nearest_harmonic(measured: Nat, rate: Nat, comb: Comb, tolerance: Tolerance) 
 
   // If any line fits, so does the first one on that side of the peak, and it's no further away.
   prove every n: Int {
-    if comb.covers(n) and is_near(measured.value(), n * rate.value(), tolerance) {
+    if comb.covers(n) and is_near(measured.value(), n * rate.value(), tolerance, spacing.value()) {
       (if n <= floor { below } else { above }) is some(first)
-        and is_near(measured.value(), first * rate.value(), tolerance)
-        and wins(measured.value(), rate.value(), first, n)
+        and is_near(measured.value(), first * rate.value(), tolerance, spacing.value())
+        and wins(measured.value(), rate.value(), first, n, tolerance)
     }
   } by {
     if (if n <= floor { below } else { above }) is some(first) {
-      nearer_fits_too(measured.value(), rate.value(), first, n, tolerance)
+      nearer_fits_too(measured.value(), rate.value(), first, n, tolerance, spacing.value())
     }
   }
 
-  nearer_fit(measured, rate, below, above, tolerance)
+  nearer_fit(measured, rate, below, above, tolerance, spacing)
 }
 
-proof fn nearer_fits_too(measured: Int, rate: Int, near: Int, far: Int, tolerance: Tolerance) {
-  require rate > 0 and measured >= 0 and is_near(measured, far * rate, tolerance)
+proof fn nearer_fits_too(
+  measured: Int,
+  rate: Int,
+  near: Int,
+  far: Int,
+  tolerance: Tolerance,
+  spacing: Int,
+) {
+  require rate > 0 and measured >= 0 and is_near(measured, far * rate, tolerance, spacing)
   require (far <= near and near * rate <= measured) or (near <= far and measured < near * rate)
-  claim is_near(measured, near * rate, tolerance) and wins(measured, rate, near, far)
+  claim is_near(measured, near * rate, tolerance, spacing)
+    and wins(measured, rate, near, far, tolerance)
 }
 
 proof fn covers_line(comb: Comb, multiple: Int, harmonic: Int) {
@@ -280,10 +385,10 @@ pub proof fn line_0_is_plain(
   order: Fraction,
   teeth: Teeth,
   multiple: Int,
-  tolerance: Tolerance,
+  allowance: Allowance,
 ) {
-  claim fits_line(hz, rpm, order, teeth, multiple, 0, tolerance)
-    == fits(hz, rpm, order, multiple, tolerance)
+  claim fits_line(hz, rpm, order, teeth, multiple, 0, allowance)
+    == fits(hz, rpm, order, multiple, allowance)
 }
 
 // Returns the last harmonic from 1 to `limit` that has a line.

@@ -1,6 +1,16 @@
+fn within(tolerance: Tolerance, line_spacing: LineSpacing = 0) -> Allowance {
+  Allowance { tolerance, line_spacing }
+}
+
 // The rate is 100 Hz, and there are 5 multiples.
-fn multiple_of_100(millihertz: Size, tolerance: Tolerance) -> Multiple? {
-  best_multiple(Fraction(millihertz, 1000), Fraction(1500), Fraction(4), 5, tolerance)
+fn multiple_of_100(millihertz: Size, tolerance: Tolerance, spacing: LineSpacing = 0) -> Multiple? {
+  best_multiple(
+    Fraction(millihertz, 1000),
+    Fraction(1500),
+    Fraction(4),
+    5,
+    within(tolerance, spacing),
+  )
 }
 
 test "the edges of the tolerance are inside it" {
@@ -25,22 +35,61 @@ test "the nearest multiple that fits is chosen, and the lower one in a tie" {
 }
 
 test "with no tolerance, a third of the speed has to be met exactly" {
-  expect best_multiple(Fraction(25), Fraction(1500), Fraction(1, 3), 5, 0) == 3
-  expect best_multiple(Fraction(8_333_333_333, 1_000_000_000), Fraction(1500), Fraction(1, 3), 5, 0)
-    is none
+  expect best_multiple(Fraction(25), Fraction(1500), Fraction(1, 3), 5, within(0)) == 3
+  expect best_multiple(
+    Fraction(8_333_333_333, 1_000_000_000),
+    Fraction(1500),
+    Fraction(1, 3),
+    5,
+    within(0),
+  ) is none
 }
 
 test "nothing fits a gearbox that's standing still" {
-  expect best_multiple(Fraction(each(0, 1)), Fraction(0), Fraction(23), 5, 50) is none
+  expect best_multiple(
+    Fraction(each(0, 1)),
+    Fraction(0),
+    Fraction(23),
+    5,
+    within(50, each(0, 1000)),
+  ) is none
+}
+
+test "the edges of half a line are inside it, and it isn't added to the tolerance" {
+  expect multiple_of_100(98_999, 0.5, 2) is none
+  expect multiple_of_100(99_000, 0.5, 2) == 1
+  expect multiple_of_100(101_000, 0.5, 2) == 1
+  expect multiple_of_100(101_001, 0.5, 2) is none
+  expect multiple_of_100(402_000, 0.5, 2) == 4
+  expect multiple_of_100(402_001, 0.5, 2) is none
+}
+
+test "the widest lines reach the first and last multiples, but not 0 Hz" {
+  expect multiple_of_100(0, 0, 1000) is none
+  expect multiple_of_100(1, 0, 1000) == 1
+  expect multiple_of_100(250_000, 0, 1000) == 2
+  expect multiple_of_100(1_000_000, 0, 1000) == 5
+  expect multiple_of_100(1_000_001, 0, 1000) is none
+}
+
+test "a multiple that's within the tolerance is still named when a nearer one is within half a line" {
+  expect multiple_of_100(145_000, 30, 100) == 2
+  expect multiple_of_100(145_000, 20, 100) == 1
 }
 
 test "it agrees with trying every multiple, for all small cases" {
+  spacing = each(0, 1, 2, 5, 24)
   for percent in [0, 1, 10, 33, 50, 99] {
+    allowance =
+      within(Tolerance.units(percent * 1_000_000), LineSpacing.units(spacing * 1_000_000_000))
     for rate in 1..=12 {
       for hz in 0..=130 {
-        fitting = [1, 2, 3, 4, 5].filter(k => 100 * (hz - k * rate).abs() <= percent * k * rate)
-        tolerance = Tolerance.units(percent * 1_000_000)
-        found = best_multiple(Fraction(hz), Fraction(60), Fraction(rate), 5, tolerance)
+        var fitting = [1, 2, 3, 4, 5].filter(k => 100 * (hz - k * rate).abs() <= percent * k * rate)
+        if fitting.is_empty() and hz > 0 {
+          fitting = [1, 2, 3, 4, 5].filter(k => 2 * (hz - k * rate).abs() <= spacing)
+        }
+
+        found = best_multiple(Fraction(hz), Fraction(60), Fraction(rate), 5, allowance)
         expect found?.abs() == fitting.min_by(k => (hz - k * rate).abs())
       }
     }
@@ -48,9 +97,14 @@ test "it agrees with trying every multiple, for all small cases" {
 }
 
 // The gear turns at 10 Hz. Returns the multiple and the sideband.
-fn line_of(millihertz: Size, comb: Comb, tolerance: Tolerance) -> (Int, Int)? {
+fn line_of(
+  millihertz: Size,
+  comb: Comb,
+  tolerance: Tolerance,
+  spacing: LineSpacing = 0,
+) -> (Int, Int)? {
   hz = Fraction(millihertz, 1000)
-  line = try best_line(hz, Fraction(600), Fraction(comb.teeth), comb, tolerance)
+  line = try best_line(hz, Fraction(600), Fraction(comb.teeth), comb, within(tolerance, spacing))
   (line.multiple, line.sideband)
 }
 
@@ -72,32 +126,41 @@ test "there are no sidebands at or below 0 Hz" {
   comb = Comb { teeth: 2, highest: 2, count: 3 }
   expect line_of(0, comb, 99.999999) is none
   expect line_of(1, comb, 99.999999) == (1, -1)
+  expect line_of(0, comb, 0, 1000) is none
+  expect line_of(1, comb, 0, 19.997) is none
+  expect line_of(1, comb, 0, 19.998) == (1, -1)
 }
 
 test "the last sideband of the largest gear is found, and nothing beyond it" {
   comb = Comb { teeth: 1_000_000, highest: 1_000_000, count: 100 }
+  expect line_of(10_000_000_001_500_000, comb, 0, 1000) == (1_000_000, 100)
+  expect line_of(10_000_000_001_500_001, comb, 0, 1000) is none
   expect line_of(10_000_000_001_000_000, comb, 0) == (1_000_000, 100)
   expect line_of(10_000_000_001_010_000, comb, 0) is none
 }
 
 test "it agrees with trying every line, for all small cases" {
   comb = Comb { teeth: each(1, 2, 3, 4, 7, 10), highest: each(1, 3), count: each(0, 1, 2, 5) }
+  spacing = each(0, 2, 5, 24)
   for percent in [0, 2, 10, 33, 99] {
+    allowance =
+      within(Tolerance.units(percent * 1_000_000), LineSpacing.units(spacing * 1_000_000_000))
     for hz in 0..=150 {
       // The gear turns at 4 Hz. The best line has the least of these keys.
-      var fitting = List<(Int, Int, Int, Int, Int)>()
+      var fitting = List<(Int, Int, Int, Int, Int, Int)>()
       for m in 1..=comb.highest {
         for k in -comb.count..=comb.count {
           at = m * 4 * comb.teeth + k * 4
           if at > 0 and 100 * (hz - at).abs() <= percent * at {
-            fitting.push(((hz - at).abs(), at, k.abs(), m, k))
+            fitting.push((0, (hz - at).abs(), at, k.abs(), m, k))
+          } else if at > 0 and hz > 0 and 2 * (hz - at).abs() <= spacing {
+            fitting.push((1, (hz - at).abs(), at, k.abs(), m, k))
           }
         }
       }
 
-      tolerance = Tolerance.units(percent * 1_000_000)
-      found = best_line(Fraction(hz), Fraction(240), Fraction(comb.teeth), comb, tolerance)
-      expect found == fitting.min().map(key => Line { multiple: key.3, sideband: key.4 })
+      found = best_line(Fraction(hz), Fraction(240), Fraction(comb.teeth), comb, allowance)
+      expect found == fitting.min().map(key => Line { multiple: key.4, sideband: key.5 })
     }
   }
 }

@@ -59,7 +59,7 @@ pub spec fn is_judged(report: Report, reading: Reading, gearbox: Train) -> Bool 
     }
 }
 
-// Whether the peak is within the tolerance of one of the named part's frequencies.
+// Whether the peak is within the tolerance, or half a line, of one of the named part's frequencies.
 pub spec fn could_cause(name: Str, peak: Peak, reading: Reading, gearbox: Train) -> Bool {
   opaque
   gearbox.parts.get(name) is some(part)
@@ -99,7 +99,7 @@ pub proof fn sidebands_only_add(
   require is_judged(plain, reading, without) and is_judged(report, reading, gearbox)
   require without.sidebands == 0 and identical(without.parts, gearbox.parts)
   require without.highest_multiple == gearbox.highest_multiple
-    and without.tolerance_percent == gearbox.tolerance_percent
+    and without.allowance() == gearbox.allowance()
   require 0 <= at < reading.peaks.size
 
   claim every before in plain.findings[at].explanations {
@@ -153,7 +153,7 @@ spec fn fits_nowhere(part: Part, hz: Fraction, rpm: Fraction, gearbox: Train) ->
   fits_no_multiple(part, hz, rpm, gearbox) and fits_no_sideband(part, hz, rpm, gearbox)
 }
 
-// The multiple fits, and of all that do, it's the nearest, or the lower one in a tie.
+// The multiple fits, and of all that do, it's the one that's preferred.
 spec fn is_best_multiple(
   multiple: Int,
   part: Part,
@@ -162,18 +162,16 @@ spec fn is_best_multiple(
   gearbox: Train,
 ) -> Bool {
   1 <= multiple <= gearbox.highest_multiple
-    and fits(hz, rpm, part.order, multiple, gearbox.tolerance_percent)
+    and fits(hz, rpm, part.order, multiple, gearbox.allowance())
     and every k in 1..=gearbox.highest_multiple {
-      if fits(hz, rpm, part.order, k, gearbox.tolerance_percent) {
-        is_preferred(hz, rpm, part.order, multiple, k)
+      if fits(hz, rpm, part.order, k, gearbox.allowance()) {
+        is_preferred(hz, rpm, part.order, multiple, k, gearbox.tolerance_percent)
       }
     }
 }
 
 spec fn fits_no_multiple(part: Part, hz: Fraction, rpm: Fraction, gearbox: Train) -> Bool {
-  every k in 1..=gearbox.highest_multiple {
-    not fits(hz, rpm, part.order, k, gearbox.tolerance_percent)
-  }
+  every k in 1..=gearbox.highest_multiple { not fits(hz, rpm, part.order, k, gearbox.allowance()) }
 }
 
 spec fn is_best_sideband(
@@ -187,13 +185,11 @@ spec fn is_best_sideband(
     and 1 <= line.multiple <= gearbox.highest_multiple
     and -gearbox.sidebands <= line.sideband <= gearbox.sidebands
     and line.sideband != 0
-    and fits_line(
-      hz, rpm, part.order, teeth, line.multiple, line.sideband, gearbox.tolerance_percent,
-    )
+    and fits_line(hz, rpm, part.order, teeth, line.multiple, line.sideband, gearbox.allowance())
     and every m in 1..=gearbox.highest_multiple {
       every k in -gearbox.sidebands..=gearbox.sidebands {
-        if k != 0 and fits_line(hz, rpm, part.order, teeth, m, k, gearbox.tolerance_percent) {
-          is_preferred_line(hz, rpm, part.order, teeth, line, m, k)
+        if k != 0 and fits_line(hz, rpm, part.order, teeth, m, k, gearbox.allowance()) {
+          is_preferred_line(hz, rpm, part.order, teeth, line, m, k, gearbox.tolerance_percent)
         }
       }
     }
@@ -204,7 +200,7 @@ spec fn fits_no_sideband(part: Part, hz: Fraction, rpm: Fraction, gearbox: Train
   if part.teeth is some(teeth) {
     every m in 1..=gearbox.highest_multiple {
       every k in -gearbox.sidebands..=gearbox.sidebands {
-        k == 0 or not fits_line(hz, rpm, part.order, teeth, m, k, gearbox.tolerance_percent)
+        k == 0 or not fits_line(hz, rpm, part.order, teeth, m, k, gearbox.allowance())
       }
     }
   } else {
@@ -238,15 +234,15 @@ fn explain_by(part: Part, hz: Fraction, rpm: Fraction, gearbox: Train) -> Explan
   }
 
   highest = gearbox.highest_multiple
-  tolerance = gearbox.tolerance_percent
-  if fit.best_multiple(hz, rpm, part.order, highest, tolerance) is some(multiple) {
+  allowance = gearbox.allowance()
+  if fit.best_multiple(hz, rpm, part.order, highest, allowance) is some(multiple) {
     return Explanation { part: part.name, multiple, predicted_hz: part.predict(rpm, multiple) }
   }
 
   if gearbox.sidebands == 0 { return none }
   comb = Comb { teeth: try part.teeth, highest, count: gearbox.sidebands }
-  Line { multiple, sideband } = try fit.best_line(hz, rpm, part.order, comb, tolerance)
-  proof fit.line_0_is_plain(hz, rpm, part.order, comb.teeth, multiple, tolerance)
+  Line { multiple, sideband } = try fit.best_line(hz, rpm, part.order, comb, allowance)
+  proof fit.line_0_is_plain(hz, rpm, part.order, comb.teeth, multiple, allowance)
   predicted_hz = part.predict(rpm, multiple * comb.teeth + sideband, comb.teeth)
   Explanation { part: part.name, multiple, sideband, predicted_hz }
 }

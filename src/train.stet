@@ -1,5 +1,6 @@
 // Works out how fast each part of a gear train vibrates, relative to the input shaft.
 import json { Json }
+import ./fit { Allowance }
 import ./fraction { Fraction, is_same }
 import ./layout { Gear, Layout, LineSpacing, Multiple, SidebandCount, Teeth, Tolerance }
 
@@ -29,6 +30,10 @@ pub type Train {
   pub readonly line_spacing_hz: LineSpacing,
 }
   claim are_named(@parts)
+
+pub fn Train.allowance(self) -> Allowance {
+  Allowance { tolerance: @tolerance_percent, line_spacing: @line_spacing_hz }
+}
 
 pub spec fn are_named(parts: Map<Text, Part>) -> Bool {
   every name, part in parts { part.name.value == name }
