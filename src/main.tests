@@ -710,33 +710,28 @@ table ModelPart | label: Str   | top: Int | bottom: Int | shaft_top: Int? {
   bull_gear     | "bull-gear"  | 462      | 77          | 6
 }
 
-// Returns the multiple, up to the sixth, that `hz` is within 0.5% of.
-fn ModelPart.multiple(self, rpm: Int, hz: Int) -> Int? {
-  for k in 1..=6 {
-    predicted = k * @top * rpm.abs()
-    if predicted > 0 and 200 * (60 * hz * @bottom - predicted).abs() <= predicted { return k }
-  }
+// The lines are a whole number of Hz apart.
+type ModelSettings { sidebands: Int, line_spacing: Int }
 
-  none
-}
-
-// Returns the multiple and the sideband that explain `hz`, by trying them all.
-fn ModelPart.cause(self, rpm: Int, hz: Int, sidebands: Int) -> (Int, Int?)? {
-  if @multiple(rpm, hz) is some(plain) { return (plain, none) }
-  shaft_top = try @shaft_top
-  var fitting = List<(Int, Int, Int, Int, Int)>()
+// Returns the multiple and the sideband that explain `hz`, by trying them all. The best has the
+// least key: plain multiples come first, and of each kind, those within the example's 0.5%.
+fn ModelPart.cause(self, rpm: Int, hz: Int, settings: ModelSettings) -> (Int, Int?)? {
+  sidebands = if @shaft_top is none { 0 } else { settings.sidebands }
+  var fitting = List<(Bool, Bool, Int, Int, Int, Int, Int)>()
   for m in 1..=6 {
     for k in -sidebands..=sidebands {
-      predicted = (m * @top + k * shaft_top) * rpm.abs()
+      predicted = (m * @top + k * (@shaft_top else 0)) * rpm.abs()
       distance = (60 * hz * @bottom - predicted).abs()
-      if k != 0 and predicted > 0 and 200 * distance <= predicted {
-        fitting.push((distance, predicted, k.abs(), m, k))
+      is_in_tolerance = 200 * distance <= predicted
+      is_in_half_line = 2 * distance <= 60 * settings.line_spacing * @bottom
+      if hz > 0 and predicted > 0 and (is_in_tolerance or is_in_half_line) {
+        fitting.push((k != 0, not is_in_tolerance, distance, predicted, k.abs(), m, k))
       }
     }
   }
 
-  (_, _, _, multiple, sideband) = try fitting.min()
-  (multiple, some(sideband))
+  (is_sideband, _, _, _, _, multiple, k) = try fitting.min()
+  (multiple, if is_sideband { some(k) } else { none })
 }
 
 table Speed | rpm: Int {
@@ -788,13 +783,13 @@ fn owed(
   rpm: Int,
   frequencies: [Int],
   watched: [ModelPart],
-  sidebands: Int,
+  settings: ModelSettings,
 ) -> List<Text> {
   var lines = List<Text>()
   for hz in frequencies {
     var matches = List<Text>(), rivals = List<Text>()
     for part in ModelPart.all {
-      (multiple, sideband) = part.cause(rpm, hz, sidebands) else continue
+      (multiple, sideband) = part.cause(rpm, hz, settings) else continue
       cause = cause_text(part.label, multiple, sideband)
       if watched.has(part) { matches.push(cause) } else { rivals.push(cause) }
     }
@@ -805,22 +800,27 @@ fn owed(
   }
 
   for gear in ModelPart.all.filter(part => watched.has(part)) {
-    lines += owed_families(gear, rpm, frequencies, sidebands).map(line => "#{number} {rpm} {line}")
+    lines += owed_families(gear, rpm, frequencies, settings).map(line => "#{number} {rpm} {line}")
   }
 
   lines
 }
 
-fn owed_families(gear: ModelPart, rpm: Int, frequencies: [Int], sidebands: Int) -> List<Text> {
-  causes = frequencies.map(hz => gear.cause(rpm, hz, sidebands))
+fn owed_families(
+  gear: ModelPart,
+  rpm: Int,
+  frequencies: [Int],
+  settings: ModelSettings,
+) -> List<Text> {
+  causes = frequencies.map(hz => gear.cause(rpm, hz, settings))
   var lines = List<Text>()
   for multiple in 1..=6 {
     var found = List<Int>(), unshared = List<Int>(), rivals = List<ModelPart>()
-    for k in -sidebands..=sidebands {
+    for k in -settings.sidebands..=settings.sidebands {
       for at, hz in frequencies {
         if causes[at] != (multiple, some(k)) { continue }
         others =
-          ModelPart.all.filter(part => part != gear and part.cause(rpm, hz, sidebands) is not none)
+          ModelPart.all.filter(part => part != gear and part.cause(rpm, hz, settings) is not none)
         found.push_unique(k)
         if others.is_empty() { unshared.push_unique(k) }
         rivals += others
@@ -838,8 +838,11 @@ fn owed_families(gear: ModelPart, rpm: Int, frequencies: [Int], sidebands: Int) 
 
 test "what each engineer gets agrees with a plain model" (actions: Actions) with scenarios {
   set_time_limit(120s)
-  sidebands = each(0, 3, 20)  // With 20, the lay-pinion's overlap, and reach below 0 Hz.
-  with_sidebands(sidebands, () => {
+
+  // With 20 sidebands, the lay-pinion's overlap, and reach below 0 Hz.
+  (sidebands, line_spacing) = each((0, 0), (3, 0), (20, 0), (0, 2), (3, 10))
+  settings = ModelSettings { sidebands, line_spacing }
+  with_lines("{line_spacing}", sidebands, () => {
     var watched: List<List<ModelPart>> = [[], []], number = 0
 
     // The last reading shows what's watched in the end.
@@ -870,12 +873,12 @@ test "what each engineer gets agrees with a plain model" (actions: Actions) with
             speed.rpm,
             model_frequencies[..count],
             watched,
-            sidebands,
+            settings,
           )
         }
         :publish_own(who, speed) => {
           number += 1
-          publish_and_compare(who.name, number, speed.rpm, model_frequencies, watched, sidebands)
+          publish_and_compare(who.name, number, speed.rpm, model_frequencies, watched, settings)
         }
       }
     }
@@ -888,18 +891,18 @@ fn publish_and_compare(
   rpm: Int,
   frequencies: [Int],
   watched: [List<ModelPart>],
-  sidebands: Int,
+  settings: ModelSettings,
 ) {
   (receipt, after_receipt) =
     send(sender, "peaks {rpm} {frequencies.map(hz => "{hz}").join(" ")}\n").cut('\n')
   unexplained =
-    frequencies.filter(hz => ModelPart.all.all(part => part.cause(rpm, hz, sidebands) is none))
+    frequencies.filter(hz => ModelPart.all.all(part => part.cause(rpm, hz, settings) is none))
   listed = unexplained.map(hz => "{hz}").join(",")
   expect receipt
     == `{"type":"published","reading":` + "{number}" + `,"unexplained":[` + listed + "]}"
 
   for who in Engineer.all {
     heard = if who.name == sender { Text(after_receipt else "") } else { receive(who.name) }
-    expect in_full(heard) == owed(number, rpm, frequencies, watched[Int(who)], sidebands)
+    expect in_full(heard) == owed(number, rpm, frequencies, watched[Int(who)], settings)
   }
 }

@@ -1,5 +1,5 @@
 import ./gearboxes { chain, two_stage }
-import ./layout { Layout, SidebandCount, Tolerance }
+import ./layout { Layout, LineSpacing, SidebandCount, Tolerance }
 
 fn measured(n: Size) -> Measurement { Measurement { magnitude: Fraction(n), shown: F64(n) } }
 
@@ -85,11 +85,42 @@ test "turning sidebands on only adds explanations, and each of those is a sideba
   turns_per_second: Turns,
   sidebands: SidebandCount,
   tolerance_percent: Tolerance,
+  line_spacing: Turns,
   hz: u8,
 ) {
-  plain = Layout { ..chain(stages.map(((a, b)) => (Int(a), Int(b)))), tolerance_percent }
+  plain = Layout {
+    ..chain(stages.map(((a, b)) => (Int(a), Int(b)))),
+    tolerance_percent,
+    line_spacing_hz: :number(LineSpacing.units(line_spacing * 1_000_000_000)),
+  }
+
   rpm = Fraction(60 * turns_per_second)
   found = explain(Fraction(hz), rpm, Train(Layout { ..plain, sidebands }))
   expect found.filter(one => one.sideband is none) == explain(Fraction(hz), rpm, Train(plain))
   expect found.all(one => one.sideband != 0)
+}
+
+test "each part is named for its own multiples, once they're rounded to the nearest line" {
+  spacing: LineSpacing = each(0.5, 0.732421875, 12.5)
+  gearbox =
+    Train(Layout { ..two_stage(), sidebands: each(0, 3), line_spacing_hz: :number(spacing) })
+  orders = [("input", 1, 1), ("layshaft", 1, 3), ("output", 6, 77), ("bull-gear", 6, 1)]
+  for rpm in 30..=3000 by 30 {
+    for (name, top, bottom) in orders {
+      for multiple in 1..=6 {
+        line = (multiple * top * rpm).mul_div(
+          1_000_000_000,
+          60 * bottom * spacing.units,
+          :half_even,
+        ) else panic("it's small")
+        found = explain(Fraction(line * spacing.units, 1_000_000_000), Fraction(rpm), gearbox)
+        expect found.any(one => one.part.value == name) == (line > 0)
+      }
+    }
+  }
+}
+
+test "a part that turns too slowly for a float is predicted at 0 Hz" {
+  slowest = Layout { ..chain(List.filled(128, (1, 1_000_000))), line_spacing_hz: :number(2) }
+  expect causes(Train(slowest), 1, [1])[0].contains("s128 x6 at 0,")
 }
