@@ -82,13 +82,15 @@ LONGEST_ERRORS = (b"watch " + b"\x01" * 32_700 + b"\n") * 3  # The reply spells 
 
 
 @contextlib.contextmanager
-def broker(title, train, highest_multiple, tolerance_percent, max_files=None, sidebands=None, **environment):
+def broker(title, train, highest_multiple, tolerance_percent, max_files=None, sidebands=None,
+           line_spacing_hz=None, **environment):
     """Serves the train, and yields each part's order."""
     gears, meshes, orders = train
     with open("train.json", "w") as file:
         json.dump({"input_shaft": name("shaft", 0), "gears": gears, "meshes": meshes,
                    "highest_multiple": highest_multiple, "tolerance_percent": tolerance_percent}
-                  | ({} if sidebands is None else {"sidebands": sidebands}), file)
+                  | ({} if sidebands is None else {"sidebands": sidebands})
+                  | ({} if line_spacing_hz is None else {"line_spacing_hz": line_spacing_hz}), file)
 
     command = [os.environ["PROGRAM"], "--listen", f"127.0.0.1:{PORT}", "--train", "train.json"]
     limit_files = max_files and (lambda: resource.setrlimit(resource.RLIMIT_NOFILE, (max_files, max_files)))
@@ -125,11 +127,13 @@ def check_against_fractions():
                 assert peak["ambiguous"] == (len(expected) > 1)
 
 
-def best_fit(hz, rate, spacing, highest, sidebands, tolerance):
+def best_fit(hz, rate, spacing, highest, sidebands, tolerance, line):
     """Returns a part's explanation for a peak, by trying every multiple and then every sideband."""
     for numbers in ([0], [k for k in range(-sidebands, sidebands + 1) if k and spacing]):
-        fitting = [(abs(hz - at), at, abs(k), m, k) for m in range(1, highest + 1) for k in numbers
-                   if (at := m * rate + k * spacing) > 0 and abs(hz - at) <= at * tolerance]
+        tried = [(abs(hz - at), at, abs(k), m, k) for m in range(1, highest + 1) for k in numbers
+                 if (at := m * rate + k * spacing) > 0 and hz > 0]
+        fitting = ([one for one in tried if one[0] <= one[1] * tolerance]
+                   or [one for one in tried if one[0] <= line / 2])
         if fitting:
             _, at, _, m, k = min(fitting)
             return {"multiple": m, "predicted_hz": float(at)} | ({"sideband": k} if k else {})
@@ -152,15 +156,19 @@ def family_of(part, multiple, peaks):
     return family
 
 
-def check_sidebands_against_fractions(seed):
+def check_sidebands_against_fractions(seed, line_spacing=None):
     rng = random.Random(seed)
     train = chain([(rng.choice([1, 2, 4, 7, 23]), rng.choice([3, 6, 40, 69])) for _ in range(2)])
     count, percent = rng.choice([1, 3, 8]), rng.choice(["0", "0.1", "0.5", "4", "30"])
-    with broker(f"{count} sidebands within {percent}%", train, 3, float(percent), sidebands=count) as orders:
+    line = Fraction(line_spacing or 0)
+    with broker(f"{count} sidebands within {percent}%, with lines {float(line)} Hz apart", train, 3, float(percent),
+                sidebands=count, line_spacing_hz=line_spacing and float(line)) as orders:
         stand, engineer, tolerance = Client(), watcher(*orders), Fraction(percent) / 100
         parts = [part["name"] for part in stand.ask("parts")["parts"]]
         for reading in range(1, 21):
             rpm = rng.choice([-1, 1]) * 60 * 69 * 69 * rng.randint(1, 9)  # Every rate is a short decimal.
+            if line:  # It's slow enough for half a line to matter.
+                rpm /= Fraction(rng.choice([100, 1000, 10_000]))
             rates = {part: orders[part] * abs(rpm) / 60 for part in parts}
             spacings = {gear["name"]: rates[gear["shaft"]] for gear in train[0]}
             gear, words, peaks = rng.choice(list(spacings)), [], []
@@ -168,20 +176,25 @@ def check_sidebands_against_fractions(seed):
                 # A peak is on a line or midway to the next, and maybe at an edge or just past it.
                 hz = rates[gear] * rng.choice([1, 1, 1, 2, 3, 4])
                 hz += spacings[gear] * Fraction(rng.choice([0, rng.randint(-2 * count - 2, 2 * count + 2)]), 2)
-                hz = max(int(hz * (1 + rng.randint(-1, 1) * tolerance) * 10**20) + rng.choice([-1, 0, 0, 1]), 0)
+                if line and rng.random() < 0.7:  # The analyser has rounded it, or it's half a line off.
+                    hz = rng.choice([round(hz / line) * line, hz - line / 2, hz + line / 2])
+                else:
+                    hz *= 1 + rng.randint(-1, 1) * tolerance
+                hz = max(int(hz * 10**20) + rng.choice([-1, 0, 0, 1]), 0)
                 amplitude = rng.choice([None, 0, -1]) if rng.random() < 0.04 else rng.randint(1, 64) / 8
                 words.append(f"{hz}e-20" + ("" if amplitude is None else f":{amplitude}"))
                 peaks.append((amplitude, {part: one for part in parts if (one := best_fit(
-                    Fraction(hz, 10**20), rates[part], spacings.get(part, 0), 3, count, tolerance))}))
+                    Fraction(hz, 10**20), rates[part], spacings.get(part, 0), 3, count, tolerance, line))}))
 
-            assert stand.ask(f"peaks {rpm} {' '.join(words)}")["unexplained"] == [
+            assert stand.ask(f"peaks {float(rpm)} {' '.join(words)}")["unexplained"] == [
                 float(word.split(":")[0]) for word, (_, causes) in zip(words, peaks) if not causes]
             for _, causes in peaks:
                 if causes:
                     assert engineer.receive()["matches"] == [{"part": part} | one for part, one in causes.items()]
             for family in filter(None, (family_of(part, m, peaks) for part in parts for m in (1, 2, 3))):
                 assert engineer.receive() == family | {
-                    "type": "family", "reading": reading, "rpm": rpm, "spacing_hz": float(spacings[family["part"]]),
+                    "type": "family", "reading": reading, "rpm": float(rpm),
+                    "spacing_hz": float(spacings[family["part"]]),
                     "rivals": [part for part in parts if part in family["rivals"]]}
 
         assert engineer.ask("parts")["type"] == "parts"  # Nothing else was sent.
@@ -248,6 +261,29 @@ def check_largest_with_sidebands():
             for _ in range(256):
                 rivals = engineer.receive()["rivals"]
                 assert (len(rivals) + 1, sum("sideband" in one for one in rivals)) == (causes, causes - 129)
+
+
+def check_largest_with_line_spacing():
+    # There's no tolerance. The wide lines reach a multiple or a sideband of many parts, and the narrow ones none.
+    number = "997900.".ljust(40, "3")
+    rpm = "60.".ljust(39, "0") + "7"
+    for spacing in ["999.999999999", "0.000000001"]:
+        with broker(f"the largest reading with lines {spacing} Hz apart", LONGEST, 1_000_000, 0, sidebands=100,
+                    line_spacing_hz=float(spacing)) as orders:
+            # A shaft's multiples are about 1 Hz apart, and only a gear's first is anywhere near.
+            rates = {part: order * Fraction(rpm) / 60 for part, order in orders.items()}
+            causes = {gear["name"] for gear in LONGEST[0] if best_fit(
+                Fraction(number), rates[gear["name"]], rates[gear["shaft"]], 1, 100, 0, Fraction(spacing))}
+            causes |= {part for part in orders if part.startswith("shaft") and Fraction(spacing) > 1}
+
+            stand, engineer = Client(), watcher(name("shaft", 0))
+            start = time.monotonic()
+            receipt = stand.ask(f"peaks {rpm}" + f" {number}:{number}" * 256)
+            assert time.monotonic() - start < 1
+            assert len(receipt["unexplained"]) == (0 if causes else 256)
+            for _ in range(256 if causes else 0):
+                peak = engineer.receive()
+                assert {one["part"] for one in peak["matches"] + peak["rivals"]} == causes
 
 
 def check_most_families():
@@ -404,10 +440,13 @@ def check_many_clients():
 check_against_fractions()
 for seed in range(12):
     check_sidebands_against_fractions(seed)
+for seed in range(0, 12, 2):
+    check_sidebands_against_fractions(seed, ["0.5", "0.732421875", "4"][seed % 3])
 check_stalled_on_families()
 check_largest("the longest train", LONGEST)
 check_largest("the train with the most parts", MOST_PARTS)
 check_largest_with_sidebands()
+check_largest_with_line_spacing()
 check_most_families()
 check_unwatch_while_behind()
 check_stalled_on_different_readings()
