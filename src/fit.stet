@@ -389,6 +389,28 @@ pub proof fn line_0_is_plain(
 ) {
   claim fits_line(hz, rpm, order, teeth, multiple, 0, allowance)
     == fits(hz, rpm, order, multiple, allowance)
+
+  scales_alike(
+    teeth,
+    60 * hz.top() * order.bottom() * rpm.bottom(),
+    multiple * (order.top() * rpm.top() * hz.bottom()),
+    allowance.tolerance,
+    60 * allowance.line_spacing.units * hz.bottom() * order.bottom() * rpm.bottom(),
+  )
+}
+
+proof fn scales_alike(
+  factor: Int,
+  measured: Int,
+  predicted: Int,
+  tolerance: Tolerance,
+  spacing: Int,
+) {
+  require factor >= 1
+  claim is_near(factor * measured, factor * predicted, tolerance, factor * spacing)
+    == is_near(measured, predicted, tolerance, spacing)
+
+  prove gap(factor * measured, factor * predicted) == factor * gap(measured, predicted)
 }
 
 // Returns the last harmonic from 1 to `limit` that has a line.
