@@ -413,6 +413,91 @@ proof fn scales_alike(
   prove gap(factor * measured, factor * predicted) == factor * gap(measured, predicted)
 }
 
+// Whether an analyser would report top / bottom Hz as `hz`: that's the line with this number, and
+// neither line beside it is nearer.
+pub spec fn is_rounded(
+  hz: Fraction,
+  number: Int,
+  top: Int,
+  bottom: Int,
+  spacing: LineSpacing,
+) -> Bool {
+  1_000_000_000 * hz.top() == number * spacing.units * hz.bottom()
+    and is_nearest_line(1_000_000_000 * top, number, spacing.units * bottom)
+}
+
+spec fn is_nearest_line(exact: Int, number: Int, spacing: Int) -> Bool {
+  gap(exact, number * spacing) <= gap(exact, (number - 1) * spacing)
+    and gap(exact, number * spacing) <= gap(exact, (number + 1) * spacing)
+}
+
+// A frequency still fits once the analyser has rounded it, unless it rounds to 0 Hz.
+pub proof fn rounding_fits(
+  hz: Fraction,
+  number: Int,
+  rpm: Fraction,
+  order: Fraction,
+  teeth: Teeth,
+  multiple: Int,
+  sideband: Int,
+  allowance: Allowance,
+) {
+  require hz.top() > 0
+    and is_rounded(
+      hz,
+      number,
+      (multiple * teeth + sideband) * order.top() * rpm.top(),
+      60 * teeth * order.bottom() * rpm.bottom(),
+      allowance.line_spacing,
+    )
+  claim fits_line(hz, rpm, order, teeth, multiple, sideband, allowance)
+
+  rounding_moves_half_a_line(
+    hz,
+    number,
+    (multiple * teeth + sideband) * order.top() * rpm.top(),
+    60 * teeth * order.bottom() * rpm.bottom(),
+    allowance.line_spacing,
+  )
+}
+
+proof fn rounding_moves_half_a_line(
+  hz: Fraction,
+  number: Int,
+  top: Int,
+  bottom: Int,
+  spacing: LineSpacing,
+) {
+  require hz.top() > 0 and bottom > 0 and is_rounded(hz, number, top, bottom, spacing)
+  claim is_in_half_line(hz.top() * bottom, top * hz.bottom(), spacing.units * hz.bottom() * bottom)
+
+  prove spacing.units > 0 and number >= 1
+  prove 2 * gap(1_000_000_000 * top, number * (spacing.units * bottom)) <= spacing.units * bottom
+  prove top > 0
+  prove 1_000_000_000 * gap(hz.top() * bottom, top * hz.bottom())
+    == hz.bottom() * gap(1_000_000_000 * top, number * (spacing.units * bottom))
+}
+
+// With no line spacing, only the tolerance lets a peak fit. So `wins` goes by nearness alone.
+pub proof fn no_spacing_adds_nothing(
+  hz: Fraction,
+  rpm: Fraction,
+  order: Fraction,
+  teeth: Teeth,
+  multiple: Int,
+  sideband: Int,
+  allowance: Allowance,
+) {
+  require allowance.line_spacing == 0
+
+  spec measured = 60 * hz.top() * order.bottom() * rpm.bottom()
+  spec rate = order.top() * rpm.top() * hz.bottom()
+  claim fits(hz, rpm, order, multiple, allowance)
+    == is_in_tolerance(measured, multiple * rate, allowance.tolerance)
+  claim fits_line(hz, rpm, order, teeth, multiple, sideband, allowance)
+    == is_in_tolerance(teeth * measured, (multiple * teeth + sideband) * rate, allowance.tolerance)
+}
+
 // Returns the last harmonic from 1 to `limit` that has a line.
 fn Comb.at_or_below(self, limit: Size) -> Int? {
   claim if result is some(found) { 1 <= found <= limit and @covers(found) }

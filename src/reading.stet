@@ -1,7 +1,7 @@
 // Judges a reading from the stand: finds the parts that could have caused each of its peaks.
 import json { Json }
 import ./family { Family, are_families, find_families }
-import ./fit { Comb, Line, fits, fits_line, is_preferred, is_preferred_line }
+import ./fit { Comb, Line, fits, fits_line, is_preferred, is_preferred_line, is_rounded }
 import ./fraction { Fraction }
 import ./train { Part, PartName, Train }
 
@@ -125,6 +125,54 @@ pub proof fn sidebands_only_add(
     prove not fits_no_multiple(part, hz, reading.rpm.magnitude, gearbox)
     prove found.count(one => one.part == before.part) == 1
   }
+}
+
+// A part's multiple or sideband that's rounded to the nearest line is put down to that part, unless
+// it rounds to 0 Hz. So it's never unexplained, and no other part is ever blamed for it alone.
+pub proof fn rounded_peaks_name_their_part(
+  name: Text,
+  line: Line,
+  number: Int,
+  report: Report,
+  at: Int,
+  reading: Reading,
+  gearbox: Train,
+) {
+  require is_judged(report, reading, gearbox) and 0 <= at < reading.peaks.size
+  require gearbox.parts.has(name) and 1 <= line.multiple <= gearbox.highest_multiple
+  require line.sideband == 0
+    or (gearbox.parts[name].teeth is not none
+      and -gearbox.sidebands <= line.sideband <= gearbox.sidebands)
+
+  spec part = gearbox.parts[name]
+  spec teeth = part.teeth else 1
+  spec hz = reading.peaks[at].hz.magnitude
+  spec rpm = reading.rpm.magnitude
+
+  require hz.top() > 0
+    and is_rounded(
+      hz,
+      number,
+      (line.multiple * teeth + line.sideband) * part.order.top() * rpm.top(),
+      60 * teeth * part.order.bottom() * rpm.bottom(),
+      gearbox.line_spacing_hz,
+    )
+
+  claim any one in report.findings[at].explanations { one.part == name }
+
+  fit.rounding_fits(
+    hz,
+    number,
+    rpm,
+    part.order,
+    teeth,
+    line.multiple,
+    line.sideband,
+    gearbox.allowance(),
+  )
+  fit.line_0_is_plain(hz, rpm, part.order, teeth, line.multiple, gearbox.allowance())
+  prove not fits_nowhere(part, hz, rpm, gearbox)
+  prove report.findings[at].explanations.count(one => one.part == name) == 1
 }
 
 // No part is blamed for a peak that it doesn't fit, and each part that it fits is named once.
