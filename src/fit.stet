@@ -409,8 +409,6 @@ proof fn scales_alike(
   require factor >= 1
   claim is_near(factor * measured, factor * predicted, tolerance, factor * spacing)
     == is_near(measured, predicted, tolerance, spacing)
-
-  prove gap(factor * measured, factor * predicted) == factor * gap(measured, predicted)
 }
 
 // Whether an analyser would report top / bottom Hz as `hz`: that's the line with this number, and
@@ -471,9 +469,7 @@ proof fn rounding_moves_half_a_line(
   require hz.top() > 0 and bottom > 0 and is_rounded(hz, number, top, bottom, spacing)
   claim is_in_half_line(hz.top() * bottom, top * hz.bottom(), spacing.units * hz.bottom() * bottom)
 
-  prove spacing.units > 0 and number >= 1
   prove 2 * gap(1_000_000_000 * top, number * (spacing.units * bottom)) <= spacing.units * bottom
-  prove top > 0
   prove 1_000_000_000 * gap(hz.top() * bottom, top * hz.bottom())
     == hz.bottom() * gap(1_000_000_000 * top, number * (spacing.units * bottom))
 }

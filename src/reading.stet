@@ -112,7 +112,6 @@ pub proof fn sidebands_only_add(
 
   hz = reading.peaks[at].hz.magnitude
   found = report.findings[at].explanations
-  prove explains(plain.findings[at].explanations, hz, reading.rpm.magnitude, without)
   prove explains(found, hz, reading.rpm.magnitude, gearbox)
   prove every before in plain.findings[at].explanations {
     found.first_where(one => one.part == before.part) is some(now)

@@ -132,6 +132,8 @@ proof fn two_make_a_family(
   if sidebands.size >= 2 {
     // The pair is a member of each of the first two sidebands.
     prove sidebands.has(sidebands[0]) and sidebands.has(sidebands[1])
+
+    // These are the two members that `is_family` asks for.
     if members.first_where(member => member.sideband == sidebands[0]) is some(a)
         and members.first_where(member => member.sideband == sidebands[1]) is some(b) {
       prove is_named(a, name, findings) and is_named(b, name, findings) and are_pair(a, b, multiple)
