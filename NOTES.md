@@ -29,7 +29,8 @@
 - In both of those choices, a frequency that fits by the tolerance comes before a nearer one that only fits by half a line. But a multiple that fits either way comes before any sideband.
 - One peak that fits no other part is enough to make its sideband unshared. The other causes of its other peaks are still among the family's `rivals`.
 - A reading's families come in the order of `parts`, and then by ascending multiple. `watch`, `unwatch` and `missed` treat them as they treat its peaks. They don't count toward the 270,000 items that are kept.
-- With 100 sidebands, the largest reading on the longest train is answered within a second.
+- With 100 sidebands and any line spacing, the largest reading on the longest train is answered within a second.
+- `line_spacing_hz` has to be a JSON number, so `"0.5"` in quotes is refused. Zeros after its ninth place are accepted.
 - A reading with one bad number is refused whole.
 - A negative speed means reverse, and is judged by its size. At a speed of 0, no peak fits any part, and a peak at 0 Hz never does.
 - A `watch` or an `unwatch` that names an unknown part changes nothing. Repeating one is harmless.

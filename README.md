@@ -42,13 +42,23 @@ Nothing but the wheel explains 670 and 680 Hz, while the wheel explains all of t
 
 This has three limits:
 
-- A sideband within the tolerance of its multiple can't be told from it.
+- A sideband within the tolerance, or half a line, of its multiple can't be told from it.
 - A sideband beyond `sidebands` may be taken for another gear's.
 - `ratio` means nothing if the amplitudes are in decibels.
 
+## Slow parts and the analyser's lines
+
+An analyser reports each peak on its nearest line, so a peak can be off by half the spacing of the lines, however low its frequency is. A percentage doesn't cover that for a slow part. At 1,800 rpm the example's output shaft turns at about 2.338 Hz, which an analyser with lines 0.5 Hz apart reports as 2.5. Add `"line_spacing_hz": 0.5` to the file, and the engineer who watches `output` gets it:
+
+    {"type":"peak","reading":1,"rpm":1800,"hz":2.5,"ambiguous":false,"matches":[{"part":"output","multiple":1,"predicted_hz":2.3376623376623376}],"rivals":[]}
+
+A peak *fits* a frequency if it's within the tolerance of it, or within half a line, edges included. The two aren't added. Half a line counts even when another part is within the tolerance, since either could be the cause. At 480 rpm, 2.5 Hz could be the output shaft's fourth multiple (2.494 Hz) or the layshaft's first (2.667 Hz), so it goes to both and is marked as ambiguous.
+
+This has a limit: once a part's rate is no more than one line, its multiples leave no gaps, so a peak among them says little about it.
+
 ## The gear train
 
-[examples/two-stage.json](examples/two-stage.json) shows the file. Every field but `sidebands` is required.
+[examples/two-stage.json](examples/two-stage.json) shows the file. Every field but `sidebands` and `line_spacing_hz` is required.
 
 | Field | Meaning |
 |-|-|
@@ -58,8 +68,9 @@ This has three limits:
 | `highest_multiple` | The multiples of each rate from 1 to this are tried. At most 1,000,000 |
 | `tolerance_percent` | How far a peak may be from a prediction, as a share of the prediction. Below 100, with up to 6 places |
 | `sidebands` | How many sidebands each multiple of a gear has on either side, from 0 to 100. Without it there are none |
+| `line_spacing_hz` | How far apart the analyser's lines are, from 0 to 1,000, with up to 9 places. At 0, or without it, only the tolerance counts |
 
-Shafts and gears are both *parts*. A name is 1 to 64 ASCII letters, digits, `-`, `_` or `.`. A part's *order* is how often a shaft turns, or a gear's teeth meet, for each turn of the input shaft. Its predicted frequencies are multiple × order × rpm / 60. A gear's sideband adds its number × the turning rate of the gear's own shaft, and a shaft has no sidebands. A part is named once for a peak: by a plain multiple if one fits, or else by the nearest sideband that does.
+Shafts and gears are both *parts*. A name is 1 to 64 ASCII letters, digits, `-`, `_` or `.`. A part's *order* is how often a shaft turns, or a gear's teeth meet, for each turn of the input shaft. Its predicted frequencies are multiple × order × rpm / 60. A gear's sideband adds its number × the turning rate of the gear's own shaft, and a shaft has no sidebands. A part is named once for a peak: by a plain multiple if one fits, or else by a sideband that does. Of several, the nearest within the tolerance is named, or if there's none, the nearest within half a line.
 
 ## The protocol
 
@@ -93,8 +104,9 @@ An `error` has a `code` and a `message`. The connection stays open after `bad_ar
 These hold for every input. A proof about a result covers the calls that return, and doesn't rule out a panic.
 
 - **The train.** In any train that's accepted, the parts are just the file's shafts and gears, each of the right kind, and no order is 0. The input shaft's order is 1, and each gear has the file's teeth, and an order that's exactly its teeth times its shaft's.
-- **Matching.** A part is named for a peak, once, exactly when the peak is within the tolerance of one of its multiples or sidebands at the speed in the same reading. Of the multiples that fit, the nearest is named, or the lower one in a tie. If none fits, the nearest sideband that fits is named, and ties go to the lower frequency, then the number nearer 0, then the lower multiple. No part is named for a peak at 0 Hz, or at a standstill.
-- **Turning sidebands on.** With the same parts, highest multiple and tolerance, each part that's named for a peak without sidebands is still named with them, by the same plain multiple.
+- **Matching.** A part is named for a peak, once, exactly when the peak is within the tolerance, or within half a line, of one of its multiples or sidebands at the speed in the same reading. A sideband is only named if no multiple fits. Among the multiples that fit, or else the sidebands, those within the tolerance come first, and then the nearest. Ties go to the lower frequency, then the sideband number nearer 0, then the lower multiple. No part is named for a peak at 0 Hz, or at a standstill.
+- **Line spacing.** A part's multiple or sideband that's rounded to the nearest line is put down to that part, unless it rounds to 0 Hz. So it's never unexplained, and never blamed on another part alone. With a spacing of 0, a peak fits just what it's within the tolerance of.
+- **Turning sidebands on.** With the same parts, highest multiple, tolerance and line spacing, each part that's named for a peak without sidebands is still named with them, by the same plain multiple.
 - **Families.** A reading has a family for a gear and a multiple, once, exactly when its own peaks are named as two or more different sidebands of that multiple. They're in the order of the parts, and then by multiple. A family's message has just those sidebands, in ascending order. One is unshared exactly when it has a peak that fits no other part, and the rivals are exactly the other parts that fit any of those peaks, in the order of the parts.
 - **Publishing.** A reading goes into the feed once, or not at all if it's refused. It's only refused when memory is short and no older reading is left to drop. The stand's receipt has its number, and exactly the peaks that fit no part, in order. Publishing never touches a connection, sleeps or waits for another task. It only asks whether memory is short, and wakes the engineers.
 - **The feed.** Readings are numbered consecutively from 1, and a number never comes to stand for another reading. The feed stays within its capacity unless it holds just one reading, and adding a reading drops no more than it has to for that.
@@ -114,4 +126,4 @@ Each time that the broker starts, it checks that gears in mesh have exactly the 
 - That a sound train is accepted, that one with an undriven shaft, a gear in no mesh or a mesh on one shaft is refused, and that ratios are listed in their lowest terms. Small trains of any shape are compared with a plain model.
 - That messages do arrive: engineers are woken by a new reading, several stands can publish at once, and a stalled engineer holds nobody up. Generated sessions on the whole broker are compared with a plain model.
 - The minute of silence, the minute without reading, the longest line and a shutdown.
-- On the built program (test/load.py): the largest sizes, 100 engineers at once, `server_full`, a shortage of memory, engineers who each stall on another reading, a broker that's full of stalled clients, and the reading with the most families. Sidebands and families are compared with exact fractions on random trains. The largest reading on the longest train holds up the broker for about 0.1 s, or up to about 0.2 s with sidebands, which is tested to be under a second.
+- On the built program (test/load.py): the largest sizes, 100 engineers at once, `server_full`, a shortage of memory, engineers who each stall on another reading, a broker that's full of stalled clients, and the reading with the most families. Sidebands and families are compared with exact fractions on random trains, with and without a line spacing. The largest reading on the longest train holds up the broker for about 0.1 s, or up to about 0.2 s with sidebands and a line spacing, which is tested to be under a second.
