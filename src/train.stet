@@ -32,6 +32,9 @@ pub type Train {
   claim are_named(@parts)
 
 pub fn Train.allowance(self) -> Allowance {
+  // The claims on matching call this too, so they wouldn't notice a slip here.
+  claim result.tolerance == @tolerance_percent and result.line_spacing == @line_spacing_hz
+
   Allowance { tolerance: @tolerance_percent, line_spacing: @line_spacing_hz }
 }
 
