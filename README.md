@@ -104,25 +104,29 @@ An `error` has a `code` and a `message`. The connection stays open after `bad_ar
 These hold for every input. A proof about a result covers the calls that return, and doesn't rule out a panic.
 
 - **The train.** In any train that's accepted, the parts are just the file's shafts and gears, each of the right kind, and no order is 0. The input shaft's order is 1, and each gear has the file's teeth, and an order that's exactly its teeth times its shaft's.
-- **Matching.** A part is named for a peak, once, exactly when the peak is within the tolerance, or within half a line, of one of its multiples or sidebands at the speed in the same reading. A sideband is only named if no multiple fits. Among the multiples that fit, or else the sidebands, those within the tolerance come first, and then the nearest. Ties go to the lower frequency, then the sideband number nearer 0, then the lower multiple. No part is named for a peak at 0 Hz, or at a standstill.
-- **Line spacing.** A part's multiple or sideband that's rounded to the nearest line is put down to that part, unless it rounds to 0 Hz. So it's never unexplained, and never blamed on another part alone. With a spacing of 0, a peak fits just what it's within the tolerance of.
-- **Turning sidebands on.** With the same parts, highest multiple, tolerance and line spacing, each part that's named for a peak without sidebands is still named with them, by the same plain multiple.
-- **Families.** A reading has a family for a gear and a multiple, once, exactly when its own peaks are named as two or more different sidebands of that multiple. They're in the order of the parts, and then by multiple. A family's message has just those sidebands, in ascending order. One is unshared exactly when it has a peak that fits no other part, and the rivals are exactly the other parts that fit any of those peaks, in the order of the parts.
-- **Publishing.** A reading goes into the feed once, or not at all if it's refused. It's only refused when memory is short and no older reading is left to drop. The stand's receipt has its number, and exactly the peaks that fit no part, in order. Publishing never touches a connection, sleeps or waits for another task. It only asks whether memory is short, and wakes the engineers.
-- **The feed.** Readings are numbered consecutively from 1, and a number never comes to stand for another reading. The feed stays within its capacity unless it holds just one reading, and adding a reading drops no more than it has to for that.
+- **Matching.** A part is named for a peak, once, exactly when the peak fits one of its multiples or sidebands, at the speed in the same reading. Only those up to the file's `highest_multiple` and `sidebands` count, here and below. No part is named for a peak at 0 Hz, or at a standstill.
+- **Which frequency is named.** A multiple that fits comes before any sideband. Next, one within the tolerance comes before one that's only within half a line, and then the nearest comes first. Ties go to the lower frequency, then the sideband number nearer 0, then the lower multiple.
+- **Line spacing.** A part's multiple or sideband that's rounded to the nearest line is put down to that part, unless it rounds to 0 Hz. This needs the stand to send every digit of the line's frequency: a line at 2.197265625 Hz that's sent as 2.20 may be unexplained. With a spacing of 0, only the tolerance counts.
+- **Turning sidebands on.** If nothing else in the file changes, each part that was named for a peak without sidebands is still named, by the same plain multiple.
+- **Families.** A reading has a family for a gear and a multiple, once, exactly when its own peaks are named as two or more different sidebands of that multiple. Families are in the order of the parts, and then by multiple. Their `sidebands`, `unshared` and `rivals` are exactly as "The protocol" describes them.
+- **Publishing.** Each reading is added once to the *feed*, the broker's list of the latest readings, unless it's refused. A well-formed reading is only refused when memory is short and no older one is left to drop. The stand is told its number, and exactly the peaks that fit no part, in order. Publishing never waits for an engineer.
+- **The feed.** Readings are numbered consecutively from 1, and no number is reused while the broker runs. The feed stays within its capacity unless it holds just one reading. Unless memory is short, it drops no more old readings than that takes.
 - **One reading's messages.** While a reading is in the feed, an engineer is sent exactly the peaks that fit their parts, once each and in the stand's order, with the stand's speed, frequency and amplitude. Each message names every part that fits, as a match if it's watched and as a rival if it isn't. It's marked as ambiguous exactly when there are two or more. After the peaks come exactly the families of their gears, once each and in order.
-- **From one message to the next.** While a connection watches anything, it goes through the peaks and families in order, and neither skips nor repeats one. Each that it's owed is sent, or its reading has left the feed and is inside a `missed` message. A connection only looks at a reading in a step that can't wait, and keeps just one message from it. After a send fails, nothing else is sent.
-- **Watching.** `watch` and `unwatch` change just the parts that they name, or nothing if one is unknown. The readings that came before a command are dealt with before it runs, so a `watch` brings no earlier reading and an `unwatch` loses none.
+- **No silent gaps.** While an engineer stays connected, each of their peaks and families is sent, once and in order, or else its reading has left the feed and a `missed` message covers it. Nothing is sent after a send fails.
+- **Watching.** `watch` and `unwatch` change just the parts that they name, or nothing if one is unknown. They only apply to later readings: the earlier ones are first sent, or reported as missed, for the parts that were watched before.
 
-The proofs begin with a file or a command that has been parsed, and end where a message is encoded and handed to the connection. Those about delivery are in pieces: `publish`, the feed, `catch_up` and `deliver`, and the lemmas in src/routing.stet and src/proofs/family.stet that tie a message to the stand's reading. The code that joins the pieces is only tested. That's `SharedFeed`, `run_command`, and each connection's keeping of one subscription.
+The proofs leave two gaps:
+
+- They don't say that only a slow engineer misses readings. A long burst from the stand can make one who keeps up miss some too (see [REVIEWS.md](REVIEWS.md)).
+- They begin once a file or a command has been parsed, and end where a message is handed to the connection. Publishing, the feed and sending are each proved separately, and the code that joins them is only tested. That's `SharedFeed`, `run_command`, and each connection's keeping of one subscription.
 
 ### Checked as it runs
 
-Each time that the broker starts, it checks that gears in mesh have exactly the same order. It's proved that no train is accepted without that.
+Each time that the broker starts, it checks that gears in mesh have exactly the same order, and that reducing a ratio leaves no remainder. It's proved that no train is accepted without that.
 
 ### Only tested
 
-- Reading the file, commands and numbers, writing the JSON, the values of `predicted_hz` and `spacing_hz`, and all that's said of `ratio`.
+- Reading the file, commands and numbers, writing the JSON, the replies to `parts`, `watch` and `unwatch`, the values of `predicted_hz` and `spacing_hz`, and all that's said of `ratio`.
 - That a sound train is accepted, that one with an undriven shaft, a gear in no mesh or a mesh on one shaft is refused, and that ratios are listed in their lowest terms. Small trains of any shape are compared with a plain model.
 - That messages do arrive: engineers are woken by a new reading, several stands can publish at once, and a stalled engineer holds nobody up. Generated sessions on the whole broker are compared with a plain model.
 - The minute of silence, the minute without reading, the longest line and a shutdown.
