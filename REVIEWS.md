@@ -40,3 +40,28 @@ These aren't counted as bugs, but each was seen, and could hurt a user.
 - About 45 odd numbers and lines: huge exponents, `-0`, `nan`, tabs, CR, bytes that aren't UTF-8, HTTP and a line that's too long.
 - Four stands at once, a stand that closes its sending side, a line that's cut off, and 900,000 readings in 128 MB.
 - The reading with the most families, with 30 stalled engineers, who delayed the stand by 0.02 s at most. The largest reading on the longest train, with 100 sidebands, a line spacing and extreme exponents, took 0.3 s at most.
+
+## 2027-01-07, at b655dde
+
+No new bug was found. This review looked where the one above didn't, mostly at how connections end. The code hasn't changed, so that review's bug is still open.
+
+### For the owner to decide
+
+Each was seen, and could hurt a user. The first and the third aren't counted as bugs because they're the server library's way of stopping and of dropping slow clients. README.md or NOTES.md allows the others. All but the third are on examples/two-stage.json.
+
+- **At a shutdown, the stand is told `published` after the engineers have been closed.** An engineer watches `layshaft` and keeps up. The stand repeats `peaks 1800 10`, waiting for each receipt, and the broker gets SIGTERM. At 100 readings a second, the last reading that had a receipt never reached the engineer, in ten runs of ten. With no pause between readings, the stand was served for 3.4 s more, and about 150,000 readings went to nobody. No `missed` is sent. NOTES.md only warns of this for an engineer who is behind.
+- **A stand that doesn't read its replies loses readings, and may not notice.** In bash, `cat run.txt > /dev/tcp/HOST/PORT` with 1,000 lines of `peaks 1800 10 30.1:0.8 500` exits with 0, but only 303 are published. A trial with 10 readings loses none. A stand that stayed connected without reading wrote about 70,000 readings before it was reset, and 5,241 were published. Engineers see no gap in the numbers.
+- **An engineer who reads well over README.md's 360 KB a minute can still be cut off.** The train is a row of 256 gears of 1,000 teeth, and the stand sends ten readings a second, each `peaks 60` and ` 1` 256 times. An engineer watches the first shaft, reads at full speed for 10 s, and then reads a steady 1.2 MB a minute. It was reset 61 s later, with no `missed`. Its system had grown its receive buffer to 32 MB. On the two-stage example the buffers stayed under 7 MB, and nobody was cut off at 600 KB a minute.
+- **A stand that connects early loses its first reading.** If it says nothing for its first minute, as while the gearbox is run up, it's closed with no message. Its first write still succeeds, and only the missing receipt shows the loss. Sending `parts` on connecting avoids this.
+- **A replayed file's last reading is dropped if no newline follows it.** `peaks 1800 690`, a newline, `peaks 1800 30` and a close of the sending side get one receipt and no error.
+- **A client that closes its sending side isn't sent peaks that were already published.** `watch wheel` and `peaks 1800 690`, sent together before that close, get `watching` and `published`, but neither `peak` nor `missed`.
+
+### What was tried, and was right
+
+- The minute of silence on a real clock while peaks flow, blank lines as a heartbeat, and a command whose halves are on either side of a backlog that takes two minutes to read.
+- An `unwatch` from an engineer who is always behind. An engineer who read the 32,768 families of one reading at full speed delayed the stand by 2 ms at most.
+- 540,000 readings in seven shapes, one shape after another, in 128 MB, alone and with 125 stalled clients. None was refused, and an engineer who kept up missed nothing. The same held for the reading with the most families, among others, with 107 stalled.
+- 3,000 idle engineers, 10,000 connections that were reset at once, a restart on the same port, and the broker's own output sent back to it.
+- Lines of 32,767 to 32,769 bytes with LF and CR LF, and exponents at the limits of 32 and 64 bits. A burst of readings that ends in a bad, long or cut-off line keeps all of its receipts and peaks.
+- Trains of 128 stages that step up or down by a million at each, with the smallest and largest numbers. Nothing panicked, and the slowest reading took 0.3 s.
+- About 30 more train files: split and back-to-back power paths, a loop that jams by one part in 10^12, repeated meshes, a mesh of three, 65,280 meshes, one train inside another, a link and a pipe.
