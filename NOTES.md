@@ -1,9 +1,7 @@
 # Notes
 
 ## Open questions about the spec
-- **Should half a line count for a part when another explanation is within the tolerance?** The ticket on line spacing only asks for it on peaks that would come back unexplained. Here it counts on the others too, since leaving it out breaks rules 5, 7 and 8. With the two-stage example and lines 0.5 Hz apart:
-  - At 480 rpm the layshaft turns at 2.667 Hz, and the stand reports 2.5. That's within the tolerance of the output shaft's fourth multiple, which would be blamed alone. Here the peak goes to both, as ambiguous.
-  - At 62.4 rpm a peak at 6 Hz is within half a line of the bull-gear's first multiple, and within the tolerance of its sideband -3. Turning sidebands on would change that explanation, and remove the input shaft's and the lay-pinion's. Here all three stay.
+None.
 
 ## Rules that must always hold
 1. Ratios are never rounded, however many stages the gearbox has. Gears in mesh have exactly the same tooth meeting rate.
