@@ -3,7 +3,9 @@
 import json
 import runtime
 import tasks
-import server/scenarios { checkpoint, close, run_command, send_sigterm, wait, write_bytes }
+import server/scenarios {
+  checkpoint, close, run_command, send_sigterm, wait, write_bytes, write_bytes_until,
+}
 import ./gearboxes { two_stage_json }
 import ./protocol { Message }
 
@@ -416,6 +418,56 @@ test "a shutdown doesn't wait for an engineer who is listening" with scenarios {
     expect since.exit_codes() == [0]
     elapsed_ms = checkpoint().at - since.at
     expect elapsed_ms < 1000
+  })
+}
+
+// Returns all that arrives until the broker closes the connection.
+fn receive_until_closed(connection: Str) -> Text {
+  reply = write_bytes_until(connection, "", 1m, _ => false)
+  expect reply.is_closed()
+  reply.bytes().utf8_lossy()
+}
+
+fn stop_after(delay: Duration) {
+  _ = tasks.sleep(delay)
+  since = checkpoint()
+  send_sigterm()
+  expect since.exit_codes() == [0]
+  elapsed_ms = checkpoint().at - since.at
+  expect elapsed_ms < 5000
+}
+
+test "a reading that ends after a shutdown has begun is refused" with scenarios {
+  with_broker(() => {
+    watch("ann", "layshaft")
+    expect outline(send("stand", "peaks 1800 10\npeaks 1800")) == ["published"]
+    (_, reply) = tasks.all(
+      () => stop_after(0s),
+      () => {
+        _ = tasks.sleep(1s)
+        write_bytes("stand", " 10\npeaks 1800 10\n", 1s)
+      },
+    )
+
+    expect reply.bytes().starts_with(`{"type":"error","code":"shutting_down",`)
+    expect reply.bytes().utf8_lossy().lines().size == 1 and reply.is_closed()
+    expect outline(receive_until_closed("ann")) == ["#1 10"]
+  })
+}
+
+test "an engineer who is partway through a backlog at a shutdown gets the rest" with scenarios {
+  with_broker(() => {
+    watch("ann", "wheel")
+    for _ in 0..4 { publish("1800" + " 690".repeat(256)) }  // A connection holds fewer than two.
+    (_, heard) = tasks.all(
+      () => stop_after(0s),
+      () => {
+        _ = tasks.sleep(100ms)
+        receive_until_closed("ann")
+      },
+    )
+
+    expect outline(heard) == List.filled_by(4 * 256, at => "#{at / 256 + 1} 690")
   })
 }
 

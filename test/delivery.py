@@ -1,0 +1,92 @@
+#!/usr/bin/env python3
+"""Checks on the built broker that an engineer who keeps up gets every reading that had a receipt."""
+import contextlib
+import json
+import os
+import pathlib
+import socket
+import subprocess
+import time
+from concurrent.futures import ThreadPoolExecutor
+
+PORT = int(os.environ["PORT"])
+TWO_STAGE = pathlib.Path(__file__).resolve().parent.parent / "examples" / "two-stage.json"
+
+
+class Broker(contextlib.AbstractContextManager):
+    def __init__(self):
+        command = [os.environ["PROGRAM"], "--listen", f"127.0.0.1:{PORT}", "--train", TWO_STAGE]
+        self.process = subprocess.Popen(command, stdout=subprocess.PIPE)
+        self.threads = ThreadPoolExecutor(64)
+        assert self.process.stdout.readline().startswith(b"listening")
+
+    def __exit__(self, *_):
+        self.process.kill()
+        self.process.wait()
+
+    def stop(self):
+        self.process.terminate()
+        assert self.process.wait(5) == 0
+
+
+def connect():
+    return socket.create_connection(("127.0.0.1", PORT), timeout=60)
+
+
+def watcher(part):
+    connection = connect()
+    connection.sendall(f"watch {part}\n".encode())
+    assert json.loads(connection.recv(1000))["type"] == "watching"
+    return connection
+
+
+def read_to_end(connection):
+    """It looks at nothing until the connection is closed, so that it's never the slow side."""
+    pieces = []
+    while piece := connection.recv(256 << 10):
+        pieces.append(piece)
+    return pieces
+
+
+def messages(pieces):
+    return map(json.loads, b"".join(pieces).splitlines())
+
+
+def outline(pieces):
+    return [(message["type"], message.get("reading")) for message in messages(pieces)]
+
+
+def publish_until_refused(pause):
+    """Returns the number of the last reading that had a receipt."""
+    stand, last = connect(), 0
+    replies = stand.makefile("rb")
+    with contextlib.suppress(ConnectionError):
+        while True:
+            stand.sendall(b"peaks 1800 10\n")
+            line = replies.readline()
+            if not line or json.loads(line).get("code") == "shutting_down":
+                assert replies.read() == b""
+                break
+            last += 1
+            assert json.loads(line)["reading"] == last
+            if pause:
+                time.sleep(pause)
+    return last
+
+
+def check_shutdown(pause, stalled_count):
+    with Broker() as broker:
+        heard = broker.threads.submit(read_to_end, watcher("layshaft"))
+        stalled = [watcher("layshaft") for _ in range(stalled_count)]
+        published = broker.threads.submit(publish_until_refused, pause)
+        time.sleep(0.5)
+        broker.stop()
+        last, got = published.result(), outline(heard.result())
+        assert last > 0 and got == [("peak", n) for n in range(1, last + 1)], (last, len(got))
+        for connection in stalled:
+            connection.close()
+
+
+check_shutdown(pause=0.01, stalled_count=0)
+check_shutdown(pause=0, stalled_count=0)
+check_shutdown(pause=0, stalled_count=1)
