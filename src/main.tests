@@ -471,6 +471,62 @@ test "an engineer who is partway through a backlog at a shutdown gets the rest" 
   })
 }
 
+type BatchSize = Int where 1 <= it <= 4
+type Batches = List<BatchSize> where it.size <= 4
+
+// Sends each batch of readings at once, when the last has had its receipts. Returns all that
+// arrives until the broker closes the connection.
+fn replay(stand: Str, batches: Batches) -> Text {
+  var heard = ""
+  for count in batches {
+    reply = write_bytes_until(stand, "peaks 1800 690\n".repeat(count), 1m, so_far => {
+      so_far.bytes().utf8_lossy().count("published") == count
+    })
+
+    heard += reply.bytes().utf8_lossy()
+    if reply.is_closed() { return heard }
+  }
+
+  heard + receive_until_closed(stand)
+}
+
+// Two stands publish at once, and one of them watches too. The broker is stopped after `delay`.
+// Expects each watcher to get just the readings that had a receipt, and returns how many did.
+fn expect_complete_delivery(first: Batches, second: Batches, delay: Duration) -> Int {
+  expect outline(send("stand", "parts\n")) == ["parts"]
+  watch("both", "wheel")
+  watch("ann", "wheel")
+  (_, stand, both, ann) = simulate(
+    only: [],
+    () => tasks.all(
+      () => stop_after(delay),
+      () => replay("stand", first),
+      () => replay("both", second),
+      () => receive_until_closed("ann"),
+    ),
+  )
+
+  count = (stand + both).count("published")
+  expected = List.filled_by(count, at => "#{at + 1} 690")
+  expect outline(ann) == expected
+  expect outline(both).filter(line => line != "published" and line != "error") == expected
+  count
+}
+
+// A batch takes 100 ms in a scene, so a shutdown at a multiple of that races with one.
+type BatchCount = Int where 0 <= it <= 4
+
+test "whenever the broker stops, those who keep up get just the readings that had a receipt" (
+  first: Batches,
+  second: Batches,
+  before_stop: BatchCount,
+) with scenarios {
+  set_time_limit(120s)
+  with_broker(() => {
+    _ = expect_complete_delivery(first, second, 100ms * before_stop)
+  })
+}
+
 // At 1,800 rpm the pinion and the wheel meet at 690 Hz, and turn at 30 Hz and 10 Hz.
 const chipped_wheel = "1800 660:0.25 670:0.5 680:1 690:2 700:1 710:0.5 720:0.25"
 

@@ -41,6 +41,11 @@ pub fn handle_connection(edit connection: listener.Connection, gearbox: Train) {
     }
   }
 
+  // A shutdown only closes a connection after it has been brought up to date.
+  claim after listener.Connection.read_line_or(_, _, _, _) failed :draining {
+    Subscription.catch_up called
+  }
+
   claim never uses Subscription.watch except [run_command]
   claim never uses Subscription.unwatch except [run_command]
 
@@ -101,6 +106,9 @@ fn publish(measured: Reading, gearbox: Train) -> Message {
   claim if succeeds {
     any Published.append(report) returned number { is_receipt(result, number, report.value) }
   }
+
+  // Engineers are closed once the broker begins to stop, so a later reading could reach nobody.
+  claim before Published.append(_) { last listener.is_stopping returned false }
 
   // Engineers hear of it without having to send anything.
   claim after Published.append(_) returned _ { wake_engineers called }
