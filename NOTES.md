@@ -15,6 +15,7 @@ None.
 9. I get each family of my gears once, or am told that I missed its reading.
 10. While the gearbox turns, a part's frequency that's rounded to the nearest line never comes back unexplained, unless it rounds to 0 Hz.
 11. With a `line_spacing_hz` of 0, or without it, only the tolerance counts.
+12. If I keep up, I get every peak and family of my parts, for each reading that had a receipt, at a shutdown too.
 
 ## Other rules
 - The broker doesn't start on a train with a repeated name, a gear that's in no mesh, a mesh between gears on one shaft, a shaft that the input doesn't drive, or two paths that would turn a shaft at different speeds.
@@ -36,4 +37,4 @@ None.
 - A line that's cut off by the end of its connection is ignored.
 - If memory is short, the oldest readings are dropped to make room for a new one. If that isn't enough, it's refused with `out_of_memory`, and the stand may send it again.
 - Closing either side of a connection ends its subscription. A new connection only gets readings that are published after its `watch`.
-- A shutdown closes the connections, without waiting for an engineer who is behind. After a restart, readings are numbered from 1 again.
+- After a restart, readings are numbered from 1 again.

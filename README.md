@@ -95,7 +95,9 @@ Between replies, a connection that watches parts also gets:
   - `ratio`, the sum of the sidebands' amplitudes over the plain multiple's. Where several peaks are named alike, the largest counts. It's left out if no peak is named as the plain multiple, or if any peak named for this gear and multiple lacks an amplitude above 0.
 - `missed`, with a `first_reading` and a `last_reading`, if it fell so far behind that those readings are gone. The first of them may have been sent in part. The broker keeps the latest 270,000 items, counting each reading, peak and explanation as one, or fewer if memory is short. A client that reads nothing for a minute while output is waiting is disconnected. So may one that reads less than about 360 KB in that minute, since its system reports progress in steps.
 
-An `error` has a `code` and a `message`. The connection stays open after `bad_arguments`, `unknown_part` and `out_of_memory`, and is closed after `unknown_command`, `line_too_long` and `server_full`.
+An `error` has a `code` and a `message`. The connection stays open after `bad_arguments`, `unknown_part` and `out_of_memory`, and is closed after `unknown_command`, `line_too_long`, `server_full` and `shutting_down`.
+
+At SIGTERM or SIGINT the broker publishes nothing more, and exits with 0 within five seconds. A later reading gets `shutting_down`, or finds its connection closed. An engineer who keeps up is sent all that they're owed before they're closed. One who has stopped reading, or is too far behind to be sent it in about three seconds, may be cut off without `missed`.
 
 ## What's proved and what's tested
 

@@ -474,13 +474,15 @@ test "an engineer who is partway through a backlog at a shutdown gets the rest" 
 type BatchSize = Int where 1 <= it <= 4
 type Batches = List<BatchSize> where it.size <= 4
 
+fn receipts_in(text: Str) -> Int { text.count(`"type":"published"`) }
+
 // Sends each batch of readings at once, when the last has had its receipts. Returns all that
 // arrives until the broker closes the connection.
 fn replay(stand: Str, batches: Batches) -> Text {
   var heard = ""
   for count in batches {
     reply = write_bytes_until(stand, "peaks 1800 690\n".repeat(count), 1m, so_far => {
-      so_far.bytes().utf8_lossy().count("published") == count
+      receipts_in(so_far.bytes().utf8_lossy()) == count
     })
 
     heard += reply.bytes().utf8_lossy()
@@ -506,7 +508,7 @@ fn expect_complete_delivery(first: Batches, second: Batches, delay: Duration) ->
     ),
   )
 
-  count = (stand + both).count("published")
+  count = receipts_in(stand + both)
   expected = List.filled_by(count, at => "#{at + 1} 690")
   expect outline(ann) == expected
   expect outline(both).filter(line => line != "published" and line != "error") == expected
@@ -524,6 +526,21 @@ test "whenever the broker stops, those who keep up get just the readings that ha
   set_time_limit(120s)
   with_broker(() => {
     _ = expect_complete_delivery(first, second, 100ms * before_stop)
+  })
+}
+
+test "engineers who stall just as the broker stops don't keep it for five seconds" with scenarios {
+  set_time_limit(120s)
+  with_broker(() => {
+    large = "1800" + " 690".repeat(256)
+    watch("stalled", "wheel")
+    publish(large)
+    watch("stalling", "wheel")
+    publish(large)  // A connection holds fewer than two of these.
+    _ = simulate(
+      only: [],
+      () => tasks.all(() => stop_after(0s), () => send("stand", "peaks {large}\n")),
+    )
   })
 }
 

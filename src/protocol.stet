@@ -25,6 +25,7 @@ pub table Problem | ends_connection: Bool {
   out_of_memory   | false
   line_too_long   | true
   server_full     | true
+  shutting_down   | true
 }
 
 pub data Refusal { code: Problem, message: Text }

@@ -13,6 +13,9 @@ import ./train { Train }
 // The largest report takes about 10 MB, and it's copied on its way into the feed.
 const memory_to_publish = 32 << 20
 
+// A shutdown can take this much more than the listener's `shutdown_timeout`, and has 5 s in all.
+const time_for_last_reading = 1s
+
 pub fn options(gearbox: Train) -> listener.Options {
   listener.Options {
     shutdown_timeout: 4s,
@@ -63,8 +66,7 @@ pub fn handle_connection(edit connection: listener.Connection, gearbox: Train) {
 
   var subscription = Subscription()
   loop {
-    connection.mark_idle()  // A shutdown doesn't wait for a connection that is between requests.
-    input = connection.read_line_or(max_line_size, report_added, () => subscription.is_behind())
+    input = next_line(edit connection, edit subscription, gearbox)
     subscription.catch_up(edit connection, gearbox)
     line = (input else continue).utf8_lossy()
     if line.is_blank() { continue }
@@ -73,11 +75,38 @@ pub fn handle_connection(edit connection: listener.Connection, gearbox: Train) {
       Message.error(refusal)
     }
 
+    // The error is a client's last message, and other stands may have published since its command.
+    if reply is :error(refusal) and refusal.code is :shutting_down {
+      subscription.catch_up(edit connection, gearbox)
+    }
+
     protocol.send(edit connection, reply)
     if reply is :error(refusal) and refusal.code.ends_connection { return }
 
     // An engineer may only listen, and a stand is quiet between runs. TCP keepalive drops the dead.
     connection.idle_timeout = forever
+  }
+}
+
+// Returns the client's next line, or none if there's a reading to deliver first.
+fn next_line(
+  edit connection: listener.Connection,
+  edit subscription: Subscription,
+  gearbox: Train,
+) -> List<u8>? {
+  // A backlog is sent here, where the listener's deadline applies, and not in the extra time below.
+  if listener.is_stopping() { subscription.catch_up(edit connection, gearbox) }
+
+  connection.mark_idle()  // A shutdown cancels a connection that is between requests.
+  connection.read_line_or(
+    max_line_size,
+    report_added,
+    () => subscription.is_behind(),
+  ) catch :draining {
+    // The cancel may come between a reading and this task's turn to send it.
+    tasks.uncanceled(time_for_last_reading, () => subscription.catch_up(edit connection, gearbox))
+    connection.mark_idle()  // Otherwise the connection would be reset.
+    fail listener.EndReason.draining
   }
 }
 
@@ -113,14 +142,21 @@ fn publish(measured: Reading, gearbox: Train) -> Message {
   // Engineers hear of it without having to send anything.
   claim after Published.append(_) returned _ { wake_engineers called }
 
-  // It only drops a reading while memory is short, and only refuses one when none is left to drop.
+  // It only drops a reading while memory is short. It only refuses one when none is left to drop,
+  // or when the broker is stopping.
   claim before Published.drop_oldest() { last config.has_memory_for_growth returned false }
-  claim if fails { last Published.drop_oldest returned false }
+  claim if fails {
+    last Published.drop_oldest returned false or listener.is_stopping returned true
+  }
 
   // It has no way to wait for an engineer: it can't reach a socket, sleep or wait for a task.
   claim never uses network
   claim never uses Timer
-  claim never uses tasks except [config.has_memory_for_growth, wake_engineers]
+  claim never uses tasks except [listener.is_stopping, config.has_memory_for_growth, wake_engineers]
+
+  if listener.is_stopping() {
+    fail Refusal { code: :shutting_down, message: "the reading wasn't published" }
+  }
 
   // Old readings are only kept for slow engineers, so they give way to the stand.
   while not config.has_memory_for_growth(memory_to_publish) {
