@@ -11,6 +11,7 @@ from concurrent.futures import ThreadPoolExecutor
 
 PORT = int(os.environ["PORT"])
 TWO_STAGE = pathlib.Path(__file__).resolve().parent.parent / "examples" / "two-stage.json"
+LARGE = b"peaks 1800" + b" 690" * 256 + b"\n"
 
 
 class Broker(contextlib.AbstractContextManager):
@@ -87,6 +88,62 @@ def check_shutdown(pause, stalled_count):
             connection.close()
 
 
+def replay(broker, reading, count, waits):
+    """Returns how many seconds the receipts took."""
+    stand, start = connect(), time.monotonic()
+    replies = stand.makefile("rb")
+    if not waits:
+        broker.threads.submit(stand.sendall, reading * count)
+    for _ in range(count):
+        if waits:
+            stand.sendall(reading)
+        assert json.loads(replies.readline())["type"] == "published"
+    return time.monotonic() - start
+
+
+def expect_large_readings(heard, count):
+    """The engineers all watch the wheel, so they get the same bytes."""
+    first = b"".join(heard[0].result())
+    got = outline([first])
+    assert got == [("peak", n) for n in range(1, count + 1) for _ in range(256)], (count * 256, len(got))
+    assert all(b"".join(other.result()) == first for other in heard[1:])
+
+
+def check_burst(engineer_count, count, waits):
+    with Broker() as broker:
+        heard = [broker.threads.submit(read_to_end, watcher("wheel")) for _ in range(engineer_count)]
+        seconds = replay(broker, LARGE, count, waits)
+        broker.stop()
+        expect_large_readings(heard, count)
+        return seconds
+
+
+def check_burst_past_stalled_engineers(usual_seconds):
+    with Broker() as broker:
+        heard = [broker.threads.submit(read_to_end, watcher("wheel"))]
+        stalled = [watcher("wheel") for _ in range(20)]
+        assert replay(broker, LARGE, 1000, waits=False) < 2 * usual_seconds + 1
+
+        lines, reading, sent = stalled[0].makefile("rb"), 1, 0
+        while reading <= 1000:
+            message = json.loads(lines.readline())
+            if message["type"] == "missed":
+                assert message["first_reading"] == reading <= message["last_reading"] < 1000
+                reading, sent = message["last_reading"] + 1, 0
+            else:
+                assert message["reading"] == reading
+                reading, sent = (reading, sent + 1) if sent < 255 else (reading + 1, 0)
+
+        for connection in stalled:
+            connection.close()
+        broker.stop()
+        expect_large_readings(heard, 1000)
+
+
 check_shutdown(pause=0.01, stalled_count=0)
 check_shutdown(pause=0, stalled_count=0)
 check_shutdown(pause=0, stalled_count=1)
+alone = check_burst(1, 1000, waits=False)
+check_burst(10, 600, waits=False)
+check_burst(10, 600, waits=True)
+check_burst_past_stalled_engineers(alone)
