@@ -18,13 +18,15 @@ data Options is cli.Cli {
 }
 
 // The exit code is 2 for a bad option or gear train, and 1 for any other failure.
-fn main() {
+fn main() { serve(feed.default_capacity) }
+
+fn serve(feed_capacity: Size) {
   Options { listen: address, train: file } = cli.read<Options>("peak-broker")
   gearbox = Train(settings.json_file<Layout>(file.path())) catch Flaw(flaw) {
     fail settings.invalid("--train", "{flaw}")
   }
 
-  with Published = SharedFeed { feed: Feed(feed.default_capacity) } {
+  with Published = SharedFeed { feed: Feed(feed_capacity) } {
     has_listened = listener.serve(
       address.host,
       address.port,

@@ -22,11 +22,21 @@ fn with_lines(spacing: Str, sidebands: Int, scenario: fn()) {
   with_train(two_stage_json.replace(`: 6,`, fields), scenario)
 }
 
+const options: List<Str> = ["--listen", "127.0.0.1:8090", "--train", "train.json"]
+
 fn with_train(file: Str, scenario: fn()) {
+  scenarios.run(main, settings: options, files: [("train.json", file.bytes)], scenario)
+}
+
+// This feed only keeps the newest reading, so any that's published too soon loses the one before.
+fn with_smallest_feed(scenario: fn()) {
   scenarios.run(
-    main,
-    settings: ["--listen", "127.0.0.1:8090", "--train", "train.json"],
-    files: [("train.json", file.bytes)],
+    () => {
+      serve(0) catch _ { return 1 }
+      0
+    },
+    settings: options,
+    files: [("train.json", two_stage_json.bytes)],
     scenario,
   )
 }
@@ -526,6 +536,16 @@ test "whenever the broker stops, those who keep up get just the readings that ha
   set_time_limit(120s)
   with_broker(() => {
     _ = expect_complete_delivery(first, second, 100ms * before_stop)
+  })
+}
+
+test "however the stands' bursts overlap, those who keep up miss nothing" (
+  first: Batches,
+  second: Batches,
+) with scenarios {
+  set_time_limit(120s)
+  with_smallest_feed(() => {
+    expect expect_complete_delivery(first, second, 10s) == first.sum() + second.sum()
   })
 }
 
