@@ -1,7 +1,7 @@
 # Notes
 
 ## Open questions about the spec
-None.
+- **Should the stand wait a moment for an engineer whose connection has only just filled?** The ticket says that receipts never slow to an engineer's pace, so it doesn't wait at all, and the feed is the only cushion. That's about 350 of the largest readings on the two-stage example. On a row of 256 gears it's two, of 14 MB each, and there even `cat` sometimes gets `missed` when they come without a pause.
 
 ## Rules that must always hold
 1. Ratios are never rounded, however many stages the gearbox has. Gears in mesh have exactly the same tooth meeting rate.
@@ -15,13 +15,15 @@ None.
 9. I get each family of my gears once, or am told that I missed its reading.
 10. While the gearbox turns, a part's frequency that's rounded to the nearest line never comes back unexplained, unless it rounds to 0 Hz.
 11. With a `line_spacing_hz` of 0, or without it, only the tolerance counts.
-12. If I keep up, I get every peak and family of my parts, for each reading that had a receipt, at a shutdown too.
+12. If I keep up, I get every peak and family of my parts, for each reading that had a receipt, in a burst and at a shutdown too.
 
 ## Other rules
 - The broker doesn't start on a train with a repeated name, a gear that's in no mesh, a mesh between gears on one shaft, a shaft that the input doesn't drive, or two paths that would turn a shaft at different speeds.
 - Every shaft's axis is fixed, so there are no planetary stages. There are no directions either, so a loop of gears that would only jam by direction is accepted.
 - No place is kept for the stand. If it reconnects while the broker is full, it gets `server_full`.
 - Blank lines are ignored.
+- Stands that are waiting to publish take turns, a reading at a time.
+- An engineer who has fallen behind and is reading again is sent at least four readings for each new one. The stand doesn't wait for the whole backlog.
 - A gear doesn't get the peaks at its shaft's turning rate, unless one of its sidebands lies there. An engineer who wants both watches both.
 - If several multiples of one part fit a peak, only the nearest is named, or the lower one in a tie. That alone doesn't make the peak ambiguous.
 - If none of a gear's multiples fits a peak, the nearest of its sidebands that fits is named. Ties go to the lower frequency, then the sideband number nearer 0, then the lower multiple. There are no sidebands at or below 0 Hz.

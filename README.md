@@ -95,6 +95,8 @@ Between replies, a connection that watches parts also gets:
   - `ratio`, the sum of the sidebands' amplitudes over the plain multiple's. Where several peaks are named alike, the largest counts. It's left out if no peak is named as the plain multiple, or if any peak named for this gear and multiple lacks an amplitude above 0.
 - `missed`, with a `first_reading` and a `last_reading`, if it fell so far behind that those readings are gone. The first of them may have been sent in part. The broker keeps the latest 270,000 items, counting each reading, peak and explanation as one, or fewer if memory is short. A client that reads nothing for a minute while output is waiting is disconnected. So may one that reads less than about 360 KB in that minute, since its system reports progress in steps.
 
+An engineer *keeps up* if their connection takes whatever is sent to it. They get everything, however long a burst is, since the next reading waits until the broker has sent them the last. So receipts may slow to the pace at which the broker can send. They never wait for a connection that's full, even for a moment, and its engineer then relies on the readings that are kept.
+
 An `error` has a `code` and a `message`. The connection stays open after `bad_arguments`, `unknown_part` and `out_of_memory`, and is closed after `unknown_command`, `line_too_long`, `server_full` and `shutting_down`.
 
 At SIGTERM or SIGINT the broker publishes nothing more, and exits with 0 within five seconds. A later reading gets `shutting_down`, or finds its connection closed. An engineer who keeps up is sent all that they're owed before they're closed. One who has stopped reading, or is too far behind to be sent it in about three seconds, may be cut off without `missed`.
@@ -119,7 +121,7 @@ These hold for every input. A proof about a result covers the calls that return,
 
 The proofs leave two gaps:
 
-- They don't say that only a slow engineer misses readings. A long burst from the stand can make one who keeps up miss some too (see [REVIEWS.md](REVIEWS.md)).
+- They don't say that only a slow engineer misses readings, which is only tested.
 - They begin once a file or a command has been parsed, and end where a message is handed to the connection. Publishing, the feed and sending are each proved separately, and the code that joins them is only tested. That's `SharedFeed`, `run_command`, and each connection's keeping of one subscription.
 
 ### Checked as it runs

@@ -9,6 +9,7 @@ import tasks
 import server/listener
 import ./feed { Feed, Published, SharedFeed }
 import ./layout { Layout }
+import ./pace { Pace, Pacer }
 import ./talk
 import ./train { Flaw, Train }
 
@@ -26,7 +27,7 @@ fn serve(feed_capacity: Size) {
     fail settings.invalid("--train", "{flaw}")
   }
 
-  with Published = SharedFeed { feed: Feed(feed_capacity) } {
+  with Published = SharedFeed { feed: Feed(feed_capacity) }, Pace = Pacer() {
     has_listened = listener.serve(
       address.host,
       address.port,

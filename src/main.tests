@@ -2,6 +2,7 @@
 // race can be repeated.
 import json
 import runtime
+import sim
 import tasks
 import server/scenarios {
   checkpoint, close, run_command, send_sigterm, wait, write_bytes, write_bytes_until,
@@ -546,6 +547,44 @@ test "however the stands' bursts overlap, those who keep up miss nothing" (
   set_time_limit(120s)
   with_smallest_feed(() => {
     expect expect_complete_delivery(first, second, 10s) == first.sum() + second.sum()
+  })
+}
+
+test "a stand's burst doesn't shut out another stand" with scenarios {
+  // Work takes no time here, so the bursts only overlap if they arrive at once.
+  sim.set_max_delay(0ms)
+  with_broker(() => {
+    watch("ann", "wheel")
+    watch("both", "wheel")
+    expect outline(send("stand", "parts\n")) == ["parts"]
+    stands = ["stand", "both"]
+    replies = tasks.map(stands, stand => send(stand, "peaks 1800 690\n".repeat(100)))
+    for heard in replies {
+      receipt = heard.lines().first_where(line => receipts_in(line) == 1) else panic("there's none")
+      expect json.parse(receipt).at("reading").int() < 10
+    }
+  })
+}
+
+test "a watcher that stalls or leaves during its own burst holds nobody up" with scenarios {
+  with_smallest_feed(() => {
+    watch("ann", "layshaft")
+    watch("both", "wheel")
+    burst = ("peaks 1800" + " 690".repeat(256) + "\n").repeat(4)
+    _ = write_bytes_until("both", burst, 1s, _ => true)
+    if each(false, true) { close("both") }
+
+    expect receipts_in(send("stand", "peaks 1800 10\n".repeat(20))) == 20
+    expect named(receive("ann")) == List.filled(20, Text("10 is x1 at 10"))
+  })
+}
+
+test "replies keep their order as a client starts and stops watching" with scenarios {
+  with_broker(() => {
+    lines = "parts\npeaks 1800 690\nwatch wheel\npeaks 1800 690\nunwatch wheel\n"
+    expect outline(send("ann", lines.repeat(2))).join(" ")
+      == "parts published watching published #2 690 watching "
+        + "parts published watching published #4 690 watching"
   })
 }
 

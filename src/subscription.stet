@@ -2,6 +2,7 @@
 import server/listener
 import ./feed { Lookup, Published }
 import ./family { describes }
+import ./pace { Client, Pace }
 import ./protocol { Gap, Message, Refusal, WatchList }
 import ./reading { Report }
 import ./routing { is_first_owed, is_owed, owes_none, tells }
@@ -46,6 +47,15 @@ fn check_known(parts: [Text], gearbox: Train) fails Refusal {
 }
 
 pub fn Subscription.watch_list(self) -> Message { :watching(WatchList { parts: @watched.keys() }) }
+
+// Tells the pacer whether this client is a watcher. It has to follow a change to what's watched.
+pub fn Subscription.register(self, client: Client) {
+  if @watched.is_empty() {
+    Pace.forget_watcher(client)
+  } else {
+    Pace.set_position(client, @next_reading)
+  }
+}
 
 pub fn Subscription.is_behind(self) -> Bool {
   claim result
@@ -97,6 +107,7 @@ pub fn Subscription.catch_up(edit self, edit connection: listener.Connection, ge
   var position = start_of(@next_reading)
   while position.reading < end {
     position = deliver(edit connection, position, end, @watched, gearbox)
+    if position.item == 0 { Pace.set_position(connection.socket.key(), position.reading) }
   }
 
   @next_reading = position.reading

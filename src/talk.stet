@@ -5,6 +5,7 @@ import tasks
 import server/config
 import server/listener
 import ./feed { Published }
+import ./pace { Pace }
 import ./protocol { Command, Message, Refusal, is_receipt, max_line_size }
 import ./reading { Reading, is_judged }
 import ./subscription { Subscription }
@@ -22,6 +23,8 @@ pub fn options(gearbox: Train) -> listener.Options {
     read_timeout: 60s,
     files_per_connection: 0,
     memory_per_connection: memory_for_client(gearbox),
+    // A stand would have to wait for a watcher that's kept in that queue.
+    queues_new_callers: false,
     limits: tasks.Limits { cpu: :per_slice(10s), memory: memory_to_publish },
   }
 }
@@ -38,7 +41,7 @@ const report_added = tasks.Notify.new()
 pub fn handle_connection(edit connection: listener.Connection, gearbox: Train) {
   // The readings that came before a command are delivered before it runs. So a `watch` brings no
   // earlier reading, and an `unwatch` loses none.
-  claim before run_command(_, _, _) {
+  claim before run_command(_, _, _, _) {
     after listener.Connection.read_line_or(_, _, _, _) returned _ {
       Subscription.catch_up returned _
     }
@@ -64,6 +67,7 @@ pub fn handle_connection(edit connection: listener.Connection, gearbox: Train) {
   claim never uses Published.append except [publish]
   claim never uses Published.drop_oldest except [publish]
 
+  _seat = pace.Seat(connection.socket.key())
   var subscription = Subscription()
   loop {
     input = next_line(edit connection, edit subscription, gearbox)
@@ -71,7 +75,12 @@ pub fn handle_connection(edit connection: listener.Connection, gearbox: Train) {
     line = (input else continue).utf8_lossy()
     if line.is_blank() { continue }
 
-    reply = run_command(protocol.parse_command(line), edit subscription, gearbox) catch refusal {
+    reply = run_command(
+      protocol.parse_command(line),
+      edit connection,
+      edit subscription,
+      gearbox,
+    ) catch Refusal(refusal) {
       Message.error(refusal)
     }
 
@@ -110,19 +119,60 @@ fn next_line(
   }
 }
 
-fn run_command(command: Command, edit subscription: Subscription, gearbox: Train) -> Message {
+fn run_command(
+  command: Command,
+  edit connection: listener.Connection,
+  edit subscription: Subscription,
+  gearbox: Train,
+) -> Message {
+  // No reading is published while the broker could be sending what's due.
+  claim before publish(_, _) { last Pace.has_turn returned true }
+
+  client = connection.socket.key()
   match command {
     :parts => protocol.list_parts(gearbox)
     :watch(parts) => {
+      // A watcher's messages would overtake any replies that the listener is holding back.
+      if not Pace.is_watcher(client) {
+        connection.flush()
+        subscription.catch_up(edit connection, gearbox)  // This skips what came meanwhile.
+      }
+
       subscription.watch(parts, gearbox)
+      subscription.register(client)
       subscription.watch_list()
     }
     :unwatch(parts) => {
       subscription.unwatch(parts, gearbox)
+      subscription.register(client)
       subscription.watch_list()
     }
-    :peaks(measured) => publish(measured, gearbox)
+    :peaks(measured) => {
+      if not Pace.has_turn(client) { wait_for_turn(edit connection, edit subscription, gearbox) }
+      publish(measured, gearbox)
+    }
   }
+}
+
+// The turn only lasts until this task next waits. A stand may be a watcher too, so it goes on
+// delivering its own messages, or it could be waiting for itself.
+fn wait_for_turn(
+  edit connection: listener.Connection,
+  edit subscription: Subscription,
+  gearbox: Train,
+) {
+  client = connection.socket.key()
+  connection.flush()
+  while not Pace.has_turn(client) {
+    Pace.join_line(client)  // It loses its place if it stalls.
+    if not pace.changed.wait_until(() => Pace.has_turn(client) or subscription.is_behind()) {
+      fail listener.EndReason.draining
+    }
+
+    subscription.catch_up(edit connection, gearbox)
+  }
+
+  Pace.leave_line(client)
 }
 
 fn publish(measured: Reading, gearbox: Train) -> Message {
@@ -139,8 +189,10 @@ fn publish(measured: Reading, gearbox: Train) -> Message {
   // Engineers are closed once the broker begins to stop, so a later reading could reach nobody.
   claim before Published.append(_) { last listener.is_stopping returned false }
 
-  // Engineers hear of it without having to send anything.
-  claim after Published.append(_) returned _ { wake_engineers called }
+  // Engineers hear of it without having to send anything, and the next reading waits for that.
+  claim after Published.append(_) returned number {
+    wake_engineers called and Pace.note_published(number) called
+  }
 
   // It only drops a reading while memory is short. It only refuses one when none is left to drop,
   // or when the broker is stopping.
@@ -152,7 +204,12 @@ fn publish(measured: Reading, gearbox: Train) -> Message {
   // It has no way to wait for an engineer: it can't reach a socket, sleep or wait for a task.
   claim never uses network
   claim never uses Timer
-  claim never uses tasks except [listener.is_stopping, config.has_memory_for_growth, wake_engineers]
+  claim never uses tasks except [
+    listener.is_stopping,
+    config.has_memory_for_growth,
+    Pace.note_published,
+    wake_engineers,
+  ]
 
   if listener.is_stopping() {
     fail Refusal { code: :shutting_down, message: "the reading wasn't published" }
@@ -167,6 +224,7 @@ fn publish(measured: Reading, gearbox: Train) -> Message {
 
   report = Frozen.of(reading.judge(measured, gearbox))
   number = Published.append(report)
+  Pace.note_published(number)
   wake_engineers()
   protocol.receipt(number, report.value)
 }

@@ -140,6 +140,34 @@ def check_burst_past_stalled_engineers(usual_seconds):
         expect_large_readings(heard, 1000)
 
 
+def trickle(connection):
+    with contextlib.suppress(ConnectionError):
+        while connection.recv(64 << 10):
+            time.sleep(0.05)
+
+
+def check_burst_past_slow_engineers(usual_seconds):
+    # At their pace, the run would take over half a minute.
+    with Broker() as broker:
+        heard = broker.threads.submit(read_to_end, watcher("wheel"))
+        for _ in range(5):
+            broker.threads.submit(trickle, watcher("wheel"))
+        assert replay(broker, LARGE, 1000, waits=False) < 2 * usual_seconds + 1
+        broker.stop()
+        expect_large_readings([heard], 1000)
+
+
+def check_backlogs_do_not_stop_the_stand(usual_seconds):
+    # Sending all of these backlogs takes seven times as long as a usual run.
+    with Broker() as broker:
+        behind = [watcher("wheel") for _ in range(20)]
+        replay(broker, LARGE, 1000, waits=False)
+        for connection in behind:
+            broker.threads.submit(read_to_end, connection)
+        time.sleep(0.1)
+        assert replay(broker, b"peaks 1800 690\n", 3, waits=True) < usual_seconds + 1
+
+
 check_shutdown(pause=0.01, stalled_count=0)
 check_shutdown(pause=0, stalled_count=0)
 check_shutdown(pause=0, stalled_count=1)
@@ -147,3 +175,5 @@ alone = check_burst(1, 1000, waits=False)
 check_burst(10, 600, waits=False)
 check_burst(10, 600, waits=True)
 check_burst_past_stalled_engineers(alone)
+check_burst_past_slow_engineers(alone)
+check_backlogs_do_not_stop_the_stand(alone)
