@@ -718,6 +718,54 @@ test "a family in reverse has a positive spacing, and a ratio only with every am
   })
 }
 
+// Publishes a reading, and returns the ratio of its last family for ann.
+fn ratio_for(reading: Str) -> F64? {
+  publish(reading)
+  last = receive("ann").lines().map(line => json.decode<Message>(line)).last()
+  some(:family(told)) = last else panic("there's no family")
+  told.ratio
+}
+
+// The wheel's third multiple is at 2,070 Hz, and the tolerance reaches its sidebands 10 Hz away.
+test "a family has no ratio if its multiple can't be told from its sidebands" with scenarios {
+  with_sidebands(3, () => {
+    watch("ann", "wheel")
+    publish("1800 2050:1 2060:4 2070:1 2080:4 2090:1")
+    expect named(receive("ann")) == [
+      "2050 is x3 band -2 at 2050",
+      "2060 is x3 at 2070",
+      "2070 is x3 at 2070",
+      "2080 is x3 at 2070",
+      "2090 is x3 band 2 at 2090",
+      `{"type":"family","reading":1,"rpm":1800,"part":"wheel","multiple":3,"spacing_hz":10,`
+        + `"sidebands":[-2,2],"unshared":[],"rivals":["pinion"]}`,
+    ]
+    expect ratio_for("1800 2050:1 2060:4 2090:1") is none
+    expect ratio_for("1800 670:1 680:4 690:1 700:4 710:1") == 10.0
+  })
+}
+
+test "a multiple's peak loses its ratio just where it begins to fit a sideband" with scenarios {
+  with_sidebands(3, () => {
+    watch("ann", "wheel")
+    expect ratio_for("1800 1360:1 1383.05:4 1400:1") is none
+    expect ratio_for("1800 1360:1 1383.04:4 1400:1") == 0.5
+    expect ratio_for("-1800 1360:1 1376.85:4 1400:1") is none
+    expect ratio_for("-1800 1360:1 1376.86:4 1400:1") == 0.5
+
+    // It needn't be the peak whose amplitude would count.
+    expect ratio_for("1800 1360:1 1380:4 1383.05:1 1400:1") is none
+  })
+}
+
+test "a multiple's peak that's within half a line of a sideband has no ratio" with scenarios {
+  with_lines("0.5", 3, () => {
+    watch("ann", "bull-gear")
+    expect ratio_for("300 29:1 30:4 31:1") == 0.5
+    expect ratio_for("300 29:1 30.2:4 31:1") is none
+  })
+}
+
 // Shortens each family's message to most of what it says, and leaves the others out.
 fn families_in(text: Str) -> List<Text> {
   text.lines().filter_map(line => {
