@@ -3,6 +3,7 @@
 part proofs/family
 
 import json { Json }
+import ./fit
 import ./fraction { Fraction }
 import ./layout { Teeth }
 import ./reading { Finding, Reading, Report, could_cause, is_judged, lists_each_cause }

@@ -140,9 +140,9 @@ def best_fit(hz, rate, spacing, highest, sidebands, tolerance, line):
     return None
 
 
-def family_of(part, multiple, peaks):
-    """Returns what the peaks, each (amplitude, explanations), say of a family, or None if there's none."""
-    named = [(causes[part].get("sideband", 0), amplitude, causes) for amplitude, causes in peaks
+def family_of(part, multiple, peaks, fits_a_sideband):
+    """Returns what the peaks, each (hz, amplitude, explanations), say of a family, or None if there's none."""
+    named = [(causes[part].get("sideband", 0), amplitude, causes) for _, amplitude, causes in peaks
              if causes.get(part, {}).get("multiple") == multiple]
     numbers = sorted({k for k, _, _ in named if k})
     if len(numbers) < 2:
@@ -150,7 +150,10 @@ def family_of(part, multiple, peaks):
     family = {"part": part, "multiple": multiple, "sidebands": numbers,
               "unshared": sorted({k for k, _, causes in named if k and len(causes) == 1}),
               "rivals": {other for k, _, causes in named if k for other in causes} - {part}}
-    if any(k == 0 for k, _, _ in named) and all(a is not None and a > 0 for _, a, _ in named):
+    plain = [hz for hz, _, causes in peaks
+             if causes.get(part, {}).get("multiple") == multiple and "sideband" not in causes[part]]
+    if (plain and not any(fits_a_sideband(hz, part, multiple) for hz in plain)
+            and all(a is not None and a > 0 for _, a, _ in named)):
         largest = {k: max(a for other, a, _ in named if other == k) for k, _, _ in named}
         family["ratio"] = sum(largest[k] for k in numbers) / largest[0]
     return family
@@ -183,15 +186,21 @@ def check_sidebands_against_fractions(seed, line_spacing=None):
                 hz = max(int(hz * 10**20) + rng.choice([-1, 0, 0, 1]), 0)
                 amplitude = rng.choice([None, 0, -1]) if rng.random() < 0.04 else rng.randint(1, 64) / 8
                 words.append(f"{hz}e-20" + ("" if amplitude is None else f":{amplitude}"))
-                peaks.append((amplitude, {part: one for part in parts if (one := best_fit(
+                peaks.append((Fraction(hz, 10**20), amplitude, {part: one for part in parts if (one := best_fit(
                     Fraction(hz, 10**20), rates[part], spacings.get(part, 0), 3, count, tolerance, line))}))
 
             assert stand.ask(f"peaks {float(rpm)} {' '.join(words)}")["unexplained"] == [
-                float(word.split(":")[0]) for word, (_, causes) in zip(words, peaks) if not causes]
-            for _, causes in peaks:
+                float(word.split(":")[0]) for word, (_, _, causes) in zip(words, peaks) if not causes]
+            for _, _, causes in peaks:
                 if causes:
                     assert engineer.receive()["matches"] == [{"part": part} | one for part, one in causes.items()]
-            for family in filter(None, (family_of(part, m, peaks) for part in parts for m in (1, 2, 3))):
+
+            def fits_a_sideband(hz, part, m):
+                sidebands = [m * rates[part] + k * spacings[part] for k in range(-count, count + 1) if k]
+                return any(at > 0 and abs(hz - at) <= max(at * tolerance, line / 2) for at in sidebands)
+
+            families = (family_of(part, m, peaks, fits_a_sideband) for part in parts for m in (1, 2, 3))
+            for family in filter(None, families):
                 assert engineer.receive() == family | {
                     "type": "family", "reading": reading, "rpm": float(rpm),
                     "spacing_hz": float(spacings[family["part"]]),

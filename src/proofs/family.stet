@@ -77,6 +77,48 @@ pub proof fn notices_agree_with_peaks(
   }
 }
 
+// A ratio is never measured against a peak that could be one of its own sidebands.
+pub proof fn ratios_are_not_against_sidebands(
+  told: FamilyNotice,
+  report: Report,
+  at: Int,
+  plain: Member,
+  sideband: Int,
+  measured: Reading,
+  gearbox: Train,
+) {
+  require is_judged(report, measured, gearbox) and 0 <= at < report.families.size
+  require describes(told, told.reading, report.families[at], report, gearbox)
+  require told.ratio is not none
+  require is_named(plain, told.part, report.findings)
+  require plain.multiple == told.multiple and plain.sideband is none
+  require sideband != 0 and -gearbox.sidebands <= sideband <= gearbox.sidebands
+
+  claim not fits_sideband(plain, sideband, told.part, measured, gearbox)
+}
+
+// Whether the member's peak fits this sideband of the member's own multiple.
+spec fn fits_sideband(
+  member: Member,
+  sideband: Int,
+  name: Str,
+  measured: Reading,
+  gearbox: Train,
+) -> Bool {
+  gearbox.parts.get(name) is some(gear)
+    and gear.teeth is some(teeth)
+    and measured.peaks.get(member.peak) is some(peak)
+    and fit.fits_line(
+      peak.hz.magnitude,
+      measured.rpm.magnitude,
+      gear.order,
+      teeth,
+      member.multiple,
+      sideband,
+      gearbox.allowance(),
+    )
+}
+
 spec fn is_sideband(member: Member, told: FamilyNotice, report: Report) -> Bool {
   is_named(member, told.part, report.findings)
     and member.multiple == told.multiple
