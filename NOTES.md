@@ -16,6 +16,7 @@
 10. While the gearbox turns, a part's frequency that's rounded to the nearest line never comes back unexplained, unless it rounds to 0 Hz.
 11. With a `line_spacing_hz` of 0, or without it, only the tolerance counts.
 12. If I keep up, I get every peak and family of my parts, for each reading that had a receipt, in a burst and at a shutdown too.
+13. A `ratio` is never measured against a peak that could be one of its own sidebands.
 
 ## Other rules
 - The broker doesn't start on a train with a repeated name, a gear that's in no mesh, a mesh between gears on one shaft, a shaft that the input doesn't drive, or two paths that would turn a shaft at different speeds.

@@ -42,7 +42,7 @@ Nothing but the wheel explains 670 and 680 Hz, while the wheel explains all of t
 
 This has three limits:
 
-- A sideband within the tolerance, or half a line, of its multiple can't be told from it.
+- A sideband within the tolerance, or half a line, of its multiple can't be told from it. If a peak could be either, it's named as the multiple, and that family has no `ratio`. On the example, that's always so from the wheel's third multiple up, where the tolerance is wider than the 10 Hz between its sidebands.
 - A sideband beyond `sidebands` may be taken for another gear's.
 - `ratio` means nothing if the amplitudes are in decibels.
 
@@ -92,7 +92,7 @@ Between replies, a connection that watches parts also gets:
   - `spacing_hz`, the gear's turning rate, which is positive in reverse too.
   - `sidebands`, the numbers found, in ascending order, and `unshared`, those of them with a peak that fits no other part.
   - `rivals`, every other part that fits any of these sidebands' peaks, in the order of `parts`.
-  - `ratio`, the sum of the sidebands' amplitudes over the plain multiple's. Where several peaks are named alike, the largest counts. It's left out if no peak is named as the plain multiple, or if any peak named for this gear and multiple lacks an amplitude above 0.
+  - `ratio`, the sum of the sidebands' amplitudes over the plain multiple's. Where several peaks are named alike, the largest counts. It's left out if no peak is named as the plain multiple, if any such peak fits one of that multiple's sidebands too, or if any peak named for this gear and multiple lacks an amplitude above 0.
 - `missed`, with a `first_reading` and a `last_reading`, if it fell so far behind that those readings are gone. The first of them may have been sent in part. The broker keeps the latest 270,000 items, counting each reading, peak and explanation as one, or fewer if memory is short. A client that reads nothing for a minute while output is waiting is disconnected. So may one that reads less than about 360 KB in that minute, since its system reports progress in steps.
 
 An engineer *keeps up* if their connection takes whatever is sent to it. They get everything, however long a burst is, since the next reading waits until the broker has sent them the last. So receipts may slow to the pace at which the broker can send. They never wait for a connection that's full, even for a moment, and its engineer then relies on the readings that are kept.

@@ -4,7 +4,6 @@ part proofs/family
 
 import json { Json }
 import ./fit
-import ./fraction { Fraction }
 import ./layout { Teeth }
 import ./reading { Finding, Reading, Report, could_cause, is_judged, lists_each_cause }
 import ./train { Part, PartName, Train }
@@ -14,7 +13,23 @@ pub data Member { peak: Size, multiple: Int, sideband: Int? }
 
 // The members are all the peaks that are named for this gear and multiple, including the plain one.
 // The rivals aren't kept, since one reading can have 32,768 families with 511 rivals each.
-pub data Family { part: PartName, multiple: Int, spacing_hz: F64, members: List<Member> }
+pub data Family {
+  part: PartName,
+  multiple: Int,
+  spacing_hz: F64,
+  members: List<Member>,
+  is_blurred: Bool,  // whether a peak that's named as the plain multiple could be a sideband of it
+}
+
+// The sidebands next to the multiple are enough, as `ratios_are_not_against_sidebands` shows.
+pub spec fn knows_if_blurred(family: Family, measured: Reading, gearbox: Train) -> Bool {
+  opaque
+  family.is_blurred == any member in family.members {
+    member.sideband is none
+      and (fits_sideband(member, -1, family.part.value, measured, gearbox)
+        or fits_sideband(member, 1, family.part.value, measured, gearbox))
+  }
+}
 
 // Whether the peak is named as the member says, for this part.
 pub spec fn is_named(member: Member, name: Str, findings: [Finding]) -> Bool {
@@ -83,8 +98,9 @@ pub spec fn are_families(families: [Family], findings: [Finding], gearbox: Train
 }
 
 // Returns the families in the order of the parts, and then by ascending multiple.
-pub fn find_families(findings: [Finding], rpm: Fraction, gearbox: Train) -> List<Family> {
+pub fn find_families(findings: [Finding], measured: Reading, gearbox: Train) -> List<Family> {
   claim are_families(result, findings, gearbox)
+  claim every family in result { knows_if_blurred(family, measured, gearbox) }
 
   var families = List<Family>()
   if gearbox.sidebands == 0 { return families }
@@ -93,6 +109,7 @@ pub fn find_families(findings: [Finding], rpm: Fraction, gearbox: Train) -> List
   names = gearbox.parts.keys()
   for at, name in names {
     invariant every family in families { is_whole(family, findings) }
+    invariant every family in families { knows_if_blurred(family, measured, gearbox) }
     invariant every family in families {
       names.find(family.part.value) is some(place) and place < at
     }
@@ -110,7 +127,7 @@ pub fn find_families(findings: [Finding], rpm: Fraction, gearbox: Train) -> List
     teeth = part.teeth else continue
     candidates = named.get(name) else continue
     prove names.find(name) == at
-    families.append(gear_families(part, teeth, candidates, findings, rpm))
+    families.append(gear_families(part, teeth, candidates, findings, measured, gearbox))
   }
 
   families
@@ -121,8 +138,12 @@ fn gear_families(
   teeth: Teeth,
   candidates: [Member],
   findings: [Finding],
-  rpm: Fraction,
+  measured: Reading,
+  gearbox: Train,
 ) -> List<Family> {
+  proved require gearbox.parts.get(gear.name.value) is some(part)
+    and identical(part, gear)
+    and gear.teeth == teeth
   proved require every member: Member {
     candidates.has(member) == is_named(member, gear.name.value, findings)
   }
@@ -131,6 +152,7 @@ fn gear_families(
     family.part.value == gear.name.value and is_whole(family, findings)
   }
 
+  claim every family in result { knows_if_blurred(family, measured, gearbox) }
   claim is_ascending(result.map(family => family.multiple))
   claim every multiple: Int {
     if is_family(gear.name.value, multiple, findings) {
@@ -138,6 +160,7 @@ fn gear_families(
     }
   }
 
+  rpm = measured.rpm.magnitude
   var families = List<Family>()
   multiples = ascending(candidates.map(member => member.multiple))
   for at, multiple in multiples {
@@ -155,7 +178,13 @@ fn gear_families(
     proof two_make_a_family(sidebands, members, gear.name.value, multiple, findings)
     if sidebands.size < 2 { continue }
     spacing_hz = gear.predict(rpm, 1, teeth)
-    families.push(Family { part: gear.name, multiple, spacing_hz, members })
+    is_blurred = members.any(member => {
+      hz = measured.peaks[member.peak].hz.magnitude
+      member.sideband is none
+        and fit.fits_first_sideband(hz, rpm, gear.order, teeth, multiple, gearbox.allowance())
+    })
+
+    families.push(Family { part: gear.name, multiple, spacing_hz, members, is_blurred })
   }
 
   families
@@ -241,7 +270,8 @@ pub fn Family.notice(self, reading: Int, report: Report, gearbox: Train) -> Fami
   }
 }
 
-// It says all that's in a notice, except for the ratio.
+// It says all that's in a notice, except for the ratio's value and its other reasons to be left
+// out.
 pub spec fn describes(
   told: FamilyNotice,
   number: Int,
@@ -255,6 +285,7 @@ pub spec fn describes(
     and told.part == family.part
     and told.multiple == family.multiple
     and identical(told.spacing_hz, family.spacing_hz)
+    and (if family.is_blurred { told.ratio is none })
     and lists_sidebands(told.sidebands, family.members)
     and lists_sidebands(told.unshared, family.members.filter(member => is_alone(member, report)))
     and told.rivals == gearbox.parts.keys().filter(name => is_rival(name, family, report.findings))
@@ -303,8 +334,10 @@ fn Family.rivals(self, findings: [Finding], gearbox: Train) -> List<Text> {
 }
 
 // Returns the sum of the sidebands' amplitudes over the plain multiple's, or none if there's no
-// plain multiple or a member has no amplitude above 0.
+// plain multiple, it could be a sideband, or a member has no amplitude above 0.
 fn Family.ratio(self, findings: [Finding]) -> F64? {
+  if @is_blurred { return none }
+
   var largest = Map<Int?, F64>()
   for member in @members {
     amplitude = try findings[member.peak].amplitude

@@ -317,6 +317,74 @@ pub fn best_line(
   comb.line_at(try nearest_harmonic(measured, rate, comb, allowance.tolerance, spacing))
 }
 
+// Returns whether `hz` fits either of the two sidebands that are next to a gear's multiple.
+pub fn fits_first_sideband(
+  hz: Fraction,
+  rpm: Fraction,
+  order: Fraction,
+  teeth: Teeth,
+  multiple: Multiple,
+  allowance: Allowance,
+) -> Bool {
+  claim result
+    == (fits_line(hz, rpm, order, teeth, multiple, -1, allowance)
+      or fits_line(hz, rpm, order, teeth, multiple, 1, allowance))
+
+  measured =
+    Nat.from_u64(u64(60 * teeth)).mul(hz.numerator).mul(order.denominator).mul(rpm.denominator)
+  rate = order.numerator.mul(rpm.numerator).mul(hz.denominator)
+  if rate.is_zero() { return false }
+
+  spacing = scaled_spacing(allowance.line_spacing, 60 * teeth, hz, rpm, order)
+  harmonic = multiple * teeth
+  below = if harmonic > 1 { some(harmonic - 1) } else { none }
+  nearer_fit(measured, rate, below, harmonic + 1, allowance.tolerance, spacing) is not none
+}
+
+// A peak that fits a multiple and one of its sidebands also fits the first sideband on that side.
+pub proof fn first_sideband_fits_too(
+  hz: Fraction,
+  rpm: Fraction,
+  order: Fraction,
+  teeth: Teeth,
+  multiple: Int,
+  sideband: Int,
+  allowance: Allowance,
+) {
+  require fits(hz, rpm, order, multiple, allowance)
+  require sideband != 0 and fits_line(hz, rpm, order, teeth, multiple, sideband, allowance)
+  claim fits_line(hz, rpm, order, teeth, multiple, if sideband < 0 { -1 } else { 1 }, allowance)
+
+  line_0_is_plain(hz, rpm, order, teeth, multiple, allowance)
+  fits_between(
+    teeth * (60 * hz.top() * order.bottom() * rpm.bottom()),
+    order.top() * rpm.top() * hz.bottom(),
+    multiple * teeth + min(sideband, 0),
+    multiple * teeth + (if sideband < 0 { -1 } else { 1 }),
+    multiple * teeth + max(sideband, 0),
+    allowance.tolerance,
+    teeth * (60 * allowance.line_spacing.units * hz.bottom() * order.bottom() * rpm.bottom()),
+  )
+}
+
+proof fn fits_between(
+  measured: Int,
+  rate: Int,
+  low: Int,
+  middle: Int,
+  high: Int,
+  tolerance: Tolerance,
+  spacing: Int,
+) {
+  require rate >= 0 and measured >= 0 and low <= middle <= high
+  require is_near(measured, low * rate, tolerance, spacing)
+  require is_near(measured, high * rate, tolerance, spacing)
+  claim is_near(measured, middle * rate, tolerance, spacing)
+
+  far = if middle * rate <= measured { low } else { high }
+  nearer_fits_too(measured, rate, middle, far, tolerance, spacing)
+}
+
 // Of the multiples of `rate` that are a line's harmonic, returns the one that `measured` fits best.
 fn nearest_harmonic(
   measured: Nat,

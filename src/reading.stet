@@ -1,6 +1,6 @@
 // Judges a reading from the stand: finds the parts that could have caused each of its peaks.
 import json { Json }
-import ./family { Family, are_families, find_families }
+import ./family { Family, are_families, find_families, knows_if_blurred }
 import ./fit { Comb, Line, fits, fits_line, is_preferred, is_preferred_line, is_rounded }
 import ./fraction { Fraction }
 import ./train { Part, PartName, Train }
@@ -38,7 +38,7 @@ pub fn judge(reading: Reading, gearbox: Train) -> Report {
     explanations: explain(peak.hz.magnitude, reading.rpm.magnitude, gearbox),
   })
 
-  families = find_families(findings, reading.rpm.magnitude, gearbox)
+  families = find_families(findings, reading, gearbox)
   Report { rpm: reading.rpm.shown, findings, families }
 }
 
@@ -46,6 +46,7 @@ pub fn judge(reading: Reading, gearbox: Train) -> Report {
 pub spec fn is_judged(report: Report, reading: Reading, gearbox: Train) -> Bool {
   identical(report.rpm, reading.rpm.shown)
     and are_families(report.families, report.findings, gearbox)
+    and (every family in report.families { knows_if_blurred(family, reading, gearbox) })
     and report.findings.size == reading.peaks.size
     and every at, peak in reading.peaks {
       identical(report.findings[at].hz, peak.hz.shown)

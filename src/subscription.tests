@@ -24,6 +24,7 @@ fn report_of(peaks: [Bool], families: [Bool]) -> Frozen<Report> {
       multiple: at,
       spacing_hz: 10.0,
       members: [],
+      is_blurred: false,
     }),
   })
 }

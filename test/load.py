@@ -318,6 +318,15 @@ def check_most_families():
             client.close()
 
 
+def check_most_plain_peaks_in_families():
+    # For every gear, each of the 254 peaks at its multiple has to be tried against the sidebands.
+    with broker("the most peaks to tell from sidebands", ALIKE, 1_000_000, 0.01, sidebands=100, line_spacing_hz=0.1):
+        stand, engineer = Client(), watcher(name("idler", 0))
+        number = "1000.".ljust(39, "0") + "7"
+        publish_in_a_second(stand, f"peaks {'60.'.ljust(39, '0')}7 999:1 1001:1" + f" {number}:4" * 254)
+        assert [engineer.receive() for _ in range(257)][-1]["ratio"] == 0.5
+
+
 def check_unwatch_while_behind():
     # The feed has room for two of these readings, and the connection for less than one.
     with broker("an unwatch from an engineer who is behind", LONGEST, 1_000_000, 99):
@@ -457,6 +466,7 @@ check_largest("the train with the most parts", MOST_PARTS)
 check_largest_with_sidebands()
 check_largest_with_line_spacing()
 check_most_families()
+check_most_plain_peaks_in_families()
 check_unwatch_while_behind()
 check_stalled_on_different_readings()
 check_stalled_crowd("peaks", MOST_PARTS, b"", at_least=30)

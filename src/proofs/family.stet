@@ -95,6 +95,25 @@ pub proof fn ratios_are_not_against_sidebands(
   require sideband != 0 and -gearbox.sidebands <= sideband <= gearbox.sidebands
 
   claim not fits_sideband(plain, sideband, told.part, measured, gearbox)
+
+  prove report.families[at].members.has(plain)
+
+  if fits_sideband(plain, sideband, told.part, measured, gearbox) {
+    gear = gearbox.parts[told.part]
+    hz = measured.peaks[plain.peak].hz.magnitude
+    rpm = measured.rpm.magnitude
+    lists_each_cause(report, plain.peak, measured, gearbox)
+    prove fit.fits(hz, rpm, gear.order, plain.multiple, gearbox.allowance())
+    fit.first_sideband_fits_too(
+      hz,
+      rpm,
+      gear.order,
+      gear.teeth else 1,
+      plain.multiple,
+      sideband,
+      gearbox.allowance(),
+    )
+  }
 }
 
 // Whether the member's peak fits this sideband of the member's own multiple.
