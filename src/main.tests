@@ -367,9 +367,20 @@ fn expect_closed_in_a_minute(connection: Str) {
   expect reply.is_closed() and reply.bytes().is_empty()
 }
 
-test "a client may be silent for a minute before its first command" with scenarios {
+test "a stand may be silent for ten minutes before its first reading" with scenarios {
   with_broker(() => {
-    _ = write_bytes("ann", each("", "\n"), 100ms)
+    _ = write_bytes("stand", each("", "\n"), 100ms)
+    wait(10m)
+    expect send("stand", "peaks 1800 690\n")
+      == `{"type":"published","reading":1,"unexplained":[]}` + "\n"
+  })
+}
+
+test "a client may be silent for a minute partway through its first line" with scenarios {
+  with_broker(() => {
+    expect send("ann", "") == ""
+    wait(each(0s, 5m))
+    _ = write_bytes("ann", "watch lay", 100ms)
     expect_closed_in_a_minute("ann")
   })
 }
