@@ -376,6 +376,31 @@ test "a stand may be silent for ten minutes before its first reading" with scena
   })
 }
 
+// What a client may send that leaves its connection open and between lines.
+table Utterance | text: Str          | replies: Int {
+  nothing       | ""                 | 0
+  blank         | " \r\n"            | 0
+  parts         | "parts\n"          | 1
+  watch         | "watch output\n"   | 1
+  unwatch       | "unwatch output\n" | 1
+  reading       | "peaks 1800 690\n" | 1
+  bad_reading   | "peaks 1800 NaN\n" | 1
+}
+
+type Utterances = List<Utterance> where it.size <= 3
+
+test "no silence between lines costs a client its next reading" (said: Utterances) with scenarios {
+  set_time_limit(120s)
+  with_broker(() => {
+    for one in said {
+      expect send("stand", one.text).lines().size == one.replies
+      wait(24h, jumps: 2)
+    }
+
+    publish("1800 690")
+  })
+}
+
 test "a client may be silent for a minute partway through its first line" with scenarios {
   with_broker(() => {
     expect send("ann", "") == ""
