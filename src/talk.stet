@@ -20,6 +20,8 @@ const time_for_last_reading = 1s
 pub fn options(gearbox: Train) -> listener.Options {
   listener.Options {
     shutdown_timeout: 4s,
+    // An engineer may only listen, and a stand is quiet before a run. TCP keepalive drops the dead.
+    idle_timeout: forever,
     read_timeout: 60s,
     files_per_connection: 0,
     memory_per_connection: memory_for_client(gearbox),
@@ -91,9 +93,6 @@ pub fn handle_connection(edit connection: listener.Connection, gearbox: Train) {
 
     protocol.send(edit connection, reply)
     if reply is :error(refusal) and refusal.code.ends_connection { return }
-
-    // An engineer may only listen, and a stand is quiet between runs. TCP keepalive drops the dead.
-    connection.idle_timeout = forever
   }
 }
 

@@ -441,6 +441,15 @@ def check_full():
             time.sleep(0.1)
 
 
+def check_full_of_silent_clients():
+    with broker("a newcomer takes a silent client's place", TWO_STAGE, 6, 0.5, max_files=64):
+        silent = [Client() for _ in range(64)]
+        time.sleep(5.5)
+        assert Client().ask("peaks 60")["reading"] == 1
+        for client in silent:
+            client.close()
+
+
 def check_many_clients():
     count = 2000
     with broker(f"{count} readings to 100 engineers", TWO_STAGE, 6, 0.5):
@@ -477,4 +486,5 @@ check_stalled_crowd("errors, with the most parts", MOST_PARTS, LONGEST_ERRORS, a
 check_stalled_crowd("errors, with a small train", TWO_STAGE, LONGEST_ERRORS, at_least=100)
 check_feed_larger_than_memory()
 check_full()
+check_full_of_silent_clients()
 check_many_clients()
