@@ -1,6 +1,7 @@
 // These tests run the real main on a simulated network and clock, so a wait takes no time and a
 // race can be repeated.
 import json
+import net
 import runtime
 import sim
 import tasks
@@ -278,6 +279,27 @@ test "a reading that's cut off isn't published" with scenarios {
     expect send("stand", "peaks 1800 10") == ""  // It might have gone on to be 1000.
     close("stand")
     expect receive("ann") == ""
+  })
+}
+
+// Sends text on a new connection and closes its sending side. Returns all that comes back.
+fn send_and_finish(text: Str) -> Text {
+  socket = net.connect("127.0.0.1", scenarios.port)
+  socket.add(text)
+  Net.shutdown(socket)
+  var heard = List<u8>()
+  while socket.next() is some(piece) { heard += piece }
+  heard.utf8_lossy()
+}
+
+test "a last line with no newline gets an error, unless it's blank" with scenarios {
+  with_broker(() => {
+    replies = send_and_finish("peaks 1800 690\npeaks 1800 30").lines()
+    expect replies.size == 2
+    expect replies[0] == `{"type":"published","reading":1,"unexplained":[]}`
+    expect replies[1].starts_with(`{"type":"error","code":"unfinished_line",`)
+    expect send_and_finish("peaks 1800 30\n  ")
+      == `{"type":"published","reading":2,"unexplained":[]}` + "\n"
   })
 }
 
