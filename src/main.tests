@@ -303,6 +303,24 @@ test "a last line with no newline gets an error, unless it's blank" with scenari
   })
 }
 
+const short_session = "peaks 1800 30\r\n \nwatch output\n\tpeaks 1800 690\nunwatch output\nparts\n"
+
+test "wherever a client's input ends, each line that isn't blank gets one reply" with scenarios {
+  with_broker(() => {
+    for size in 0..=short_session.size {
+      text = short_session[..size]
+      lines = text.split('\n').list()
+      is_unfinished = lines.last() is some(rest) and not rest.is_blank()
+      replies = send_and_finish(text).lines()
+      expect replies.size == lines.count(line => not line.is_blank())
+      for at, reply in replies {
+        expect reply.starts_with(`{"type":"error","code":"unfinished_line",`)
+          == (is_unfinished and at == replies.size - 1)
+      }
+    }
+  })
+}
+
 // Each stand sends the same three frequencies, and its speed decides which one is the wheel's.
 test "stands that publish at once are each judged by their own speed, in one order for all"
     with scenarios {
