@@ -37,7 +37,6 @@
 - A negative speed means reverse, and is judged by its size. At a speed of 0, no peak fits any part, and a peak at 0 Hz never does.
 - A `watch` or an `unwatch` that names an unknown part changes nothing. Repeating one is harmless.
 - A connection may be silent for 60 s partway through a line, and otherwise for as long as it likes. But when the broker is full, one that has sent nothing for its first 5 s may be closed with `server_full` to let another in.
-- A line that's cut off by the end of its connection is ignored.
 - If memory is short, the oldest readings are dropped to make room for a new one. If that isn't enough, it's refused with `out_of_memory`, and the stand may send it again.
 - Closing either side of a connection ends its subscription. A new connection only gets readings that are published after its `watch`.
 - After a restart, readings are numbered from 1 again.

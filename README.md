@@ -97,7 +97,7 @@ Between replies, a connection that watches parts also gets:
 
 An engineer *keeps up* if their connection takes whatever is sent to it. They get everything, however long a burst is, since the next reading waits until the broker has sent them the last. So receipts may slow to the pace at which the broker can send. They never wait for a connection that's full, even for a moment, and its engineer then relies on the readings that are kept.
 
-An `error` has a `code` and a `message`. The connection stays open after `bad_arguments`, `unknown_part` and `out_of_memory`, and is closed after `unknown_command`, `line_too_long`, `server_full` and `shutting_down`.
+An `error` has a `code` and a `message`. The connection stays open after `bad_arguments`, `unknown_part` and `out_of_memory`, and is closed after `unknown_command`, `line_too_long`, `unfinished_line`, `server_full` and `shutting_down`. If a client closes its sending side partway through a line, that line may have been cut short, so it isn't run. It gets `unfinished_line` after the earlier replies, unless it's blank.
 
 At SIGTERM or SIGINT the broker publishes nothing more, and exits with 0 within five seconds. A later reading gets `shutting_down`, or finds its connection closed. An engineer who keeps up is sent all that they're owed before they're closed. One who has stopped reading, or is too far behind to be sent it in about three seconds, may be cut off without `missed`.
 

@@ -27,6 +27,7 @@ pub table Problem | ends_connection: Bool {
   unknown_part    | false
   out_of_memory   | false
   line_too_long   | true
+  unfinished_line | true
   server_full     | true
   shutting_down   | true
 }

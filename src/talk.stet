@@ -110,11 +110,23 @@ fn next_line(
     max_line_size,
     report_added,
     () => subscription.is_behind(),
-  ) catch :draining {
-    // The cancel may come between a reading and this task's turn to send it.
-    tasks.uncanceled(time_for_last_reading, () => subscription.catch_up(edit connection, gearbox))
+  ) catch reason {
+    match reason {
+      // The cancel may come between a reading and this task's turn to send it.
+      :draining => tasks.uncanceled(
+        time_for_last_reading,
+        () => subscription.catch_up(edit connection, gearbox),
+      )
+      :closed if not connection.buffered().utf8_lossy().is_blank() => {
+        message = "the last line had no newline, so it wasn't run"
+        protocol.send(edit connection, :error(Refusal { code: :unfinished_line, message }))
+        connection.flush()
+      }
+      else => fail reason
+    }
+
     connection.mark_idle()  // Otherwise the connection would be reset.
-    fail listener.EndReason.draining
+    fail reason
   }
 }
 
