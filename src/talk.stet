@@ -223,7 +223,10 @@ fn publish(measured: Reading, gearbox: Train) -> Message {
   ]
 
   if listener.is_stopping() {
-    fail Refusal { code: :shutting_down, message: "the reading wasn't published" }
+    fail Refusal {
+      code: :shutting_down,
+      message: "the broker is stopping, and takes no more readings",
+    }
   }
 
   // Old readings are only kept for slow engineers, so they give way to the stand.
