@@ -102,6 +102,9 @@ fn next_line(
   edit subscription: Subscription,
   gearbox: Train,
 ) -> List<u8>? {
+  claim before protocol.send(_, _) { protocol.send never failed }
+  claim if succeeds { protocol.send never failed }
+
   // A backlog is sent here, where the listener's deadline applies, and not in the extra time below.
   if listener.is_stopping() { subscription.catch_up(edit connection, gearbox) }
 
@@ -139,6 +142,10 @@ fn run_command(
   // No reading is published while the broker could be sending what's due.
   claim before publish(_, _) { last Pace.has_turn returned true }
 
+  // A failed send is never taken for a refusal, after which the connection would go on.
+  claim before protocol.send(_, _) { protocol.send never failed }
+  claim fails listener.EndReason or protocol.send never failed
+
   client = connection.socket.key()
   match command {
     :parts => protocol.list_parts(gearbox)
@@ -172,6 +179,9 @@ fn wait_for_turn(
   edit subscription: Subscription,
   gearbox: Train,
 ) {
+  claim before protocol.send(_, _) { protocol.send never failed }
+  claim if succeeds { protocol.send never failed }
+
   client = connection.socket.key()
   connection.flush()
   while not Pace.has_turn(client) {
