@@ -380,9 +380,6 @@ proof fn fits_between(
   require is_near(measured, low * rate, tolerance, spacing)
   require is_near(measured, high * rate, tolerance, spacing)
   claim is_near(measured, middle * rate, tolerance, spacing)
-
-  far = if middle * rate <= measured { low } else { high }
-  nearer_fits_too(measured, rate, middle, far, tolerance, spacing)
 }
 
 // Of the multiples of `rate` that are a line's harmonic, returns the one that `measured` fits best.

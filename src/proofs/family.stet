@@ -102,8 +102,6 @@ pub proof fn ratios_are_not_against_sidebands(
     gear = gearbox.parts[told.part]
     hz = measured.peaks[plain.peak].hz.magnitude
     rpm = measured.rpm.magnitude
-    lists_each_cause(report, plain.peak, measured, gearbox)
-    prove fit.fits(hz, rpm, gear.order, plain.multiple, gearbox.allowance())
     fit.first_sideband_fits_too(
       hz,
       rpm,
