@@ -95,7 +95,7 @@ Between replies, a connection that watches parts also gets:
   - `ratio`, the sum of the sidebands' amplitudes over the plain multiple's. Where several peaks are named alike, the largest counts. It's left out if no peak is named as the plain multiple, if any such peak fits one of that multiple's sidebands too, or if any peak named for this gear and multiple lacks an amplitude above 0.
 - `missed`, with a `first_reading` and a `last_reading`, if it fell so far behind that those readings are gone. The first of them may have been sent in part. The broker keeps the latest 270,000 items, counting each reading, peak and explanation as one, or fewer if memory is short. A client that reads nothing for a minute while output is waiting is disconnected. So may one that reads less than about 360 KB in that minute, since its system reports progress in steps.
 
-An engineer *keeps up* if their connection takes whatever is sent to it. They get everything, however long a burst is, since the next reading waits until the broker has sent them the last. So receipts may slow to the pace at which the broker can send. They never wait for a connection that's full, even for a moment, and its engineer then relies on the readings that are kept.
+An engineer *keeps up* if their connection takes whatever is sent to it. Unless memory is short, they get everything, however long a burst is, since the next reading waits until the broker has sent them the last. So receipts may slow to the pace at which the broker can send. They never wait for a connection that's full, even for a moment, and its engineer then relies on the readings that are kept.
 
 An `error` has a `code` and a `message`. The connection stays open after `bad_arguments`, `unknown_part` and `out_of_memory`, and is closed after `unknown_command`, `line_too_long`, `unfinished_line`, `server_full` and `shutting_down`. If a client closes its sending side partway through a line, that line may have been cut short, so it isn't run. It gets `unfinished_line` after the earlier replies, unless it's blank.
 
@@ -113,7 +113,8 @@ These hold for every input. A proof about a result covers the calls that return,
 - **Line spacing.** A part's multiple or sideband that's rounded to the nearest line is put down to that part, unless it rounds to 0 Hz. This needs the stand to send every digit of the line's frequency: a line at 2.197265625 Hz that's sent as 2.20 may be unexplained. With a spacing of 0, only the tolerance counts.
 - **Turning sidebands on.** If nothing else in the file changes, each part that was named for a peak without sidebands is still named, by the same plain multiple.
 - **Families.** A reading has a family for a gear and a multiple, once, exactly when its own peaks are named as two or more different sidebands of that multiple. Families are in the order of the parts, and then by multiple. Their `sidebands`, `unshared` and `rivals` are exactly as "The protocol" describes them.
-- **Publishing.** Each reading is added once to the *feed*, the broker's list of the latest readings, unless it's refused. A well-formed reading is only refused when memory is short and no older one is left to drop. The stand is told its number, and exactly the peaks that fit no part, in order. Publishing never waits for an engineer.
+- **Ratios.** A family has no `ratio` if any peak that's named as its plain multiple fits one of that multiple's sidebands too.
+- **Publishing.** Each reading is added once to the *feed*, the broker's list of the latest readings, unless it's refused. A well-formed reading is only refused when the broker is stopping, or when memory is short and no older one is left to drop. The stand is told its number, and exactly the peaks that fit no part, in order. A reading is only added after the broker has seen that it isn't stopping. Once its turn has come, publishing waits for nothing.
 - **The feed.** Readings are numbered consecutively from 1, and no number is reused while the broker runs. The feed stays within its capacity unless it holds just one reading. Unless memory is short, it drops no more old readings than that takes.
 - **One reading's messages.** While a reading is in the feed, an engineer is sent exactly the peaks that fit their parts, once each and in the stand's order, with the stand's speed, frequency and amplitude. Each message names every part that fits, as a match if it's watched and as a rival if it isn't. It's marked as ambiguous exactly when there are two or more. After the peaks come exactly the families of their gears, once each and in order.
 - **No silent gaps.** While an engineer stays connected, each of their peaks and families is sent, once and in order, or else its reading has left the feed and a `missed` message covers it. Nothing is sent after a send fails.
@@ -121,8 +122,8 @@ These hold for every input. A proof about a result covers the calls that return,
 
 The proofs leave two gaps:
 
-- They don't say that only a slow engineer misses readings, which is only tested.
-- They begin once a file or a command has been parsed, and end where a message is handed to the connection. Publishing, the feed and sending are each proved separately, and the code that joins them is only tested. That's `SharedFeed`, `run_command`, and each connection's keeping of one subscription.
+- They don't say that an engineer who keeps up gets everything, in a burst or at a shutdown, or that a reading's turn never waits for a slow one. Both are only tested.
+- They begin once a file or a command has been parsed, and end where a message is handed to the connection. Publishing, the feed and sending are each proved separately, and the code that joins them is only tested. That's `SharedFeed`, the `Pacer` that gives stands their turns, `run_command`, and each connection's keeping of one subscription.
 
 ### Checked as it runs
 
@@ -130,8 +131,10 @@ Each time that the broker starts, it checks that gears in mesh have exactly the 
 
 ### Only tested
 
-- Reading the file, commands and numbers, writing the JSON, the replies to `parts`, `watch` and `unwatch`, the values of `predicted_hz` and `spacing_hz`, and all that's said of `ratio`.
+- Reading the file, commands and numbers, writing the JSON, the replies to `parts`, `watch` and `unwatch`, the values of `predicted_hz` and `spacing_hz`, and the rest of what's said of `ratio`: its value, its other reasons to be left out, and that it's there otherwise.
 - That a sound train is accepted, that one with an undriven shaft, a gear in no mesh or a mesh on one shaft is refused, and that ratios are listed in their lowest terms. Small trains of any shape are compared with a plain model.
 - That messages do arrive: engineers are woken by a new reading, several stands can publish at once, and a stalled engineer holds nobody up. Generated sessions on the whole broker are compared with a plain model.
-- The minute of silence, the minute without reading, the longest line and a shutdown.
-- On the built program (test/load.py): the largest sizes, 100 engineers at once, `server_full`, a shortage of memory, engineers who each stall on another reading, a broker that's full of stalled clients, and the reading with the most families. Sidebands and families are compared with exact fractions on random trains, with and without a line spacing. The largest reading on the longest train holds up the broker for about 0.1 s, or up to about 0.2 s with sidebands and a line spacing, which is tested to be under a second.
+- That those who keep up miss nothing, with generated bursts that overlap on a feed that keeps one reading, and with a shutdown at any moment of them. A shutdown with stalled engineers still takes under five seconds.
+- Any silence between lines, the minute partway through one, the minute without reading, the longest line, and input that ends anywhere in a line.
+- On the built program (test/delivery.py): SIGTERM during a run, and bursts of up to 1,000 large readings to one or ten engineers, also past others who are stalled, slow or catching up.
+- On the built program (test/load.py): the largest sizes, 100 engineers at once, `server_full`, a shortage of memory, engineers who each stall on another reading, a broker that's full of stalled or silent clients, and the reading with the most families. Sidebands and families are compared with exact fractions on random trains, with and without a line spacing. The largest reading on the longest train holds up the broker for about 0.1 s, or up to about 0.2 s with sidebands and a line spacing, which is tested to be under a second.
