@@ -134,7 +134,7 @@ Each time that the broker starts, it checks that gears in mesh have exactly the 
 - Reading the file, commands and numbers, writing the JSON, the replies to `parts`, `watch` and `unwatch`, the values of `predicted_hz` and `spacing_hz`, and the rest of what's said of `ratio`: its value, its other reasons to be left out, and that it's there otherwise.
 - That a sound train is accepted, that one with an undriven shaft, a gear in no mesh or a mesh on one shaft is refused, and that ratios are listed in their lowest terms. Small trains of any shape are compared with a plain model.
 - That messages do arrive: engineers are woken by a new reading, several stands can publish at once, and a stalled engineer holds nobody up. Generated sessions on the whole broker are compared with a plain model.
-- That those who keep up miss nothing, with generated bursts that overlap on a feed that keeps one reading, and with a shutdown at any moment of them. A shutdown with stalled engineers still takes under five seconds.
+- That those who keep up miss nothing, with generated bursts that overlap on a feed that keeps one reading, and with shutdowns that race with such bursts. A shutdown with stalled engineers still takes under five seconds.
 - Any silence between lines, the minute partway through one, the minute without reading, the longest line, and input that ends anywhere in a line.
 - On the built program (test/delivery.py): SIGTERM during a run, and bursts of up to 1,000 large readings to one or ten engineers, also past others who are stalled, slow or catching up.
 - On the built program (test/load.py): the largest sizes, 100 engineers at once, `server_full`, a shortage of memory, engineers who each stall on another reading, a broker that's full of stalled or silent clients, and the reading with the most families. Sidebands and families are compared with exact fractions on random trains, with and without a line spacing. The largest reading on the longest train holds up the broker for about 0.1 s, or up to about 0.2 s with sidebands and a line spacing, which is tested to be under a second.
