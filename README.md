@@ -40,12 +40,6 @@ The one who watches `pinion` gets 660, 690 and 720 Hz, all ambiguous, and then:
 
 Nothing but the wheel explains 670 and 680 Hz, while the wheel explains all of the pinion's sidebands too. So the chipped tooth is on the wheel.
 
-This has three limits:
-
-- A sideband within the tolerance, or half a line, of its multiple can't be told from it. If a peak could be either, it's named as the multiple, and that family has no `ratio`. On the example, that's always so from the wheel's third multiple up, where the tolerance is wider than the 10 Hz between its sidebands.
-- A sideband beyond `sidebands` may be taken for another gear's.
-- `ratio` means nothing if the amplitudes are in decibels.
-
 ## Slow parts and the analyser's lines
 
 An analyser reports each peak on its nearest line, so a peak can be off by half the spacing of the lines, however low its frequency is. A percentage doesn't cover that for a slow part. At 1,800 rpm the example's output shaft turns at about 2.338 Hz, which an analyser with lines 0.5 Hz apart reports as 2.5. Add `"line_spacing_hz": 0.5` to the file, and the engineer who watches `output` gets it:
@@ -53,8 +47,6 @@ An analyser reports each peak on its nearest line, so a peak can be off by half 
     {"type":"peak","reading":1,"rpm":1800,"hz":2.5,"ambiguous":false,"matches":[{"part":"output","multiple":1,"predicted_hz":2.3376623376623376}],"rivals":[]}
 
 A peak *fits* a frequency if it's within the tolerance of it, or within half a line, edges included. The two aren't added. Half a line counts even when another part is within the tolerance, since either could be the cause. At 480 rpm, 2.5 Hz could be the output shaft's fourth multiple (2.494 Hz) or the layshaft's first (2.667 Hz), so it goes to both and is marked as ambiguous.
-
-This has a limit: once a part's rate is no more than one line, its multiples leave no gaps, so a peak among them says little about it.
 
 ## The gear train
 
@@ -74,7 +66,7 @@ Shafts and gears are both *parts*. A name is 1 to 64 ASCII letters, digits, `-`,
 
 ## The protocol
 
-A client sends one command on each line, and gets one line of JSON in reply. A stand has to read its replies too.
+A client sends one command on each line, and gets one line of JSON in reply.
 
 | Command | The reply's `type` and contents |
 |-|-|
@@ -93,13 +85,31 @@ Between replies, a connection that watches parts also gets:
   - `sidebands`, the numbers found, in ascending order, and `unshared`, those of them with a peak that fits no other part.
   - `rivals`, every other part that fits any of these sidebands' peaks, in the order of `parts`.
   - `ratio`, the sum of the sidebands' amplitudes over the plain multiple's. Where several peaks are named alike, the largest counts. It's left out if no peak is named as the plain multiple, if any such peak fits one of that multiple's sidebands too, or if any peak named for this gear and multiple lacks an amplitude above 0.
-- `missed`, with a `first_reading` and a `last_reading`, if it fell so far behind that those readings are gone. The first of them may have been sent in part. The broker keeps the latest 270,000 items, counting each reading, peak and explanation as one, or fewer if memory is short. A client that reads nothing for a minute while output is waiting is disconnected. So may one that reads less than about 360 KB in that minute, since its system reports progress in steps.
+- `missed`, with a `first_reading` and a `last_reading`, if it fell so far behind that those readings are gone. The first of them may have been sent in part. The broker keeps the latest readings in its *feed*, which holds 270,000 items, or fewer if memory is short. Each reading, peak and explanation is an item, and a family isn't.
 
 An engineer *keeps up* if their connection takes whatever is sent to it. Unless memory is short, they get everything, however long a burst is, since the next reading waits until the broker has sent them the last. So receipts may slow to the pace at which the broker can send. They never wait for a connection that's full, even for a moment, and its engineer then relies on the readings that are kept.
 
 An `error` has a `code` and a `message`. The connection stays open after `bad_arguments`, `unknown_part` and `out_of_memory`, and is closed after `unknown_command`, `line_too_long`, `unfinished_line`, `server_full` and `shutting_down`. If a client closes its sending side partway through a line, that line may have been cut short, so it isn't run. It gets `unfinished_line` after the earlier replies, unless it's blank.
 
-At SIGTERM or SIGINT the broker publishes nothing more, and exits with 0 within five seconds. A later reading gets `shutting_down`, or finds its connection closed. An engineer who keeps up is sent all that they're owed before they're closed. One who has stopped reading, or is too far behind to be sent it in about three seconds, may be cut off without `missed`.
+At SIGTERM or SIGINT the broker publishes nothing more, and exits with 0 within five seconds. A later reading gets `shutting_down`, or finds its connection closed. An engineer who keeps up is sent all that they're owed before they're closed. One who has stopped reading, or is too far behind to be sent it in about three seconds, may be cut off.
+
+## Limits
+
+These can mislead you about a peak's cause:
+
+- A cause beyond `highest_multiple` lets another part be blamed alone. On the example at 1,800 rpm, 90 Hz could be the layshaft's ninth multiple, but only the input shaft is named. In the same way, a sideband beyond `sidebands` may be taken for another gear's.
+- A stand that shortens its numbers can defeat half a line. With lines 0.732421875 Hz apart at 1,410 rpm, the example's output shaft is on the line at 2.197265625 Hz, which is unexplained if it's sent as 2.20. Rounding `line_spacing_hz` up, here to 0.75, allows for that, and for a spacing with over nine places.
+- Once a part's rate is no more than one line, its multiples leave no gaps, so a peak among them says little about it.
+- A sideband within the tolerance, or half a line, of its multiple can't be told from it. If a peak could be either, it's named as the multiple, and that family has no `ratio`. On the example, that's always so from the wheel's third multiple up, where the tolerance is wider than the 10 Hz between its sidebands.
+- `ratio` means nothing if the amplitudes are in decibels.
+
+These can cost you readings:
+
+- With the very largest readings, the feed holds only two, so even a quick engineer may get `missed`.
+- A client that reads nothing for a minute while output is waiting is disconnected. One that reads slowly may be too, since its system reports progress in steps. Even 360 KB a minute isn't a safe pace: with 256 gears, an engineer who read 1.2 MB a minute was cut off.
+- Closing either side of a connection ends its subscription, so a client that closes its sending side isn't sent peaks that it's still owed.
+- A stand that doesn't read its replies can lose readings without noticing.
+- No place is kept for the stand, so idle strangers can fill the broker and keep it out.
 
 ## What's proved and what's tested
 
@@ -110,11 +120,11 @@ These hold for every input. A proof about a result covers the calls that return,
 - **The train.** In any train that's accepted, the parts are just the file's shafts and gears, each of the right kind, and no order is 0. The input shaft's order is 1, and each gear has the file's teeth, and an order that's exactly its teeth times its shaft's.
 - **Matching.** A part is named for a peak, once, exactly when the peak fits one of its multiples or sidebands, at the speed in the same reading. Only those up to the file's `highest_multiple` and `sidebands` count, here and below. No part is named for a peak at 0 Hz, or at a standstill.
 - **Which frequency is named.** A multiple that fits comes before any sideband. Next, one within the tolerance comes before one that's only within half a line, and then the nearest comes first. Ties go to the lower frequency, then the sideband number nearer 0, then the lower multiple.
-- **Line spacing.** A part's multiple or sideband that's rounded to the nearest line is put down to that part, unless it rounds to 0 Hz. This needs the stand to send every digit of the line's frequency: a line at 2.197265625 Hz that's sent as 2.20 may be unexplained. With a spacing of 0, only the tolerance counts.
+- **Line spacing.** A part's multiple or sideband that's rounded to the nearest line is put down to that part, unless it rounds to 0 Hz. With a spacing of 0, only the tolerance counts.
 - **Turning sidebands on.** If nothing else in the file changes, each part that was named for a peak without sidebands is still named, by the same plain multiple.
 - **Families.** A reading has a family for a gear and a multiple, once, exactly when its own peaks are named as two or more different sidebands of that multiple. Families are in the order of the parts, and then by multiple. Their `sidebands`, `unshared` and `rivals` are exactly as "The protocol" describes them.
 - **Ratios.** A family has no `ratio` if any peak that's named as its plain multiple fits one of that multiple's sidebands too.
-- **Publishing.** Each reading is added once to the *feed*, the broker's list of the latest readings, unless it's refused. A well-formed reading is only refused when the broker is stopping, or when memory is short and no older one is left to drop. The stand is told its number, and exactly the peaks that fit no part, in order. A reading is only added after the broker has seen that it isn't stopping. Once its turn has come, publishing waits for nothing.
+- **Publishing.** Each reading is added once to the feed, unless it's refused. A well-formed reading is only refused when the broker is stopping, or when memory is short and no older one is left to drop. The stand is told its number, and exactly the peaks that fit no part, in order. A reading is only added after the broker has seen that it isn't stopping. Once its turn has come, publishing waits for nothing.
 - **The feed.** Readings are numbered consecutively from 1, and no number is reused while the broker runs. The feed stays within its capacity unless it holds just one reading. Unless memory is short, it drops no more old readings than that takes.
 - **One reading's messages.** While a reading is in the feed, an engineer is sent exactly the peaks that fit their parts, once each and in the stand's order, with the stand's speed, frequency and amplitude. Each message names every part that fits, as a match if it's watched and as a rival if it isn't. It's marked as ambiguous exactly when there are two or more. After the peaks come exactly the families of their gears, once each and in order.
 - **No silent gaps.** While an engineer stays connected, each of their peaks and families is sent, once and in order, or else its reading has left the feed and a `missed` message covers it. Nothing is sent after a send fails.
