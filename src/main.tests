@@ -8,20 +8,27 @@ import tasks
 import server/scenarios {
   checkpoint, close, run_command, send_sigterm, wait, write_bytes, write_bytes_until,
 }
-import ./gearboxes { two_stage_json }
+import ./gearboxes { two_stage_json, two_stage_with }
 import ./protocol { Message }
+import ./scenes/clients {
+  large_reading, publish, receive, receive_until_closed, send, unexplained_in, watch,
+}
+import ./scenes/summaries {
+  cause_text, hz_or_type, match_or_line, receipts_in, rivals_of_peaks, sidebands_of_families,
+  without_predictions,
+}
 
 // Starts the broker on the example gearbox, and runs `scenario` against it.
 fn with_broker(scenario: fn()) { with_train(two_stage_json, scenario) }
 
 fn with_sidebands(count: Int, scenario: fn()) {
-  with_train(two_stage_json.replace(`: 6,`, `: 6, "sidebands": ` + "{count},"), scenario)
+  with_train(two_stage_with([("sidebands", "{count}")]), scenario)
 }
 
 // The same, with the analyser's lines `spacing` Hz apart.
 fn with_lines(spacing: Str, sidebands: Int, scenario: fn()) {
-  fields = `: 6, "line_spacing_hz": ` + spacing + `, "sidebands": ` + "{sidebands},"
-  with_train(two_stage_json.replace(`: 6,`, fields), scenario)
+  file = two_stage_with([("line_spacing_hz", spacing), ("sidebands", "{sidebands}")])
+  with_train(file, scenario)
 }
 
 const options: List<Str> = ["--listen", "127.0.0.1:8090", "--train", "train.json"]
@@ -43,40 +50,9 @@ fn with_smallest_feed(scenario: fn()) {
   )
 }
 
-// Sends text on the named connection, which stays open, and returns what arrives within a second.
-fn send(connection: Str, text: Str) -> Text {
-  write_bytes(connection, text, 1s).bytes().utf8_lossy()
-}
-
-fn receive(connection: Str) -> Text { send(connection, "") }
-
-fn watch(connection: Str, parts: Str) {
-  expect send(connection, "watch {parts}\n").starts_with(`{"type":"watching",`)
-}
-
-fn publish(reading: Str) {
-  expect send("stand", "peaks {reading}\n").starts_with(`{"type":"published",`)
-}
-
-// Shortens each peak's message to its reading's number and its frequency, as in "#1 690", and each
-// other message to its type.
-fn outline(text: Str) -> List<Text> {
-  text.lines().map(line => {
-    message = json.parse(line)
-    kind = message.at("type").text()
-    if kind == "peak" {
-      "#{message.at("reading").int()} {message.at("hz").float()}"
-    } else {
-      Text(kind)
-    }
-  })
-}
-
-// Expects the broker not to start on the example with `from` replaced by `to`, and to give
-// `reason`.
-fn expect_refused_train(from: Str, to: Str, reason: Str) {
-  text = two_stage_json.replace(from, to)
-  scenarios.run(main, autostart: false, files: [("train.json", text.bytes)], () => {
+// Expects the broker not to start on this file, and to give `reason`.
+fn expect_refused_train(file: Str, reason: Str) {
+  scenarios.run(main, autostart: false, files: [("train.json", file.bytes)], () => {
     result = run_command("--listen 127.0.0.1:8090 --train train.json")
     expect result.exit_code == 2
     expect result.stderr.contains(reason)
@@ -99,11 +75,8 @@ test "parts lists the shafts and the gears, with their exact orders" with scenar
 }
 
 test "a gear train that couldn't turn stops the broker from starting" with scenarios {
-  expect_refused_train(
-    `"shaft": "output"`,
-    `"shaft": "input"`,
-    "lay-pinion and bull-gear would jam",
-  )
+  file = two_stage_json.replace(`"shaft": "output"`, `"shaft": "input"`)
+  expect_refused_train(file, "lay-pinion and bull-gear would jam")
 }
 
 test "a file with a bad value stops the broker from starting" with scenarios {
@@ -111,17 +84,17 @@ test "a file with a bad value stops the broker from starting" with scenarios {
     (`"teeth": 23`, `"teeth": 0`, ":4: teeth must be 1 to 1000000"),
     (`"teeth": 23`, `"teeth": 23.5`, ":4: teeth"),
     (`"name": "wheel"`, `"name": "big wheel"`, ":5: name: must be 1 to 64 letters"),
-    (`: 0.5`, `: 100`, "tolerance_percent"),
-    (`: 0.5`, `: -0.5`, "tolerance_percent"),
-    (`: 6,`, `: 0,`, "highest_multiple"),
+    (`"tolerance_percent": 0.5`, `"tolerance_percent": 100`, "tolerance_percent"),
+    (`"tolerance_percent": 0.5`, `"tolerance_percent": -0.5`, "tolerance_percent"),
+    (`"highest_multiple": 6`, `"highest_multiple": 0`, "highest_multiple"),
   )
-  expect_refused_train(from, to, reason)
+  expect_refused_train(two_stage_json.replace(from, to), reason)
 }
 
 test "sidebands that aren't a whole number from 0 to 100 stop the broker from starting"
     with scenarios {
   value = each("101", "-1", "1.5", "null", "true", `"3"`, "[3]", "1e30")
-  expect_refused_train(`: 6,`, `: 6, "sidebands": ` + value + ",", "sidebands")
+  expect_refused_train(two_stage_with([("sidebands", value)]), "sidebands")
 }
 
 test "the broker starts with a line spacing from 0 to 1,000 that has up to 9 places"
@@ -142,7 +115,7 @@ test "any other line spacing stops the broker from starting" with scenarios {
     `"0.5"`,
     "[0.5]",
   )
-  expect_refused_train(`: 6,`, `: 6, "line_spacing_hz": ` + value + ",", "line_spacing_hz")
+  expect_refused_train(two_stage_with([("line_spacing_hz", value)]), "line_spacing_hz")
 }
 
 test "the stand is told which peaks fit no part, and may carry on after a bad reading"
@@ -163,7 +136,7 @@ test "a reading that there's no memory for is refused, and may be sent again" wi
     expect send("stand", "peaks 1800 1380\n").starts_with(`{"type":"error","code":"out_of_memory",`)
     runtime.simulate_memory_shortage(false)
     publish("1800 1380")
-    expect outline(receive("ann")) == ["#1 690", "#2 1380"]
+    expect hz_or_type(receive("ann")) == ["#1 690", "#2 1380"]
   })
 }
 
@@ -218,28 +191,28 @@ test "an engineer gets peaks from a watch until an unwatch" with scenarios {
     expect send("ann", "watch wheel layshaft wheel\n")
       == `{"type":"watching","parts":["wheel","layshaft"]}` + "\n"
     publish("1800 690 10")
-    expect outline(send("ann", "unwatch wheel output\n")) == ["#2 690", "#2 10", "watching"]
+    expect hz_or_type(send("ann", "unwatch wheel output\n")) == ["#2 690", "#2 10", "watching"]
     publish("1800 690 10")
-    expect outline(send("ann", "unwatch layshaft\n")) == ["#3 10", "watching"]
+    expect hz_or_type(send("ann", "unwatch layshaft\n")) == ["#3 10", "watching"]
     publish("1800 690 10")
-    expect outline(send("ann", "watch wheel\n")) == ["watching"]
+    expect hz_or_type(send("ann", "watch wheel\n")) == ["watching"]
   })
 }
 
 test "an engineer who joins a long run gets nothing from before their watch" with scenarios {
   with_broker(() => {
     watch("returning", "wheel")
-    expect outline(send("returning", "unwatch wheel\n")) == ["watching"]
+    expect hz_or_type(send("returning", "unwatch wheel\n")) == ["watching"]
     watch("widening", "output")
     expect send("stand", "peaks 1800 690\n".repeat(300)).lines().size == 300
 
     engineers = ["new", "returning", "widening"]
     for engineer in engineers {
-      expect outline(send(engineer, "watch wheel\n")) == ["watching"]
+      expect hz_or_type(send(engineer, "watch wheel\n")) == ["watching"]
     }
 
     publish("1800 690")
-    for engineer in engineers { expect outline(receive(engineer)) == ["#301 690"] }
+    for engineer in engineers { expect hz_or_type(receive(engineer)) == ["#301 690"] }
   })
 }
 
@@ -248,9 +221,9 @@ test "a command that names an unknown part changes nothing" with scenarios {
     watch("ann", "layshaft")
     expect send("ann", "watch wheel whel\n")
       == `{"type":"error","code":"unknown_part","message":"no part is named whel"}` + "\n"
-    expect outline(send("ann", "unwatch layshaft Wheel\n")) == ["error"]
+    expect hz_or_type(send("ann", "unwatch layshaft Wheel\n")) == ["error"]
     publish("1800 690 10")
-    expect outline(receive("ann")) == ["#1 10"]
+    expect hz_or_type(receive("ann")) == ["#1 10"]
   })
 }
 
@@ -260,16 +233,16 @@ test "an engineer and a stand may be quiet for hours" with scenarios {
     publish("1500")
     wait(5h)
     publish("1800 690")
-    expect outline(receive("ann")) == ["#2 690"]
+    expect hz_or_type(receive("ann")) == ["#2 690"]
   })
 }
 
 test "peaks still arrive while a command is half typed" with scenarios {
   with_broker(() => {
-    expect outline(send("ann", "watch wheel\nunwatch wh")) == ["watching"]
+    expect hz_or_type(send("ann", "watch wheel\nunwatch wh")) == ["watching"]
     publish("1800 690")
-    expect outline(receive("ann")) == ["#1 690"]
-    expect outline(send("ann", "eel\n")) == ["watching"]
+    expect hz_or_type(receive("ann")) == ["#1 690"]
+    expect hz_or_type(send("ann", "eel\n")) == ["watching"]
   })
 }
 
@@ -340,8 +313,8 @@ test "stands that publish at once are each judged by their own speed, in one ord
     }
 
     expect expected.size == 6
-    expect outline(receive("ann")) == expected.sorted()
-    expect outline(receive("bob")) == expected.sorted()
+    expect hz_or_type(receive("ann")) == expected.sorted()
+    expect hz_or_type(receive("bob")) == expected.sorted()
   })
 }
 
@@ -352,7 +325,7 @@ test "an engineer who joins and leaves during a burst gets an unbroken run of it
       else => send("ann", "watch wheel\nparts\nparts\nunwatch wheel\n")
     }))
 
-    heard = outline(replies[1] + receive("ann"))
+    heard = hz_or_type(replies[1] + receive("ann"))
     expect heard.first() == "watching" and heard.last() == "watching"
     published = [1, 2, 3, 4, 5, 6].map(n => "#{n} 690").join(",")
     expect published.contains(heard.filter(line => line.starts_with("#")).join(","))
@@ -372,7 +345,7 @@ test "an engineer who stops reading holds nobody up, and is told exactly what wa
     var heard = List<Text>()
     for batch in 0..14 {
       expect send("stand", (if batch < 8 { light } else { heavy }).repeat(50)).lines().size == 50
-      heard += outline(receive("prompt"))
+      heard += hz_or_type(receive("prompt"))
     }
 
     expect heard == List.filled_by(700, i => "#{i + 1} 690")
@@ -394,17 +367,8 @@ test "an engineer who stops reading holds nobody up, and is told exactly what wa
     expect next == 701 and 0 < missed <= 700 - 263
 
     // Someone who only joins now has missed nothing.
-    expect outline(send("late", "watch wheel\n")) == ["watching"]
+    expect hz_or_type(send("late", "watch wheel\n")) == ["watching"]
   })
-}
-
-// Expects the broker to close the connection after 60 s, give or take one, and to send nothing
-// more.
-fn expect_closed_in_a_minute(connection: Str) {
-  wait(58s)
-  expect not write_bytes(connection, "", 1s).is_closed()
-  reply = write_bytes(connection, "", 2s)
-  expect reply.is_closed() and reply.bytes().is_empty()
 }
 
 test "a stand may be silent for ten minutes before its first reading" with scenarios {
@@ -441,21 +405,18 @@ test "no silence between lines costs a client its next reading" (said: Utterance
   })
 }
 
-test "a client may be silent for a minute partway through its first line" with scenarios {
+test "a client may be silent for a minute partway through a line, even its first" with scenarios {
   with_broker(() => {
-    expect send("ann", "") == ""
+    is_first_line = each(true, false)
+    if is_first_line { expect receive("ann") == "" } else { watch("ann", "wheel") }
     wait(each(0s, 5m))
-    _ = write_bytes("ann", "watch lay", 100ms)
-    expect_closed_in_a_minute("ann")
-  })
-}
+    _ = write_bytes("ann", if is_first_line { "watch lay" } else { "unwatch wh" }, 100ms)
 
-test "a client may be silent for a minute partway through a line" with scenarios {
-  with_broker(() => {
-    watch("ann", "wheel")
-    wait(each(0s, 5m))
-    _ = write_bytes("ann", "unwatch wh", 100ms)
-    expect_closed_in_a_minute("ann")
+    // It's closed after 60 s, give or take one, and is sent nothing more.
+    wait(58s)
+    expect not write_bytes("ann", "", 1s).is_closed()
+    reply = write_bytes("ann", "", 2s)
+    expect reply.is_closed() and reply.bytes().is_empty()
   })
 }
 
@@ -464,9 +425,7 @@ test "an engineer who reads nothing for a minute is disconnected, and nobody els
   with_broker(() => {
     watch("paused", "wheel")
     watch("gone", "wheel")
-    publish("1800" + " 690".repeat(256))  // Two of these are more than a connection holds.
-    publish("1800" + " 690".repeat(256))
-    publish("1800" + " 690".repeat(256))
+    for _ in 0..3 { publish(large_reading) }
 
     wait(58s)
     expect receive("paused").lines().size == 3 * 256
@@ -475,7 +434,7 @@ test "an engineer who reads nothing for a minute is disconnected, and nobody els
     expect cut_off.is_closed() and cut_off.bytes().utf8_lossy().lines().size < 3 * 256
 
     publish("1800 690")
-    expect outline(receive("paused")) == ["#4 690"]
+    expect hz_or_type(receive("paused")) == ["#4 690"]
   })
 }
 
@@ -490,7 +449,7 @@ test "a line that isn't a command closes the connection" with scenarios {
 
 test "a line that's over 32 KB closes the connection" with scenarios {
   with_broker(() => {
-    expect outline(send("ann", "parts".pad_end(32 << 10) + "\n")) == ["parts"]
+    expect hz_or_type(send("ann", "parts".pad_end(32 << 10) + "\n")) == ["parts"]
     reply = write_bytes("ann", "parts".pad_end((32 << 10) + 1) + "\n", 1s)
     expect reply.bytes().starts_with(`{"type":"error","code":"line_too_long",`)
     expect reply.is_closed()
@@ -508,13 +467,6 @@ test "a shutdown doesn't wait for an engineer who is listening" with scenarios {
   })
 }
 
-// Returns all that arrives until the broker closes the connection.
-fn receive_until_closed(connection: Str) -> Text {
-  reply = write_bytes_until(connection, "", 1m, _ => false)
-  expect reply.is_closed()
-  reply.bytes().utf8_lossy()
-}
-
 fn stop_after(delay: Duration) {
   _ = tasks.sleep(delay)
   since = checkpoint()
@@ -527,7 +479,7 @@ fn stop_after(delay: Duration) {
 test "a reading that ends after a shutdown has begun is refused" with scenarios {
   with_broker(() => {
     watch("ann", "layshaft")
-    expect outline(send("stand", "peaks 1800 10\npeaks 1800")) == ["published"]
+    expect hz_or_type(send("stand", "peaks 1800 10\npeaks 1800")) == ["published"]
     (_, reply) = tasks.all(
       () => stop_after(0s),
       () => {
@@ -538,14 +490,14 @@ test "a reading that ends after a shutdown has begun is refused" with scenarios 
 
     expect reply.bytes().starts_with(`{"type":"error","code":"shutting_down",`)
     expect reply.bytes().utf8_lossy().lines().size == 1 and reply.is_closed()
-    expect outline(receive_until_closed("ann")) == ["#1 10"]
+    expect hz_or_type(receive_until_closed("ann")) == ["#1 10"]
   })
 }
 
 test "an engineer who is partway through a backlog at a shutdown gets the rest" with scenarios {
   with_broker(() => {
     watch("ann", "wheel")
-    for _ in 0..4 { publish("1800" + " 690".repeat(256)) }  // A connection holds fewer than two.
+    for _ in 0..4 { publish(large_reading) }
     (_, heard) = tasks.all(
       () => stop_after(0s),
       () => {
@@ -554,14 +506,12 @@ test "an engineer who is partway through a backlog at a shutdown gets the rest" 
       },
     )
 
-    expect outline(heard) == List.filled_by(4 * 256, at => "#{at / 256 + 1} 690")
+    expect hz_or_type(heard) == List.filled_by(4 * 256, at => "#{at / 256 + 1} 690")
   })
 }
 
 type BatchSize = Int where 1 <= it <= 4
 type Batches = List<BatchSize> where it.size <= 4
-
-fn receipts_in(text: Str) -> Int { text.count(`"type":"published"`) }
 
 // Sends each batch of readings at once, when the last has had its receipts. Returns all that
 // arrives until the broker closes the connection.
@@ -582,7 +532,7 @@ fn replay(stand: Str, batches: Batches) -> Text {
 // Two stands publish at once, and one of them watches too. The broker is stopped after `delay`.
 // Expects each watcher to get just the readings that had a receipt, and returns how many did.
 fn expect_complete_delivery(first: Batches, second: Batches, delay: Duration) -> Int {
-  expect outline(send("stand", "parts\n")) == ["parts"]
+  expect hz_or_type(send("stand", "parts\n")) == ["parts"]
   watch("both", "wheel")
   watch("ann", "wheel")
   (_, stand, both, ann) = simulate(
@@ -597,8 +547,8 @@ fn expect_complete_delivery(first: Batches, second: Batches, delay: Duration) ->
 
   count = receipts_in(stand + both)
   expected = List.filled_by(count, at => "#{at + 1} 690")
-  expect outline(ann) == expected
-  expect outline(both).filter(line => line != "published" and line != "error") == expected
+  expect hz_or_type(ann) == expected
+  expect hz_or_type(both).filter(line => line != "published" and line != "error") == expected
   count
 }
 
@@ -632,7 +582,7 @@ test "a stand's burst doesn't shut out another stand" with scenarios {
   with_broker(() => {
     watch("ann", "wheel")
     watch("both", "wheel")
-    expect outline(send("stand", "parts\n")) == ["parts"]
+    expect hz_or_type(send("stand", "parts\n")) == ["parts"]
     stands = ["stand", "both"]
     replies = tasks.map(stands, stand => send(stand, "peaks 1800 690\n".repeat(100)))
     for heard in replies {
@@ -646,19 +596,19 @@ test "a watcher that stalls or leaves during its own burst holds nobody up" with
   with_smallest_feed(() => {
     watch("ann", "layshaft")
     watch("both", "wheel")
-    burst = ("peaks 1800" + " 690".repeat(256) + "\n").repeat(4)
+    burst = "peaks {large_reading}\n".repeat(4)
     _ = write_bytes_until("both", burst, 1s, _ => true)
     if each(false, true) { close("both") }
 
     expect receipts_in(send("stand", "peaks 1800 10\n".repeat(20))) == 20
-    expect named(receive("ann")) == List.filled(20, Text("10 is x1 at 10"))
+    expect match_or_line(receive("ann")) == List.filled(20, Text("10 is x1 at 10"))
   })
 }
 
 test "replies keep their order as a client starts and stops watching" with scenarios {
   with_broker(() => {
     lines = "parts\npeaks 1800 690\nwatch wheel\npeaks 1800 690\nunwatch wheel\n"
-    expect outline(send("ann", lines.repeat(2))).join(" ")
+    expect hz_or_type(send("ann", lines.repeat(2))).join(" ")
       == "parts published watching published #2 690 watching "
         + "parts published watching published #4 690 watching"
   })
@@ -667,14 +617,13 @@ test "replies keep their order as a client starts and stops watching" with scena
 test "engineers who stall just as the broker stops don't keep it for five seconds" with scenarios {
   set_time_limit(120s)
   with_broker(() => {
-    large = "1800" + " 690".repeat(256)
     watch("stalled", "wheel")
-    publish(large)
+    publish(large_reading)
     watch("stalling", "wheel")
-    publish(large)  // A connection holds fewer than two of these.
+    publish(large_reading)
     _ = simulate(
       only: [],
-      () => tasks.all(() => stop_after(0s), () => send("stand", "peaks {large}\n")),
+      () => tasks.all(() => stop_after(0s), () => send("stand", "peaks {large_reading}\n")),
     )
   })
 }
@@ -682,29 +631,11 @@ test "engineers who stall just as the broker stops don't keep it for five second
 // At 1,800 rpm the pinion and the wheel meet at 690 Hz, and turn at 30 Hz and 10 Hz.
 const chipped_wheel = "1800 660:0.25 670:0.5 680:1 690:2 700:1 710:0.5 720:0.25"
 
-// Publishes a reading, and returns the frequencies that fit no part.
-fn unexplained_in(reading: Str) -> List<F64> {
-  :published(receipt) =
-    json.decode<Message>(send("stand", "peaks {reading}\n")) else panic("the reading was refused")
-  receipt.unexplained
-}
-
-// Shortens each peak's message to its first match, as in "680 is x1 band -1 at 680", and leaves the
-// other messages whole.
-fn named(text: Str) -> List<Text> {
-  text.lines().map(line => {
-    :peak(told) = json.decode<Message>(line) else return Text(line)
-    one = told.matches[0]
-    band = if one.sideband is some(number) { " band {number}" } else { "" }
-    "{told.hz} is x{one.multiple}{band} at {one.predicted_hz}"
-  })
-}
-
 test "with no sidebands, a chipped wheel's peaks are unexplained" with scenarios {
-  with_train(two_stage_json.replace(`: 6,`, each(`: 6,`, `: 6, "sidebands": 0,`)), () => {
+  with_train(each(Text(two_stage_json), two_stage_with([("sidebands", "0")])), () => {
     watch("ann", "wheel")
     expect unexplained_in(chipped_wheel) == [660.0, 670.0, 680.0, 700.0, 710.0]
-    expect outline(receive("ann")) == ["#1 690"]
+    expect hz_or_type(receive("ann")) == ["#1 690"]
   })
 }
 
@@ -716,10 +647,10 @@ test "a peak is named as a plain multiple if one fits, or else as the nearest si
     expect unexplained_in("1800 703.5 703.51 730 2080 2095") == [703.51]
 
     heard = receive("ann")
-    expect named(heard)
+    expect match_or_line(heard)
       == ["703.5 is x1 band 1 at 700", "2080 is x3 at 2070", "2095 is x3 band 2 at 2090"]
     expect heard.contains(`"matches":[{"part":"wheel","multiple":3,"predicted_hz":2070}]`)
-    expect named(receive("bob")) == ["2080 is x3 at 2070", "2095 is x3 band 1 at 2100"]
+    expect match_or_line(receive("bob")) == ["2080 is x3 at 2070", "2095 is x3 band 1 at 2100"]
   })
 }
 
@@ -728,9 +659,9 @@ test "one sideband makes no family, however often it's seen, and a standstill ha
   with_sidebands(3, () => {
     watch("ann", "wheel")
     publish("1800 700 701")
-    expect named(receive("ann")) == ["700 is x1 band 1 at 700", "701 is x1 band 1 at 700"]
+    expect match_or_line(receive("ann")) == ["700 is x1 band 1 at 700", "701 is x1 band 1 at 700"]
     publish("1800 680")
-    expect named(receive("ann")) == ["680 is x1 band -1 at 680"]
+    expect match_or_line(receive("ann")) == ["680 is x1 band -1 at 680"]
     expect unexplained_in("0 680 700") == [680.0, 700.0]
     expect receive("ann") == ""
   })
@@ -744,7 +675,7 @@ test "a chipped wheel is told from its pinion by the sidebands that it doesn't s
     expect unexplained_in(chipped_wheel).is_empty()
 
     heard = receive("ann")
-    expect named(heard) == [
+    expect match_or_line(heard) == [
       "660 is x1 band -3 at 660",
       "670 is x1 band -2 at 670",
       "680 is x1 band -1 at 680",
@@ -763,7 +694,7 @@ test "a chipped wheel is told from its pinion by the sidebands that it doesn't s
         + `"matches":[{"part":"wheel","multiple":1,"sideband":-1,"predicted_hz":680}],"rivals":[]}`
 
     other = receive("bob")
-    expect named(other) == [
+    expect match_or_line(other) == [
       "660 is x1 band -1 at 660",
       "690 is x1 at 690",
       "720 is x1 band 1 at 720",
@@ -807,7 +738,7 @@ test "a family has no ratio if its multiple can't be told from its sidebands" wi
   with_sidebands(3, () => {
     watch("ann", "wheel")
     publish("1800 2050:1 2060:4 2070:1 2080:4 2090:1")
-    expect named(receive("ann")) == [
+    expect match_or_line(receive("ann")) == [
       "2050 is x3 band -2 at 2050",
       "2060 is x3 at 2070",
       "2070 is x3 at 2070",
@@ -842,14 +773,6 @@ test "a multiple's peak that's within half a line of a sideband has no ratio" wi
   })
 }
 
-// Shortens each family's message to most of what it says, and leaves the others out.
-fn families_in(text: Str) -> List<Text> {
-  text.lines().filter_map(line => {
-    :family(told) = json.decode<Message>(line) else return none
-    some("{told.part} x{told.multiple} {told.sidebands} {told.unshared} {told.rivals.join(" ")}")
-  })
-}
-
 test "families follow their reading's peaks, in the order of the parts and then by multiple"
     with scenarios {
   with_sidebands(3, () => {
@@ -857,9 +780,9 @@ test "families follow their reading's peaks, in the order of the parts and then 
     _ = send("stand", "peaks 1800 1370 1390 177.66 182.34 680 700\npeaks 1800 690\n")
 
     heard = receive("cat")
-    expect outline(heard).join(", ")
+    expect hz_or_type(heard).join(", ")
       == "#1 1370, #1 1390, #1 177.66, #1 182.34, #1 680, #1 700, family, family, family, #2 690"
-    expect families_in(heard) == [
+    expect sidebands_of_families(heard) == [
       "wheel x1 [-1, 1] [-1] lay-pinion",
       "wheel x2 [-1, 1] [-1, 1] ",
       "bull-gear x1 [-1, 1] [-1, 1] ",
@@ -878,7 +801,7 @@ test "a worm's sidebands overlap its other multiples, and stop above 0 Hz" with 
     expect unexplained_in("600 0 10 30 50 60 70 80") == [0.0, 80.0]
 
     heard = receive("ann")
-    expect named(heard)[..5] == [
+    expect match_or_line(heard)[..5] == [
       "10 is x1 band -1 at 10",
       "30 is x1 band 1 at 30",
       "50 is x2 band 1 at 50",
@@ -886,7 +809,8 @@ test "a worm's sidebands overlap its other multiples, and stop above 0 Hz" with 
       "70 is x2 band 3 at 70",
     ]
     expect heard.lines().size == 7
-    expect families_in(heard) == ["worm x1 [-1, 1] [1] in", "worm x2 [1, 2, 3] [1, 2, 3] "]
+    expect sidebands_of_families(heard)
+      == ["worm x1 [-1, 1] [1] in", "worm x2 [1, 2, 3] [1, 2, 3] "]
   })
 }
 
@@ -894,21 +818,12 @@ test "an engineer gets a gear's families from a watch until an unwatch" with sce
   with_sidebands(3, () => {
     watch("shaft", "layshaft")
     publish("1800 670 680 10")
-    expect outline(send("ann", "watch wheel\n")) == ["watching"]
-    expect outline(send("ann", "peaks 1800 670 680\nunwatch wheel\n"))
+    expect hz_or_type(send("ann", "watch wheel\n")) == ["watching"]
+    expect hz_or_type(send("ann", "peaks 1800 670 680\nunwatch wheel\n"))
       == ["published", "#2 670", "#2 680", "family", "watching"]
     publish("1800 670 680")
     expect receive("ann") == ""
-    expect outline(receive("shaft")) == ["#1 10"]
-  })
-}
-
-// Returns each peak's rivals, as in "input x6, wheel x1 band -1".
-fn rivals_in(text: Str) -> List<Text> {
-  text.lines().filter_map(line => {
-    :peak(told) = json.decode<Message>(line) else return none
-    expect told.ambiguous == not told.rivals.is_empty()
-    some(told.rivals.map(one => cause_text(one.part, one.multiple, one.sideband)).join(", "))
+    expect hz_or_type(receive("shaft")) == ["#1 10"]
   })
 }
 
@@ -920,29 +835,29 @@ test "a peak within half a line of a part's frequency reaches its engineer" with
 
     expect unexplained_in("1800 2.5:0.4 3 4.5 7") == [3.0]
     slow = receive("ann")
-    expect named(slow)
+    expect match_or_line(slow)
       == ["2.5 is x1 at {180.0 / 77.0}", "4.5 is x2 at {360.0 / 77.0}", "7 is x3 at {540.0 / 77.0}"]
-    expect rivals_in(slow) == ["", "", ""]
+    expect rivals_of_peaks(slow) == ["", "", ""]
     expect slow.lines()[0].contains(`"hz":2.5,"amplitude":0.4,`)
 
     expect unexplained_in("1800 9.7499999 9.75 10.25 10.2500001") == [9.7499999, 10.2500001]
     edges = receive("bob")
-    expect outline(edges) == ["#2 9.75", "#2 10.25"]
+    expect hz_or_type(edges) == ["#2 9.75", "#2 10.25"]
     expect edges.lines()[0]
       == `{"type":"peak","reading":2,"rpm":1800,"hz":9.75,"ambiguous":false,`
         + `"matches":[{"part":"layshaft","multiple":1,"predicted_hz":10}],"rivals":[]}`
 
     // Half a line isn't added to the tolerance.
     expect unexplained_in("1800 693.45 693.5") == [693.5]
-    expect named(receive("cat")) == ["693.45 is x1 at 690"]
+    expect match_or_line(receive("cat")) == ["693.45 is x1 at 690"]
 
     expect unexplained_in("-60 23.25").is_empty()
     backward = receive("cat")
-    expect named(backward) == ["23.25 is x1 at 23"]
-    expect rivals_in(backward) == ["pinion x1"]
+    expect match_or_line(backward) == ["23.25 is x1 at 23"]
+    expect rivals_of_peaks(backward) == ["pinion x1"]
 
     expect unexplained_in("90 2.25 0") == [0.0]
-    expect named(receive("bob")) == ["2.25 is x4 at 2"]
+    expect match_or_line(receive("bob")) == ["2.25 is x4 at 2"]
     expect unexplained_in("0 0.25") == [0.25]
     for engineer in ["ann", "bob", "cat"] { expect receive(engineer) == "" }
   })
@@ -954,7 +869,7 @@ test "sidebands within half a line make a family" with scenarios {
     expect unexplained_in("300 29:1 30:4 31:1").is_empty()
 
     heard = receive("ann")
-    expect named(heard)[..3] == [
+    expect match_or_line(heard)[..3] == [
       "29 is x1 band -3 at {2220.0 / 77.0}",
       "30 is x1 at 30",
       "31 is x1 band 3 at {2400.0 / 77.0}",
@@ -965,7 +880,7 @@ test "sidebands within half a line make a family" with scenarios {
 }
 
 test "with no line spacing, a slow shaft's rounded peaks are unexplained" with scenarios {
-  with_train(two_stage_json.replace(`: 6,`, each(`: 6,`, `: 6, "line_spacing_hz": 0,`)), () => {
+  with_train(each(Text(two_stage_json), two_stage_with([("line_spacing_hz", "0")])), () => {
     expect unexplained_in("1800 2.5:0.4 3 4.5 7") == [2.5, 3.0, 4.5]
   })
 }
@@ -977,8 +892,8 @@ test "a part isn't blamed alone for another's peak that was rounded onto its fre
     watch("ann", "output")
     watch("bob", "layshaft")
     publish("480 2.5")
-    expect rivals_in(receive("ann")) == ["layshaft x1"]
-    expect rivals_in(receive("bob")) == ["output x4"]
+    expect rivals_of_peaks(receive("ann")) == ["layshaft x1"]
+    expect rivals_of_peaks(receive("bob")) == ["output x4"]
   })
 }
 
@@ -989,8 +904,8 @@ test "a sideband within the tolerance displaces no multiple that's within half a
     watch("ann", "bull-gear")
     publish("62.4 6")
     heard = receive("ann")
-    expect named(heard) == ["6 is x1 at 6.24"]
-    expect rivals_in(heard) == ["input x6, lay-pinion x1"]
+    expect match_or_line(heard) == ["6 is x1 at 6.24"]
+    expect rivals_of_peaks(heard) == ["input x6, lay-pinion x1"]
   })
 }
 
@@ -999,7 +914,7 @@ test "a sideband isn't unshared when another part is within half a line of it" w
   with_lines("2", 3, () => {
     watch("ann", "wheel")
     publish("180 66 67")
-    expect families_in(receive("ann")) == ["wheel x1 [-3, -2] [] pinion"]
+    expect sidebands_of_families(receive("ann")) == ["wheel x1 [-3, -2] [] pinion"]
   })
 }
 
@@ -1066,24 +981,6 @@ type Action =
   | publish_own(Engineer, Speed)
 
 type Actions = List<Action> where it.size <= 24
-
-fn cause_text(part: Str, multiple: Int, sideband: Int?) -> Text {
-  if sideband is some(number) { "{part} x{multiple} band {number}" } else { "{part} x{multiple}" }
-}
-
-// Shortens each message to all that it says, except for its predictions and its spacing.
-fn in_full(text: Str) -> List<Text> {
-  text.lines().map(line => match json.decode<Message>(line) {
-    :peak(told) => {
-      matches = told.matches.map(one => cause_text(one.part, one.multiple, one.sideband))
-      rivals = told.rivals.map(one => cause_text(one.part, one.multiple, one.sideband))
-      "#{told.reading} {told.rpm} {told.hz} {told.ambiguous} {matches} {rivals}"
-    }
-    :family(told) => "#{told.reading} {told.rpm} {told.part} x{told.multiple} "
-      + "{told.sidebands} {told.unshared} {told.rivals}"
-    else => Text(line)
-  })
-}
 
 // Returns the same lines for one reading, from the model.
 fn owed(
@@ -1157,19 +1054,19 @@ test "what each engineer gets agrees with a plain model" (actions: Actions) with
     for action in actions + [Action.publish(:normal, 16)] {
       match action {
         :watch(who, a, b) => {
-          expect outline(send(who.name, "watch {a.label} {b.label}\n")) == ["watching"]
+          expect hz_or_type(send(who.name, "watch {a.label} {b.label}\n")) == ["watching"]
           watched[Int(who)] += [a, b]
         }
         :unwatch(who, part) => {
-          expect outline(send(who.name, "unwatch {part.label}\n")) == ["watching"]
+          expect hz_or_type(send(who.name, "unwatch {part.label}\n")) == ["watching"]
           watched[Int(who)].retain(other => other != part)
         }
         :misspell(who, part) => {
           lines = "watch {part.label} whel\nunwatch {part.label} whel\n"
-          expect outline(send(who.name, lines)) == ["error", "error"]
+          expect hz_or_type(send(who.name, lines)) == ["error", "error"]
         }
         :reconnect(who) => {
-          expect outline(send(who.name, "parts\n")) == ["parts"]  // It may not be open yet.
+          expect hz_or_type(send(who.name, "parts\n")) == ["parts"]  // It may not be open yet.
           close(who.name)
           watched[Int(who)] = []
         }
@@ -1211,6 +1108,6 @@ fn publish_and_compare(
 
   for who in Engineer.all {
     heard = if who.name == sender { Text(after_receipt else "") } else { receive(who.name) }
-    expect in_full(heard) == owed(number, rpm, frequencies, watched[Int(who)], settings)
+    expect without_predictions(heard) == owed(number, rpm, frequencies, watched[Int(who)], settings)
   }
 }
