@@ -14,6 +14,7 @@ test "peaks still arrive while a command is half typed" with scenarios {
   })
 }
 
+// Copy this test for a new error that closes the connection.
 test "a line that isn't a command closes the connection" with scenarios {
   with_broker(() => {
     reply = write_bytes("ann", "hello\nparts\n", 1s)

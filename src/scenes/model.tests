@@ -55,6 +55,7 @@ const model_frequencies = [
 type Engineer = ann | bob
 type PeakCount = Int where 0 <= it <= 16
 
+// Add a case for each new command that changes what an engineer gets.
 type Action =
   | watch(Engineer, ModelPart, ModelPart)
   | unwatch(Engineer, ModelPart)
