@@ -3,44 +3,13 @@
 Python's own exact fractions."""
 import contextlib
 import json
-import os
 import random
-import resource
 import socket
-import subprocess
 import threading
 import time
 from fractions import Fraction
 
-PORT = int(os.environ["PORT"])
-
-
-class Client:
-    def __init__(self, is_narrow=False):
-        self.socket = socket.socket()
-        if is_narrow:  # The system holds little for it, so the broker's sends soon have to wait.
-            self.socket.setsockopt(socket.SOL_SOCKET, socket.SO_RCVBUF, 4096)
-            self.socket.setsockopt(socket.IPPROTO_TCP, socket.TCP_MAXSEG, 536)
-        self.socket.settimeout(120)
-        self.socket.connect(("127.0.0.1", PORT))
-        self.lines = self.socket.makefile("rb")
-
-    def receive(self):
-        return json.loads(self.lines.readline())
-
-    def ask(self, line):
-        self.socket.sendall(line.encode() + b"\n")
-        return self.receive()
-
-    def close(self):
-        self.lines.close()
-        self.socket.close()
-
-
-def watcher(*parts):
-    client = Client()
-    assert client.ask("watch " + " ".join(parts))["type"] == "watching"
-    return client
+from harness import Broker, Client, expect_sent_or_missed, watcher
 
 
 def name(kind, n):
@@ -70,7 +39,7 @@ def idlers(counts):
     return gears, [[a["name"], b["name"]] for a, b in zip(gears, gears[1:])], orders
 
 
-TWO_STAGE = chain([(23, 69), (18, 77)])
+SHORT = chain([(23, 69), (18, 77)])  # It has the example's teeth, and the longest names.
 LONGEST = chain([(999_983, 1_000_000)] * 128)  # No ratio cancels. It has 385 parts.
 MOST_PARTS = idlers([1_000_000 - n for n in range(256)])  # It has 512.
 ALIKE = idlers([1000] * 256)  # At 60 rpm every shaft turns at 1 Hz, and every gear meets at 1,000 Hz.
@@ -82,8 +51,8 @@ LONGEST_ERRORS = (b"watch " + b"\x01" * 32_700 + b"\n") * 3  # The reply spells 
 
 
 @contextlib.contextmanager
-def broker(title, train, highest_multiple, tolerance_percent, max_files=None, sidebands=None,
-           line_spacing_hz=None, **environment):
+def serving(title, train, highest_multiple, tolerance_percent, max_files=None, sidebands=None,
+            line_spacing_hz=None, **environment):
     """Serves the train, and yields each part's order."""
     gears, meshes, orders = train
     with open("train.json", "w") as file:
@@ -92,24 +61,17 @@ def broker(title, train, highest_multiple, tolerance_percent, max_files=None, si
                   | ({} if sidebands is None else {"sidebands": sidebands})
                   | ({} if line_spacing_hz is None else {"line_spacing_hz": line_spacing_hz}), file)
 
-    command = [os.environ["PROGRAM"], "--listen", f"127.0.0.1:{PORT}", "--train", "train.json"]
-    limit_files = max_files and (lambda: resource.setrlimit(resource.RLIMIT_NOFILE, (max_files, max_files)))
-    server = subprocess.Popen(command, stdout=subprocess.PIPE, env=os.environ | environment, preexec_fn=limit_files)
-    try:
-        assert server.stdout.readline().startswith(b"listening")
+    with Broker("train.json", max_files, **environment) as broker:
         start = time.monotonic()
         yield orders
         print(f"{title}: {time.monotonic() - start:.1f} s")
-        server.terminate()
-        assert server.wait(30) == 0
-    finally:
-        server.kill()
+        broker.stop(seconds=30)
 
 
 def check_against_fractions():
     rng = random.Random(1)
     stages = [(rng.randint(11, 60), rng.randint(11, 90)) for _ in range(6)]
-    with broker("peaks at the edges of the tolerance", chain(stages), 8, 0.75) as orders:
+    with serving("peaks at the edges of the tolerance", chain(stages), 8, 0.75) as orders:
         stand, engineer = Client(), watcher(*orders)
         for _ in range(1000):
             rpm = f"{rng.uniform(1, 9000):.3f}"
@@ -164,8 +126,8 @@ def check_sidebands_against_fractions(seed, line_spacing=None):
     train = chain([(rng.choice([1, 2, 4, 7, 23]), rng.choice([3, 6, 40, 69])) for _ in range(2)])
     count, percent = rng.choice([1, 3, 8]), rng.choice(["0", "0.1", "0.5", "4", "30"])
     line = Fraction(line_spacing or 0)
-    with broker(f"{count} sidebands within {percent}%, with lines {float(line)} Hz apart", train, 3, float(percent),
-                sidebands=count, line_spacing_hz=line_spacing and float(line)) as orders:
+    with serving(f"{count} sidebands within {percent}%, with lines {float(line)} Hz apart", train, 3, float(percent),
+                 sidebands=count, line_spacing_hz=line_spacing and float(line)) as orders:
         stand, engineer, tolerance = Client(), watcher(*orders), Fraction(percent) / 100
         parts = [part["name"] for part in stand.ask("parts")["parts"]]
         for reading in range(1, 21):
@@ -211,29 +173,19 @@ def check_sidebands_against_fractions(seed, line_spacing=None):
 
 def check_stalled_on_families():
     count = 30_000
-    with broker(f"{count} families for an engineer who has stalled", TWO_STAGE, 6, 0.5, sidebands=3):
+    with serving(f"{count} families for an engineer who has stalled", SHORT, 6, 0.5, sidebands=3):
         stand, engineer = Client(), watcher(name("driven", 0))
         for n in range(1, count + 1):
             reply = stand.ask("peaks 1800 660:0.25 670:0.5 680:1 690:2 700:1 710:0.5 720:0.25")
             assert reply == {"type": "published", "reading": n, "unexplained": []}
 
-        whole, missed = [660, 670, 680, 690, 700, 710, 720, "family"], 0
-        reading, sent = 1, 0
-        while reading <= count:
-            message = engineer.receive()
-            if message["type"] == "missed":
-                assert message["first_reading"] == reading <= message["last_reading"] < count
-                reading, sent, missed = message["last_reading"] + 1, 0, missed + 1
-            else:
-                assert (message["reading"], message.get("hz", message["type"])) == (reading, whole[sent])
-                reading, sent = (reading, sent + 1) if sent < 7 else (reading + 1, 0)
-
+        missed = expect_sent_or_missed(engineer, count, [660, 670, 680, 690, 700, 710, 720, "family"])
         assert missed > 0 and engineer.ask("parts")["type"] == "parts"
 
 
 def check_largest(title, train):
     # Each of the 256 peaks fits every part.
-    with broker(f"the largest readings on {title}", train, 1_000_000, 99) as orders:
+    with serving(f"the largest readings on {title}", train, 1_000_000, 99) as orders:
         stand, engineer = Client(), watcher(*list(orders)[:256])  # 512 names don't fit in a line.
         assert engineer.ask("watch " + " ".join(list(orders)[256:]))["parts"] == list(orders)
         assert {part["name"]: Fraction(part["order"]) for part in stand.ask("parts")["parts"]} == orders
@@ -263,7 +215,7 @@ def check_largest_with_sidebands():
 
     # The peaks are too low for any gear's multiples. On the level train, they fit a sideband of every gear.
     for title, train, hz, causes in [("the longest train", LONGEST, 9000, 129), ("a level train", level, 9989.5, 385)]:
-        with broker(f"the largest reading with 100 sidebands on {title}", train, 1_000_000, 99, sidebands=100):
+        with serving(f"the largest reading with 100 sidebands on {title}", train, 1_000_000, 99, sidebands=100):
             stand, engineer = Client(), watcher(name("shaft", 0))
             number = f"{hz:.1f}".ljust(39, "0") + "7"
             publish_in_a_second(stand, f"peaks {'60.'.ljust(39, '0')}7" + f" {number}:{number}" * 256)
@@ -277,8 +229,8 @@ def check_largest_with_line_spacing():
     number = "997900.".ljust(40, "3")
     rpm = "60.".ljust(39, "0") + "7"
     for spacing in ["999.999999999", "0.000000001"]:
-        with broker(f"the largest reading with lines {spacing} Hz apart", LONGEST, 1_000_000, 0, sidebands=100,
-                    line_spacing_hz=float(spacing)) as orders:
+        with serving(f"the largest reading with lines {spacing} Hz apart", LONGEST, 1_000_000, 0, sidebands=100,
+                     line_spacing_hz=float(spacing)) as orders:
             # A shaft's multiples are about 1 Hz apart, and only a gear's first is anywhere near.
             rates = {part: order * Fraction(rpm) / 60 for part, order in orders.items()}
             causes = {gear["name"] for gear in LONGEST[0] if best_fit(
@@ -296,7 +248,7 @@ def check_largest_with_line_spacing():
 
 
 def check_most_families():
-    with broker("the most families", ALIKE, 1_000_000, 0, sidebands=100, STET_MEMORY="128M"):
+    with serving("the most families", ALIKE, 1_000_000, 0, sidebands=100, STET_MEMORY="128M"):
         gears = [gear["name"] for gear in ALIKE[0]]
         stand, engineer = Client(), watcher(gears[-1])
         parts = [part["name"] for part in stand.ask("parts")["parts"]]
@@ -320,7 +272,7 @@ def check_most_families():
 
 def check_most_plain_peaks_in_families():
     # For every gear, each of the 254 peaks at its multiple has to be tried against the sidebands.
-    with broker("the most peaks to tell from sidebands", ALIKE, 1_000_000, 0.01, sidebands=100, line_spacing_hz=0.1):
+    with serving("the most peaks to tell from sidebands", ALIKE, 1_000_000, 0.01, sidebands=100, line_spacing_hz=0.1):
         stand, engineer = Client(), watcher(name("idler", 0))
         number = "1000.".ljust(39, "0") + "7"
         publish_in_a_second(stand, f"peaks {'60.'.ljust(39, '0')}7 999:1 1001:1" + f" {number}:4" * 254)
@@ -329,7 +281,7 @@ def check_most_plain_peaks_in_families():
 
 def check_unwatch_while_behind():
     # The feed has room for two of these readings, and the connection for less than one.
-    with broker("an unwatch from an engineer who is behind", LONGEST, 1_000_000, 99):
+    with serving("an unwatch from an engineer who is behind", LONGEST, 1_000_000, 99):
         stand, engineer = Client(), watcher(name("shaft", 0))
         engineer.socket.setsockopt(socket.SOL_SOCKET, socket.SO_RCVBUF, 256 << 10)
 
@@ -367,7 +319,7 @@ def resend_until_published(stand, reading):
 
 def check_stalled_on_different_readings():
     # These readings together are more than twice the memory.
-    with broker("engineers who each stall on another reading", LONGEST, 1_000_000, 99, STET_MEMORY="200M"):
+    with serving("engineers who each stall on another reading", LONGEST, 1_000_000, 99, STET_MEMORY="200M"):
         stand, stalled = Client(), []
         for n in range(1, 41):
             stalled.append(watcher(name("shaft", 0)))
@@ -382,8 +334,8 @@ def check_stalled_crowd(title, train, unread, at_least, reading="peaks 60" + " 1
                         tolerance_percent=99, sidebands=None):
     """Fills the broker with engineers who send `unread` and then read nothing more. Whatever they make
     it hold, the stand's largest readings have to reach an engineer who does read."""
-    with broker(f"a crowd that stalls on {title}", train, 1_000_000, tolerance_percent, sidebands=sidebands,
-                STET_MEMORY="128M") as orders:
+    with serving(f"a crowd that stalls on {title}", train, 1_000_000, tolerance_percent, sidebands=sidebands,
+                 STET_MEMORY="128M") as orders:
         stand, prompt, stalled = Client(), watcher(name("shaft", 0)), []
         assert stand.ask("peaks 60")["reading"] == 1
         while len(stalled) < 800:
@@ -405,21 +357,21 @@ def check_stalled_crowd(title, train, unread, at_least, reading="peaks 60" + " 1
 
 def check_feed_larger_than_memory():
     # Either run fills the memory long before it fills the feed.
-    with broker("ordinary readings in little memory", TWO_STAGE, 6, 0.5, STET_MEMORY="48M"):
+    with serving("ordinary readings in little memory", SHORT, 6, 0.5, STET_MEMORY="48M"):
         stand, engineer = Client(), watcher(name("driven", 0))
         for n in range(1, 5001):
             assert stand.ask("peaks 1800 30 690 180") == {"type": "published", "reading": n, "unexplained": []}
             assert engineer.receive()["reading"] == n
 
     # A large report's memory only counts as free about a second after it's dropped.
-    with broker("large readings in little memory", LONGEST, 1_000_000, 99, STET_MEMORY="48M"):
+    with serving("large readings in little memory", LONGEST, 1_000_000, 99, STET_MEMORY="48M"):
         stand = Client()
         for n in range(1, 5):
             assert resend_until_published(stand, "peaks 60" + " 1e6" * 256) == n
 
 
 def check_full():
-    with broker("no room for a connection", TWO_STAGE, 6, 0.5, max_files=64):
+    with serving("no room for a connection", SHORT, 6, 0.5, max_files=64):
         stand, engineers = Client(), []
         assert stand.ask("peaks 60")["reading"] == 1
         while (reply := (client := Client()).ask("watch " + name("driven", 0)))["type"] == "watching":
@@ -442,7 +394,7 @@ def check_full():
 
 
 def check_full_of_silent_clients():
-    with broker("a newcomer takes a silent client's place", TWO_STAGE, 6, 0.5, max_files=64):
+    with serving("a newcomer takes a silent client's place", SHORT, 6, 0.5, max_files=64):
         silent = [Client() for _ in range(64)]
         time.sleep(5.5)
         assert Client().ask("peaks 60")["reading"] == 1
@@ -452,7 +404,7 @@ def check_full_of_silent_clients():
 
 def check_many_clients():
     count = 2000
-    with broker(f"{count} readings to 100 engineers", TWO_STAGE, 6, 0.5):
+    with serving(f"{count} readings to 100 engineers", SHORT, 6, 0.5):
         engineers = [watcher(name("driven", 0)) for _ in range(100)]
         stand = Client()
         burst = "".join(f"peaks {60 * n} {23 * n} {n} {n}.4e3\n" for n in range(1, count + 1))
@@ -483,7 +435,7 @@ check_stalled_crowd("peaks with sidebands", ALIKE, b"", at_least=30, reading=MOS
                     sidebands=100)
 check_stalled_crowd("lists of parts", LONGEST, b"parts\n" * 20_000, at_least=30)
 check_stalled_crowd("errors, with the most parts", MOST_PARTS, LONGEST_ERRORS, at_least=30)
-check_stalled_crowd("errors, with a small train", TWO_STAGE, LONGEST_ERRORS, at_least=100)
+check_stalled_crowd("errors, with a small train", SHORT, LONGEST_ERRORS, at_least=100)
 check_feed_larger_than_memory()
 check_full()
 check_full_of_silent_clients()
