@@ -1,43 +1,13 @@
 #!/usr/bin/env python3
-"""Runs the built broker at its largest sizes and with many clients, and checks what arrives against
-Python's own exact fractions."""
-import contextlib
-import json
-import random
+"""Runs the built broker at its largest sizes and with many clients."""
 import socket
 import threading
 import time
 from fractions import Fraction
 
-from harness import Broker, Client, expect_sent_or_missed, watcher
-
-
-def name(kind, n):
-    return f"{kind}{n}".ljust(64, "_")
-
-
-def chain(stages):
-    """Returns the gears, the meshes and each part's order, for (driver, driven) tooth counts."""
-    gears, meshes, orders = [], [], {name("shaft", 0): Fraction(1)}
-    for n, (driver, driven) in enumerate(stages):
-        gears.append({"name": name("driver", n), "shaft": name("shaft", n), "teeth": driver})
-        gears.append({"name": name("driven", n), "shaft": name("shaft", n + 1), "teeth": driven})
-        meshes.append([name("driver", n), name("driven", n)])
-        mesh_order = orders[name("shaft", n)] * driver
-        orders[name("driver", n)] = orders[name("driven", n)] = mesh_order
-        orders[name("shaft", n + 1)] = mesh_order / driven
-    return gears, meshes, orders
-
-
-def idlers(counts):
-    """The same for a row of gears with these tooth counts, each on a shaft of its own."""
-    gears, orders = [], {}
-    for n, teeth in enumerate(counts):
-        gears.append({"name": name("idler", n), "shaft": name("shaft", n), "teeth": teeth})
-        orders[name("idler", n)] = Fraction(counts[0])
-        orders[name("shaft", n)] = Fraction(counts[0], teeth)
-    return gears, [[a["name"], b["name"]] for a, b in zip(gears, gears[1:])], orders
-
+from harness import Client, expect_sent_or_missed, watcher
+from model import Model
+from trains import chain, idlers, name, serving
 
 SHORT = chain([(23, 69), (18, 77)])  # It has the example's teeth, and the longest names.
 LONGEST = chain([(999_983, 1_000_000)] * 128)  # No ratio cancels. It has 385 parts.
@@ -48,127 +18,6 @@ ALIKE = idlers([1000] * 256)  # At 60 rpm every shaft turns at 1 Hz, and every g
 MOST_FAMILIES = "peaks 60" + "".join(f" {1000 * m - 1}:1 {1000 * m + 1}:1" for m in range(1, 129))
 
 LONGEST_ERRORS = (b"watch " + b"\x01" * 32_700 + b"\n") * 3  # The reply spells each byte in six.
-
-
-@contextlib.contextmanager
-def serving(title, train, highest_multiple, tolerance_percent, max_files=None, sidebands=None,
-            line_spacing_hz=None, **environment):
-    """Serves the train, and yields each part's order."""
-    gears, meshes, orders = train
-    with open("train.json", "w") as file:
-        json.dump({"input_shaft": name("shaft", 0), "gears": gears, "meshes": meshes,
-                   "highest_multiple": highest_multiple, "tolerance_percent": tolerance_percent}
-                  | ({} if sidebands is None else {"sidebands": sidebands})
-                  | ({} if line_spacing_hz is None else {"line_spacing_hz": line_spacing_hz}), file)
-
-    with Broker("train.json", max_files, **environment) as broker:
-        start = time.monotonic()
-        yield orders
-        print(f"{title}: {time.monotonic() - start:.1f} s")
-        broker.stop(seconds=30)
-
-
-def check_against_fractions():
-    rng = random.Random(1)
-    stages = [(rng.randint(11, 60), rng.randint(11, 90)) for _ in range(6)]
-    with serving("peaks at the edges of the tolerance", chain(stages), 8, 0.75) as orders:
-        stand, engineer = Client(), watcher(*orders)
-        for _ in range(1000):
-            rpm = f"{rng.uniform(1, 9000):.3f}"
-            rates = {part: order * Fraction(rpm) / 60 for part, order in orders.items()}
-            edge = rng.choice(list(rates.values())) * rng.randint(1, 9) * Fraction(rng.choice([9925, 10075]), 10000)
-            hz = f"{int(edge * 10**25) + rng.randint(-1, 1)}e-25"
-            expected = {part: k for part, rate in rates.items() for k in range(1, 9)
-                        if abs(Fraction(hz) - k * rate) <= k * rate * Fraction(75, 10000)}
-
-            assert stand.ask(f"peaks {rpm} {hz}")["unexplained"] == ([] if expected else [float(hz)])
-            if expected:
-                peak = engineer.receive()
-                assert {one["part"]: (one["multiple"], one["predicted_hz"]) for one in peak["matches"]} == {
-                    part: (k, float(k * rates[part])) for part, k in expected.items()}
-                assert peak["ambiguous"] == (len(expected) > 1)
-
-
-def best_fit(hz, rate, spacing, highest, sidebands, tolerance, line):
-    """Returns a part's explanation for a peak, by trying every multiple and then every sideband."""
-    for numbers in ([0], [k for k in range(-sidebands, sidebands + 1) if k and spacing]):
-        tried = [(abs(hz - at), at, abs(k), m, k) for m in range(1, highest + 1) for k in numbers
-                 if (at := m * rate + k * spacing) > 0 and hz > 0]
-        fitting = ([one for one in tried if one[0] <= one[1] * tolerance]
-                   or [one for one in tried if one[0] <= line / 2])
-        if fitting:
-            _, at, _, m, k = min(fitting)
-            return {"multiple": m, "predicted_hz": float(at)} | ({"sideband": k} if k else {})
-    return None
-
-
-def family_of(part, multiple, peaks, fits_a_sideband):
-    """Returns what the peaks, each (hz, amplitude, explanations), say of a family, or None if there's none."""
-    named = [(causes[part].get("sideband", 0), amplitude, causes) for _, amplitude, causes in peaks
-             if causes.get(part, {}).get("multiple") == multiple]
-    numbers = sorted({k for k, _, _ in named if k})
-    if len(numbers) < 2:
-        return None
-    family = {"part": part, "multiple": multiple, "sidebands": numbers,
-              "unshared": sorted({k for k, _, causes in named if k and len(causes) == 1}),
-              "rivals": {other for k, _, causes in named if k for other in causes} - {part}}
-    plain = [hz for hz, _, causes in peaks
-             if causes.get(part, {}).get("multiple") == multiple and "sideband" not in causes[part]]
-    if (plain and not any(fits_a_sideband(hz, part, multiple) for hz in plain)
-            and all(a is not None and a > 0 for _, a, _ in named)):
-        largest = {k: max(a for other, a, _ in named if other == k) for k, _, _ in named}
-        family["ratio"] = sum(largest[k] for k in numbers) / largest[0]
-    return family
-
-
-def check_sidebands_against_fractions(seed, line_spacing=None):
-    rng = random.Random(seed)
-    train = chain([(rng.choice([1, 2, 4, 7, 23]), rng.choice([3, 6, 40, 69])) for _ in range(2)])
-    count, percent = rng.choice([1, 3, 8]), rng.choice(["0", "0.1", "0.5", "4", "30"])
-    line = Fraction(line_spacing or 0)
-    with serving(f"{count} sidebands within {percent}%, with lines {float(line)} Hz apart", train, 3, float(percent),
-                 sidebands=count, line_spacing_hz=line_spacing and float(line)) as orders:
-        stand, engineer, tolerance = Client(), watcher(*orders), Fraction(percent) / 100
-        parts = [part["name"] for part in stand.ask("parts")["parts"]]
-        for reading in range(1, 21):
-            rpm = rng.choice([-1, 1]) * 60 * 69 * 69 * rng.randint(1, 9)  # Every rate is a short decimal.
-            if line:  # It's slow enough for half a line to matter.
-                rpm /= Fraction(rng.choice([100, 1000, 10_000]))
-            rates = {part: orders[part] * abs(rpm) / 60 for part in parts}
-            spacings = {gear["name"]: rates[gear["shaft"]] for gear in train[0]}
-            gear, words, peaks = rng.choice(list(spacings)), [], []
-            for _ in range(16):
-                # A peak is on a line or midway to the next, and maybe at an edge or just past it.
-                hz = rates[gear] * rng.choice([1, 1, 1, 2, 3, 4])
-                hz += spacings[gear] * Fraction(rng.choice([0, rng.randint(-2 * count - 2, 2 * count + 2)]), 2)
-                if line and rng.random() < 0.7:  # The analyser has rounded it, or it's half a line off.
-                    hz = rng.choice([round(hz / line) * line, hz - line / 2, hz + line / 2])
-                else:
-                    hz *= 1 + rng.randint(-1, 1) * tolerance
-                hz = max(int(hz * 10**20) + rng.choice([-1, 0, 0, 1]), 0)
-                amplitude = rng.choice([None, 0, -1]) if rng.random() < 0.04 else rng.randint(1, 64) / 8
-                words.append(f"{hz}e-20" + ("" if amplitude is None else f":{amplitude}"))
-                peaks.append((Fraction(hz, 10**20), amplitude, {part: one for part in parts if (one := best_fit(
-                    Fraction(hz, 10**20), rates[part], spacings.get(part, 0), 3, count, tolerance, line))}))
-
-            assert stand.ask(f"peaks {float(rpm)} {' '.join(words)}")["unexplained"] == [
-                float(word.split(":")[0]) for word, (_, _, causes) in zip(words, peaks) if not causes]
-            for _, _, causes in peaks:
-                if causes:
-                    assert engineer.receive()["matches"] == [{"part": part} | one for part, one in causes.items()]
-
-            def fits_a_sideband(hz, part, m):
-                sidebands = [m * rates[part] + k * spacings[part] for k in range(-count, count + 1) if k]
-                return any(at > 0 and abs(hz - at) <= max(at * tolerance, line / 2) for at in sidebands)
-
-            families = (family_of(part, m, peaks, fits_a_sideband) for part in parts for m in (1, 2, 3))
-            for family in filter(None, families):
-                assert engineer.receive() == family | {
-                    "type": "family", "reading": reading, "rpm": float(rpm),
-                    "spacing_hz": float(spacings[family["part"]]),
-                    "rivals": [part for part in parts if part in family["rivals"]]}
-
-        assert engineer.ask("parts")["type"] == "parts"  # Nothing else was sent.
 
 
 def check_stalled_on_families():
@@ -232,9 +81,10 @@ def check_largest_with_line_spacing():
         with serving(f"the largest reading with lines {spacing} Hz apart", LONGEST, 1_000_000, 0, sidebands=100,
                      line_spacing_hz=float(spacing)) as orders:
             # A shaft's multiples are about 1 Hz apart, and only a gear's first is anywhere near.
-            rates = {part: order * Fraction(rpm) / 60 for part, order in orders.items()}
-            causes = {gear["name"] for gear in LONGEST[0] if best_fit(
-                Fraction(number), rates[gear["name"]], rates[gear["shaft"]], 1, 100, 0, Fraction(spacing))}
+            model = Model(LONGEST[0], orders, highest_multiple=1, sidebands=100, tolerance=0,
+                          line_spacing=Fraction(spacing))
+            causes = {gear["name"] for gear in LONGEST[0]
+                      if model.explanation(gear["name"], Fraction(rpm), Fraction(number))}
             causes |= {part for part in orders if part.startswith("shaft") and Fraction(spacing) > 1}
 
             stand, engineer = Client(), watcher(name("shaft", 0))
@@ -416,11 +266,6 @@ def check_many_clients():
                 assert (peak["reading"], peak["rpm"], peak["hz"]) == (n, 60 * n, 23 * n)
 
 
-check_against_fractions()
-for seed in range(12):
-    check_sidebands_against_fractions(seed)
-for seed in range(0, 12, 2):
-    check_sidebands_against_fractions(seed, ["0.5", "0.732421875", "4"][seed % 3])
 check_stalled_on_families()
 check_largest("the longest train", LONGEST)
 check_largest("the train with the most parts", MOST_PARTS)
