@@ -3,7 +3,8 @@ import json
 import runtime
 import tasks
 import server/scenarios
-import ../main { with_broker }
+import ../gearboxes { two_stage_json }
+import ../main { with_broker, with_train }
 import ./clients { publish, receive, send, watch }
 import ./summaries { hz_or_type }
 
@@ -81,6 +82,24 @@ test "a peak with one cause isn't ambiguous" with scenarios {
   })
 }
 
+test "a cause beyond the highest multiple isn't named" with scenarios {
+  input = `{"part":"input","multiple":3,"predicted_hz":90}`
+  layshaft = `{"part":"layshaft","multiple":9,"predicted_hz":90}`
+  (highest, is_ambiguous, matches) = each((6, false, "{input}"), (9, true, "{input},{layshaft}"))
+  file = two_stage_json.replace(`"highest_multiple": 6`, `"highest_multiple": ` + "{highest}")
+  with_train(file, () => {
+    watch("ann", "input layshaft")
+    publish("1800 90")
+    expect receive("ann")
+      == `{"type":"peak","reading":1,"rpm":1800,"hz":90,"ambiguous":`
+        + "{is_ambiguous}"
+        + `,"matches":[`
+        + matches
+        + `],"rivals":[]}`
+        + "\n"
+  })
+}
+
 test "an engineer gets peaks from a watch until an unwatch" with scenarios {
   with_broker(() => {
     publish("1800 10 690")
@@ -92,6 +111,16 @@ test "an engineer gets peaks from a watch until an unwatch" with scenarios {
     expect hz_or_type(send("ann", "unwatch layshaft\n")) == ["#3 10", "watching"]
     publish("1800 690 10")
     expect hz_or_type(send("ann", "watch wheel\n")) == ["watching"]
+  })
+}
+
+test "parts are listed in the order that they came to be watched" with scenarios {
+  with_broker(() => {
+    expect send("ann", "watch wheel pinion output\nunwatch wheel\nwatch wheel\n").lines() == [
+      `{"type":"watching","parts":["wheel","pinion","output"]}`,
+      `{"type":"watching","parts":["pinion","output"]}`,
+      `{"type":"watching","parts":["pinion","output","wheel"]}`,
+    ]
   })
 }
 

@@ -63,6 +63,13 @@ test "with no line spacing, a slow shaft's rounded peaks are unexplained" with s
   })
 }
 
+test "a shortened number can defeat half a line, unless the spacing is rounded up" with scenarios {
+  (spacing, unexplained) = each(("0.732421875", "[2.2]"), ("0.75", "[]"))
+  with_lines(spacing, 0, () => {
+    expect "{unexplained_in("1410 2.197265625 2.20")}" == unexplained
+  })
+}
+
 // The layshaft turns at 2.667 Hz, and the output shaft's fourth multiple is at 2.494 Hz.
 test "a part isn't blamed alone for another's peak that was rounded onto its frequency"
     with scenarios {

@@ -2,6 +2,7 @@
 import json
 import server/scenarios
 import ../gearboxes { two_stage_json, two_stage_with }
+import ../layout { Gear, Layout, Multiple, Teeth }
 import ../main { with_lines, with_sidebands, with_train }
 import ../protocol { Message }
 import ./clients { publish, receive, send, unexplained_in, watch }
@@ -123,11 +124,23 @@ test "families follow their reading's peaks, in the order of the parts and then 
   })
 }
 
+// A worm on the input shaft drives a wheel of 40 teeth, with 3 sidebands and a tolerance of 1%.
+fn worm_drive(teeth: Teeth, highest_multiple: Multiple) -> Text {
+  json.encode(Layout {
+    input_shaft: "in",
+    gears: [
+      Gear { name: "worm", shaft: "in", teeth },
+      Gear { name: "wheel", shaft: "out", teeth: 40 },
+    ],
+    meshes: [("worm", "wheel")],
+    highest_multiple,
+    tolerance_percent: 1,
+    sidebands: 3,
+  })
+}
+
 test "a worm's sidebands overlap its other multiples, and stop above 0 Hz" with scenarios {
-  file = `{"input_shaft": "in", "meshes": [["worm", "wheel"]], "gears": [`
-    + `{"name": "worm", "shaft": "in", "teeth": 2}, {"name": "wheel", "shaft": "out", "teeth": 40}`
-    + `], "highest_multiple": 2, "tolerance_percent": 1, "sidebands": 3}`
-  with_train(file, () => {
+  with_train(worm_drive(teeth: 2, highest_multiple: 2), () => {
     watch("ann", "worm")
     expect unexplained_in("600 0 10 30 50 60 70 80") == [0.0, 80.0]
 
@@ -142,6 +155,19 @@ test "a worm's sidebands overlap its other multiples, and stop above 0 Hz" with 
     expect heard.lines().size == 7
     expect sidebands_of_families(heard)
       == ["worm x1 [-1, 1] [1] in", "worm x2 [1, 2, 3] [1, 2, 3] "]
+  })
+}
+
+test "a worm with one tooth has a ratio, though its first lower sideband would be at 0 Hz"
+    with scenarios {
+  with_train(worm_drive(teeth: 1, highest_multiple: 1), () => {
+    watch("ann", "worm")
+    publish("600 10:4 20:1 30:1")
+    heard = receive("ann")
+    expect hz_or_type(heard) == ["#1 10", "#1 20", "#1 30", "family"]
+    expect heard.lines()[3]
+      == `{"type":"family","reading":1,"rpm":600,"part":"worm","multiple":1,"spacing_hz":10,`
+        + `"sidebands":[1,2],"unshared":[1,2],"rivals":[],"ratio":0.5}`
   })
 }
 
