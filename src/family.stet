@@ -31,6 +31,28 @@ pub spec fn knows_if_blurred(family: Family, measured: Reading, gearbox: Train) 
   }
 }
 
+// Whether the member's peak fits this sideband of the member's own multiple.
+spec fn fits_sideband(
+  member: Member,
+  sideband: Int,
+  name: Str,
+  measured: Reading,
+  gearbox: Train,
+) -> Bool {
+  gearbox.parts.get(name) is some(gear)
+    and gear.teeth is some(teeth)
+    and measured.peaks.get(member.peak) is some(peak)
+    and fit.fits_line(
+      peak.hz.magnitude,
+      measured.rpm.magnitude,
+      gear.order,
+      teeth,
+      member.multiple,
+      sideband,
+      gearbox.allowance(),
+    )
+}
+
 // Whether the peak is named as the member says, for this part.
 pub spec fn is_named(member: Member, name: Str, findings: [Finding]) -> Bool {
   findings.get(member.peak) is some(finding) and any one in finding.explanations {

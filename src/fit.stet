@@ -1,5 +1,7 @@
 // Decides whether a frequency fits a multiple of a part's rate, or one of a gear's sidebands.
 // Nothing here is rounded.
+part proofs/fit
+
 import big { Nat }
 import ./fraction { Fraction }
 import ./layout { LineSpacing, Multiple, SidebandCount, Teeth, Tolerance }
@@ -341,47 +343,6 @@ pub fn fits_first_sideband(
   nearer_fit(measured, rate, below, harmonic + 1, allowance.tolerance, spacing) is not none
 }
 
-// A peak that fits a multiple and one of its sidebands also fits the first sideband on that side.
-pub proof fn first_sideband_fits_too(
-  hz: Fraction,
-  rpm: Fraction,
-  order: Fraction,
-  teeth: Teeth,
-  multiple: Int,
-  sideband: Int,
-  allowance: Allowance,
-) {
-  require fits(hz, rpm, order, multiple, allowance)
-  require sideband != 0 and fits_line(hz, rpm, order, teeth, multiple, sideband, allowance)
-  claim fits_line(hz, rpm, order, teeth, multiple, if sideband < 0 { -1 } else { 1 }, allowance)
-
-  line_0_is_plain(hz, rpm, order, teeth, multiple, allowance)
-  fits_between(
-    teeth * (60 * hz.top() * order.bottom() * rpm.bottom()),
-    order.top() * rpm.top() * hz.bottom(),
-    multiple * teeth + min(sideband, 0),
-    multiple * teeth + (if sideband < 0 { -1 } else { 1 }),
-    multiple * teeth + max(sideband, 0),
-    allowance.tolerance,
-    teeth * (60 * allowance.line_spacing.units * hz.bottom() * order.bottom() * rpm.bottom()),
-  )
-}
-
-proof fn fits_between(
-  measured: Int,
-  rate: Int,
-  low: Int,
-  middle: Int,
-  high: Int,
-  tolerance: Tolerance,
-  spacing: Int,
-) {
-  require rate >= 0 and measured >= 0 and low <= middle <= high
-  require is_near(measured, low * rate, tolerance, spacing)
-  require is_near(measured, high * rate, tolerance, spacing)
-  claim is_near(measured, middle * rate, tolerance, spacing)
-}
-
 // Of the multiples of `rate` that are a line's harmonic, returns the one that `measured` fits best.
 fn nearest_harmonic(
   measured: Nat,
@@ -422,141 +383,6 @@ fn nearest_harmonic(
   }
 
   nearer_fit(measured, rate, below, above, tolerance, spacing)
-}
-
-proof fn nearer_fits_too(
-  measured: Int,
-  rate: Int,
-  near: Int,
-  far: Int,
-  tolerance: Tolerance,
-  spacing: Int,
-) {
-  require rate > 0 and measured >= 0 and is_near(measured, far * rate, tolerance, spacing)
-  require (far <= near and near * rate <= measured) or (near <= far and measured < near * rate)
-  claim is_near(measured, near * rate, tolerance, spacing)
-    and wins(measured, rate, near, far, tolerance)
-}
-
-proof fn covers_line(comb: Comb, multiple: Int, harmonic: Int) {
-  require comb.has(multiple, harmonic - multiple * comb.teeth)
-  claim comb.covers(harmonic)
-}
-
-// Sideband 0 fits just what its plain multiple does.
-pub proof fn line_0_is_plain(
-  hz: Fraction,
-  rpm: Fraction,
-  order: Fraction,
-  teeth: Teeth,
-  multiple: Int,
-  allowance: Allowance,
-) {
-  claim fits_line(hz, rpm, order, teeth, multiple, 0, allowance)
-    == fits(hz, rpm, order, multiple, allowance)
-
-  scales_alike(
-    teeth,
-    60 * hz.top() * order.bottom() * rpm.bottom(),
-    multiple * (order.top() * rpm.top() * hz.bottom()),
-    allowance.tolerance,
-    60 * allowance.line_spacing.units * hz.bottom() * order.bottom() * rpm.bottom(),
-  )
-}
-
-proof fn scales_alike(
-  factor: Int,
-  measured: Int,
-  predicted: Int,
-  tolerance: Tolerance,
-  spacing: Int,
-) {
-  require factor >= 1
-  claim is_near(factor * measured, factor * predicted, tolerance, factor * spacing)
-    == is_near(measured, predicted, tolerance, spacing)
-}
-
-// Whether an analyser would report top / bottom Hz as `hz`: that's the line with this number, and
-// neither line beside it is nearer.
-pub spec fn is_rounded(
-  hz: Fraction,
-  number: Int,
-  top: Int,
-  bottom: Int,
-  spacing: LineSpacing,
-) -> Bool {
-  1_000_000_000 * hz.top() == number * spacing.units * hz.bottom()
-    and is_nearest_line(1_000_000_000 * top, number, spacing.units * bottom)
-}
-
-spec fn is_nearest_line(exact: Int, number: Int, spacing: Int) -> Bool {
-  gap(exact, number * spacing) <= gap(exact, (number - 1) * spacing)
-    and gap(exact, number * spacing) <= gap(exact, (number + 1) * spacing)
-}
-
-// A frequency still fits once the analyser has rounded it, unless it rounds to 0 Hz.
-pub proof fn rounding_fits(
-  hz: Fraction,
-  number: Int,
-  rpm: Fraction,
-  order: Fraction,
-  teeth: Teeth,
-  multiple: Int,
-  sideband: Int,
-  allowance: Allowance,
-) {
-  require hz.top() > 0
-    and is_rounded(
-      hz,
-      number,
-      (multiple * teeth + sideband) * order.top() * rpm.top(),
-      60 * teeth * order.bottom() * rpm.bottom(),
-      allowance.line_spacing,
-    )
-  claim fits_line(hz, rpm, order, teeth, multiple, sideband, allowance)
-
-  rounding_moves_half_a_line(
-    hz,
-    number,
-    (multiple * teeth + sideband) * order.top() * rpm.top(),
-    60 * teeth * order.bottom() * rpm.bottom(),
-    allowance.line_spacing,
-  )
-}
-
-proof fn rounding_moves_half_a_line(
-  hz: Fraction,
-  number: Int,
-  top: Int,
-  bottom: Int,
-  spacing: LineSpacing,
-) {
-  require hz.top() > 0 and bottom > 0 and is_rounded(hz, number, top, bottom, spacing)
-  claim is_in_half_line(hz.top() * bottom, top * hz.bottom(), spacing.units * hz.bottom() * bottom)
-
-  prove 2 * gap(1_000_000_000 * top, number * (spacing.units * bottom)) <= spacing.units * bottom
-  prove 1_000_000_000 * gap(hz.top() * bottom, top * hz.bottom())
-    == hz.bottom() * gap(1_000_000_000 * top, number * (spacing.units * bottom))
-}
-
-// With no line spacing, only the tolerance lets a peak fit. So `wins` goes by nearness alone.
-pub proof fn no_spacing_adds_nothing(
-  hz: Fraction,
-  rpm: Fraction,
-  order: Fraction,
-  teeth: Teeth,
-  multiple: Int,
-  sideband: Int,
-  allowance: Allowance,
-) {
-  require allowance.line_spacing == 0
-
-  spec measured = 60 * hz.top() * order.bottom() * rpm.bottom()
-  spec rate = order.top() * rpm.top() * hz.bottom()
-  claim fits(hz, rpm, order, multiple, allowance)
-    == is_in_tolerance(measured, multiple * rate, allowance.tolerance)
-  claim fits_line(hz, rpm, order, teeth, multiple, sideband, allowance)
-    == is_in_tolerance(teeth * measured, (multiple * teeth + sideband) * rate, allowance.tolerance)
 }
 
 // Returns the last harmonic from 1 to `limit` that has a line.

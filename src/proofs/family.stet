@@ -114,28 +114,6 @@ pub proof fn ratios_are_not_against_sidebands(
   }
 }
 
-// Whether the member's peak fits this sideband of the member's own multiple.
-spec fn fits_sideband(
-  member: Member,
-  sideband: Int,
-  name: Str,
-  measured: Reading,
-  gearbox: Train,
-) -> Bool {
-  gearbox.parts.get(name) is some(gear)
-    and gear.teeth is some(teeth)
-    and measured.peaks.get(member.peak) is some(peak)
-    and fit.fits_line(
-      peak.hz.magnitude,
-      measured.rpm.magnitude,
-      gear.order,
-      teeth,
-      member.multiple,
-      sideband,
-      gearbox.allowance(),
-    )
-}
-
 spec fn is_sideband(member: Member, told: FamilyNotice, report: Report) -> Bool {
   is_named(member, told.part, report.findings)
     and member.multiple == told.multiple
