@@ -1,4 +1,6 @@
 // Judges a reading from the stand: finds the parts that could have caused each of its peaks.
+part proofs/reading
+
 import json { Json }
 import ./family { Family, are_families, find_families, knows_if_blurred }
 import ./fit { Comb, Line, fits, fits_line, is_preferred, is_preferred_line, is_rounded }
@@ -42,6 +44,45 @@ pub fn judge(reading: Reading, gearbox: Train) -> Report {
   Report { rpm: reading.rpm.shown, findings, families }
 }
 
+fn explain(hz: Fraction, rpm: Fraction, gearbox: Train) -> List<Explanation> {
+  claim explains(result, hz, rpm, gearbox)
+
+  var found = List<Explanation>()
+  for _, part in gearbox.parts {
+    invariant every one in found { not _rest.has(one.part) }
+    invariant every done, done_part in gearbox.parts {
+      _rest.has(done)
+        or fits_nowhere(done_part, hz, rpm, gearbox)
+        or found.count(one => one.part == done) == 1
+    }
+
+    found.push(explain_by(part, hz, rpm, gearbox) else continue)
+  }
+
+  found
+}
+
+fn explain_by(part: Part, hz: Fraction, rpm: Fraction, gearbox: Train) -> Explanation? {
+  claim if result is some(one) {
+    one.part == part.name and is_best(one, part, hz, rpm, gearbox)
+  } else {
+    fits_nowhere(part, hz, rpm, gearbox)
+  }
+
+  highest = gearbox.highest_multiple
+  allowance = gearbox.allowance()
+  if fit.best_multiple(hz, rpm, part.order, highest, allowance) is some(multiple) {
+    return Explanation { part: part.name, multiple, predicted_hz: part.predict(rpm, multiple) }
+  }
+
+  if gearbox.sidebands == 0 { return none }
+  comb = Comb { teeth: try part.teeth, highest, count: gearbox.sidebands }
+  Line { multiple, sideband } = try fit.best_line(hz, rpm, part.order, comb, allowance)
+  proof fit.line_0_is_plain(hz, rpm, part.order, comb.teeth, multiple, allowance)
+  predicted_hz = part.predict(rpm, multiple * comb.teeth + sideband, comb.teeth)
+  Explanation { part: part.name, multiple, sideband, predicted_hz }
+}
+
 // Every peak is judged, and against the speed that came with it. The families are its own peaks'.
 pub spec fn is_judged(report: Report, reading: Reading, gearbox: Train) -> Bool {
   identical(report.rpm, reading.rpm.shown)
@@ -58,121 +99,6 @@ pub spec fn is_judged(report: Report, reading: Reading, gearbox: Train) -> Bool 
           gearbox,
         )
     }
-}
-
-// Whether the peak is within the tolerance, or half a line, of one of the named part's frequencies.
-pub spec fn could_cause(name: Str, peak: Peak, reading: Reading, gearbox: Train) -> Bool {
-  opaque
-  gearbox.parts.get(name) is some(part)
-    and not fits_nowhere(part, peak.hz.magnitude, reading.rpm.magnitude, gearbox)
-}
-
-// Whether the explanation names a part that could cause the peak, with its best frequency.
-pub spec fn is_right(one: Explanation, peak: Peak, reading: Reading, gearbox: Train) -> Bool {
-  opaque
-  gearbox.parts.get(one.part) is some(part)
-    and is_best(one, part, peak.hz.magnitude, reading.rpm.magnitude, gearbox)
-}
-
-// A judged peak's explanations are its possible causes, once each.
-pub proof fn lists_each_cause(report: Report, at: Int, reading: Reading, gearbox: Train) {
-  require is_judged(report, reading, gearbox) and 0 <= at < reading.peaks.size
-  claim every one in report.findings[at].explanations {
-    could_cause(one.part, reading.peaks[at], reading, gearbox)
-      and is_right(one, reading.peaks[at], reading, gearbox)
-  }
-
-  claim every name: Text {
-    report.findings[at].explanations.count(one => one.part == name)
-      == (if could_cause(name, reading.peaks[at], reading, gearbox) { 1 } else { 0 })
-  }
-}
-
-// Turning sidebands on never removes or changes an explanation that a peak had without them.
-pub proof fn sidebands_only_add(
-  plain: Report,
-  report: Report,
-  at: Int,
-  reading: Reading,
-  without: Train,
-  gearbox: Train,
-) {
-  require is_judged(plain, reading, without) and is_judged(report, reading, gearbox)
-  require without.sidebands == 0 and identical(without.parts, gearbox.parts)
-  require without.highest_multiple == gearbox.highest_multiple
-    and without.allowance() == gearbox.allowance()
-  require 0 <= at < reading.peaks.size
-
-  claim every before in plain.findings[at].explanations {
-    any now in report.findings[at].explanations {
-      now.part == before.part
-        and now.multiple == before.multiple
-        and now.sideband == before.sideband
-    }
-  }
-
-  hz = reading.peaks[at].hz.magnitude
-  found = report.findings[at].explanations
-  prove explains(found, hz, reading.rpm.magnitude, gearbox)
-  prove every before in plain.findings[at].explanations {
-    found.first_where(one => one.part == before.part) is some(now)
-      and now.multiple == before.multiple
-      and now.sideband == before.sideband
-  } by {
-    part = gearbox.parts[before.part]
-    prove before.sideband is none
-      and is_best_multiple(before.multiple, part, hz, reading.rpm.magnitude, gearbox)
-    prove not fits_no_multiple(part, hz, reading.rpm.magnitude, gearbox)
-    prove found.count(one => one.part == before.part) == 1
-  }
-}
-
-// A part's multiple or sideband that's rounded to the nearest line is put down to that part, unless
-// it rounds to 0 Hz. So it's never unexplained, and no other part is ever blamed for it alone.
-pub proof fn rounded_peaks_name_their_part(
-  name: Text,
-  line: Line,
-  number: Int,
-  report: Report,
-  at: Int,
-  reading: Reading,
-  gearbox: Train,
-) {
-  require is_judged(report, reading, gearbox) and 0 <= at < reading.peaks.size
-  require gearbox.parts.has(name) and 1 <= line.multiple <= gearbox.highest_multiple
-  require line.sideband == 0
-    or (gearbox.parts[name].teeth is not none
-      and -gearbox.sidebands <= line.sideband <= gearbox.sidebands)
-
-  spec part = gearbox.parts[name]
-  spec teeth = part.teeth else 1
-  spec hz = reading.peaks[at].hz.magnitude
-  spec rpm = reading.rpm.magnitude
-
-  require hz.top() > 0
-    and is_rounded(
-      hz,
-      number,
-      (line.multiple * teeth + line.sideband) * part.order.top() * rpm.top(),
-      60 * teeth * part.order.bottom() * rpm.bottom(),
-      gearbox.line_spacing_hz,
-    )
-
-  claim any one in report.findings[at].explanations { one.part == name }
-
-  fit.rounding_fits(
-    hz,
-    number,
-    rpm,
-    part.order,
-    teeth,
-    line.multiple,
-    line.sideband,
-    gearbox.allowance(),
-  )
-  fit.line_0_is_plain(hz, rpm, part.order, teeth, line.multiple, gearbox.allowance())
-  prove not fits_nowhere(part, hz, rpm, gearbox)
-  prove report.findings[at].explanations.count(one => one.part == name) == 1
 }
 
 // No part is blamed for a peak that it doesn't fit, and each part that it fits is named once.
@@ -254,43 +180,4 @@ spec fn fits_no_sideband(part: Part, hz: Fraction, rpm: Fraction, gearbox: Train
   } else {
     true
   }
-}
-
-fn explain(hz: Fraction, rpm: Fraction, gearbox: Train) -> List<Explanation> {
-  claim explains(result, hz, rpm, gearbox)
-
-  var found = List<Explanation>()
-  for _, part in gearbox.parts {
-    invariant every one in found { not _rest.has(one.part) }
-    invariant every done, done_part in gearbox.parts {
-      _rest.has(done)
-        or fits_nowhere(done_part, hz, rpm, gearbox)
-        or found.count(one => one.part == done) == 1
-    }
-
-    found.push(explain_by(part, hz, rpm, gearbox) else continue)
-  }
-
-  found
-}
-
-fn explain_by(part: Part, hz: Fraction, rpm: Fraction, gearbox: Train) -> Explanation? {
-  claim if result is some(one) {
-    one.part == part.name and is_best(one, part, hz, rpm, gearbox)
-  } else {
-    fits_nowhere(part, hz, rpm, gearbox)
-  }
-
-  highest = gearbox.highest_multiple
-  allowance = gearbox.allowance()
-  if fit.best_multiple(hz, rpm, part.order, highest, allowance) is some(multiple) {
-    return Explanation { part: part.name, multiple, predicted_hz: part.predict(rpm, multiple) }
-  }
-
-  if gearbox.sidebands == 0 { return none }
-  comb = Comb { teeth: try part.teeth, highest, count: gearbox.sidebands }
-  Line { multiple, sideband } = try fit.best_line(hz, rpm, part.order, comb, allowance)
-  proof fit.line_0_is_plain(hz, rpm, part.order, comb.teeth, multiple, allowance)
-  predicted_hz = part.predict(rpm, multiple * comb.teeth + sideband, comb.teeth)
-  Explanation { part: part.name, multiple, sideband, predicted_hz }
 }
