@@ -43,13 +43,8 @@ spec fn fits_sideband(
     and gear.teeth is some(teeth)
     and measured.peaks.get(member.peak) is some(peak)
     and fit.fits_line(
-      peak.hz.magnitude,
-      measured.rpm.magnitude,
-      gear.order,
-      teeth,
-      member.multiple,
-      sideband,
-      gearbox.allowance(),
+      peak.hz.magnitude, measured.rpm.magnitude, gear.order, teeth, member.multiple, sideband,
+      gearbox.allowance,
     )
 }
 
@@ -203,7 +198,7 @@ fn gear_families(
     is_blurred = members.any(member => {
       hz = measured.peaks[member.peak].hz.magnitude
       member.sideband is none
-        and fit.fits_first_sideband(hz, rpm, gear.order, teeth, multiple, gearbox.allowance())
+        and fit.fits_first_sideband(hz, rpm, gear.order, teeth, multiple, gearbox.allowance)
     })
 
     families.push(Family { part: gear.name, multiple, spacing_hz, members, is_blurred })

@@ -70,7 +70,7 @@ fn explain_by(part: Part, hz: Fraction, rpm: Fraction, gearbox: Train) -> Explan
   }
 
   highest = gearbox.highest_multiple
-  allowance = gearbox.allowance()
+  allowance = gearbox.allowance
   if fit.best_multiple(hz, rpm, part.order, highest, allowance) is some(multiple) {
     return Explanation { part: part.name, multiple, predicted_hz: part.predict(rpm, multiple) }
   }
@@ -136,16 +136,16 @@ spec fn is_best_multiple(
   gearbox: Train,
 ) -> Bool {
   1 <= multiple <= gearbox.highest_multiple
-    and fits(hz, rpm, part.order, multiple, gearbox.allowance())
+    and fits(hz, rpm, part.order, multiple, gearbox.allowance)
     and every k in 1..=gearbox.highest_multiple {
-      if fits(hz, rpm, part.order, k, gearbox.allowance()) {
-        is_preferred(hz, rpm, part.order, multiple, k, gearbox.tolerance_percent)
+      if fits(hz, rpm, part.order, k, gearbox.allowance) {
+        is_preferred(hz, rpm, part.order, multiple, k, gearbox.allowance.tolerance)
       }
     }
 }
 
 spec fn fits_no_multiple(part: Part, hz: Fraction, rpm: Fraction, gearbox: Train) -> Bool {
-  every k in 1..=gearbox.highest_multiple { not fits(hz, rpm, part.order, k, gearbox.allowance()) }
+  every k in 1..=gearbox.highest_multiple { not fits(hz, rpm, part.order, k, gearbox.allowance) }
 }
 
 spec fn is_best_sideband(
@@ -159,11 +159,11 @@ spec fn is_best_sideband(
     and 1 <= line.multiple <= gearbox.highest_multiple
     and -gearbox.sidebands <= line.sideband <= gearbox.sidebands
     and line.sideband != 0
-    and fits_line(hz, rpm, part.order, teeth, line.multiple, line.sideband, gearbox.allowance())
+    and fits_line(hz, rpm, part.order, teeth, line.multiple, line.sideband, gearbox.allowance)
     and every m in 1..=gearbox.highest_multiple {
       every k in -gearbox.sidebands..=gearbox.sidebands {
-        if k != 0 and fits_line(hz, rpm, part.order, teeth, m, k, gearbox.allowance()) {
-          is_preferred_line(hz, rpm, part.order, teeth, line, m, k, gearbox.tolerance_percent)
+        if k != 0 and fits_line(hz, rpm, part.order, teeth, m, k, gearbox.allowance) {
+          is_preferred_line(hz, rpm, part.order, teeth, line, m, k, gearbox.allowance.tolerance)
         }
       }
     }
@@ -174,7 +174,7 @@ spec fn fits_no_sideband(part: Part, hz: Fraction, rpm: Fraction, gearbox: Train
   if part.teeth is some(teeth) {
     every m in 1..=gearbox.highest_multiple {
       every k in -gearbox.sidebands..=gearbox.sidebands {
-        k == 0 or not fits_line(hz, rpm, part.order, teeth, m, k, gearbox.allowance())
+        k == 0 or not fits_line(hz, rpm, part.order, teeth, m, k, gearbox.allowance)
       }
     }
   } else {

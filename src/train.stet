@@ -2,7 +2,7 @@
 import json { Json }
 import ./fit { Allowance }
 import ./fraction { Fraction, is_same }
-import ./layout { Gear, Layout, LineSpacing, Multiple, SidebandCount, Teeth, Tolerance }
+import ./layout { Gear, Layout, Multiple, SidebandCount, Teeth }
 
 pub type Kind = shaft | gear
 
@@ -25,18 +25,10 @@ pub fn Part.predict(self, rpm: Fraction, numerator: Size, denominator: Teeth = 1
 pub type Train {
   pub readonly parts: Map<Text, Part>,
   pub readonly highest_multiple: Multiple,
-  pub readonly tolerance_percent: Tolerance,
   pub readonly sidebands: SidebandCount,
-  pub readonly line_spacing_hz: LineSpacing,
+  pub readonly allowance: Allowance,
 }
   claim are_named(@parts)
-
-pub fn Train.allowance(self) -> Allowance {
-  // The claims on matching call this too, so they wouldn't notice a slip here.
-  claim result.tolerance == @tolerance_percent and result.line_spacing == @line_spacing_hz
-
-  Allowance { tolerance: @tolerance_percent, line_spacing: @line_spacing_hz }
-}
 
 pub spec fn are_named(parts: Map<Text, Part>) -> Bool {
   every name, part in parts { part.name.value == name }
@@ -95,9 +87,9 @@ pub fn Train.new(layout: Layout) -> Train fails Flaw {
 
   claim if succeeds {
     result.highest_multiple == layout.highest_multiple
-      and result.tolerance_percent == layout.tolerance_percent
+      and result.allowance.tolerance == layout.tolerance_percent
       and result.sidebands == layout.sidebands
-      and layout.line_spacing_hz == :number(result.line_spacing_hz)
+      and layout.line_spacing_hz == :number(result.allowance.line_spacing)
   }
 
   var parts = shaft_parts(layout)
@@ -122,13 +114,12 @@ pub fn Train.new(layout: Layout) -> Train fails Flaw {
     if not parts[a].order.equals(parts[b].order) { fail Flaw.jammed(a, b) }
   }
 
-  :number(line_spacing_hz) = layout.line_spacing_hz
+  :number(line_spacing) = layout.line_spacing_hz
   Train {
     parts,
     highest_multiple: layout.highest_multiple,
-    tolerance_percent: layout.tolerance_percent,
     sidebands: layout.sidebands,
-    line_spacing_hz,
+    allowance: Allowance { tolerance: layout.tolerance_percent, line_spacing },
   }
 }
 

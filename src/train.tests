@@ -20,11 +20,11 @@ test "a train has no sidebands unless its file asks for them" {
 }
 
 test "a train has no line spacing unless its file gives one, and then it keeps every place" {
-  expect Train(two_stage()).line_spacing_hz == 0
+  expect Train(two_stage()).allowance.line_spacing == 0
   expect Train(Layout {
     ..two_stage(),
     line_spacing_hz: :number(0.732421875),
-  }).line_spacing_hz.units == 732_421_875
+  }).allowance.line_spacing.units == 732_421_875
 }
 
 test "an idler passes on its tooth meeting rate, and doesn't change the ratio" {

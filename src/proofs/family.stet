@@ -109,7 +109,7 @@ pub proof fn ratios_are_not_against_sidebands(
       gear.teeth else 1,
       plain.multiple,
       sideband,
-      gearbox.allowance(),
+      gearbox.allowance,
     )
   }
 }

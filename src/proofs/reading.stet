@@ -41,7 +41,7 @@ pub proof fn sidebands_only_add(
   require is_judged(plain, reading, without) and is_judged(report, reading, gearbox)
   require without.sidebands == 0 and identical(without.parts, gearbox.parts)
   require without.highest_multiple == gearbox.highest_multiple
-    and without.allowance() == gearbox.allowance()
+    and without.allowance == gearbox.allowance
   require 0 <= at < reading.peaks.size
 
   claim every before in plain.findings[at].explanations {
@@ -96,22 +96,15 @@ pub proof fn rounded_peaks_name_their_part(
       number,
       (line.multiple * teeth + line.sideband) * part.order.top() * rpm.top(),
       60 * teeth * part.order.bottom() * rpm.bottom(),
-      gearbox.line_spacing_hz,
+      gearbox.allowance.line_spacing,
     )
 
   claim any one in report.findings[at].explanations { one.part == name }
 
   fit.rounding_fits(
-    hz,
-    number,
-    rpm,
-    part.order,
-    teeth,
-    line.multiple,
-    line.sideband,
-    gearbox.allowance(),
+    hz, number, rpm, part.order, teeth, line.multiple, line.sideband, gearbox.allowance,
   )
-  fit.line_0_is_plain(hz, rpm, part.order, teeth, line.multiple, gearbox.allowance())
+  fit.line_0_is_plain(hz, rpm, part.order, teeth, line.multiple, gearbox.allowance)
   prove not fits_nowhere(part, hz, rpm, gearbox)
   prove report.findings[at].explanations.count(one => one.part == name) == 1
 }
