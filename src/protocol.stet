@@ -114,7 +114,7 @@ fn send_what_fits(socket: net.Conn, bytes: [u8]) -> Size {
 pub fn list_parts(gearbox: Train) -> Message {
   parts = gearbox.parts.map((name, part) => ListedPart {
     name,
-    kind: part.kind,
+    kind: part.kind(),
     order: part.order.text(),
   })
 

@@ -13,8 +13,11 @@ pub type PartName = Frozen<Text>
 
 // `order` is how many times a shaft turns, or a gear's teeth meet, for each turn of the input
 // shaft. Only a gear has `teeth`, and its own shaft's order is order / teeth.
-pub data Part { name: PartName, kind: Kind, order: Fraction, teeth: Teeth? = none }
-  where (kind == :gear) == (teeth is not none)
+pub data Part { name: PartName, order: Fraction, teeth: Teeth? = none }
+
+pub fn Part.kind(self) -> Kind {
+  if @teeth is none { :shaft } else { :gear }
+}
 
 // Returns numerator / denominator times the part's rate, in Hz. It's only rounded at the end.
 pub fn Part.predict(self, rpm: Fraction, numerator: Size, denominator: Teeth = 1) -> F64 {
@@ -106,7 +109,7 @@ pub fn Train.new(layout: Layout) -> Train fails Flaw {
     }
 
     order = parts[gear.shaft].order.times(Fraction(gear.teeth)).reduced()
-    parts[gear.name] = Part { name: Frozen.of(gear.name), kind: :gear, order, teeth: gear.teeth }
+    parts[gear.name] = Part { name: Frozen.of(gear.name), order, teeth: gear.teeth }
   }
 
   // Where power takes two paths to a shaft, they have to agree on its speed.
@@ -124,7 +127,7 @@ pub fn Train.new(layout: Layout) -> Train fails Flaw {
 }
 
 spec fn has_part(parts: Map<Text, Part>, name: Str, kind: Kind) -> Bool {
-  parts.get(name) is some(part) and part.kind == kind
+  parts.get(name) is some(part) and part.kind() == kind
 }
 
 spec fn names_shaft(layout: Layout, name: Str) -> Bool {
@@ -140,7 +143,7 @@ spec fn all_turn(parts: Map<Text, Part>) -> Bool {
 }
 
 spec fn are_shafts(parts: Map<Text, Part>, layout: Layout) -> Bool {
-  every name, part in parts { part.kind == :shaft and names_shaft(layout, name) }
+  every name, part in parts { part.kind() == :shaft and names_shaft(layout, name) }
 }
 
 spec fn turns_once(parts: Map<Text, Part>, shaft: Str) -> Bool {
@@ -171,11 +174,7 @@ fn shaft_parts(layout: Layout) -> Map<Text, Part> fails Flaw {
 
   meshes = meshed_gears(layout)
   var shafts = Map<Text, Part>(), to_follow: List<Text> = [layout.input_shaft]
-  shafts[layout.input_shaft] = Part {
-    name: Frozen.of(layout.input_shaft),
-    kind: :shaft,
-    order: Fraction(1),
-  }
+  shafts[layout.input_shaft] = Part { name: Frozen.of(layout.input_shaft), order: Fraction(1) }
 
   while to_follow.pop() is some(shaft) {
     for (a, b) in meshes {
@@ -185,7 +184,7 @@ fn shaft_parts(layout: Layout) -> Map<Text, Part> fails Flaw {
       (driver, driven) = if a.shaft == shaft { (a, b) } else { (b, a) }
       if driver.shaft != shaft or shafts.has(driven.shaft) { continue }
       order = shafts[shaft].order.times(Fraction(driver.teeth, driven.teeth)).reduced()
-      shafts[driven.shaft] = Part { name: Frozen.of(driven.shaft), kind: :shaft, order }
+      shafts[driven.shaft] = Part { name: Frozen.of(driven.shaft), order }
       to_follow.push(driven.shaft)
     }
   }
