@@ -16,7 +16,7 @@ pub data Member { peak: Size, multiple: Int, sideband: Int? }
 pub data Family {
   part: PartName,
   multiple: Int,
-  spacing_hz: F64,
+  turning_hz: F64,  // the gear's turning rate, which is how far apart its sidebands are
   members: List<Member>,
   is_blurred: Bool,  // whether a peak that's named as the plain multiple could be a sideband of it
 }
@@ -42,7 +42,7 @@ spec fn fits_sideband(
   gearbox.parts.get(name) is some(gear)
     and gear.teeth is some(teeth)
     and measured.peaks.get(member.peak) is some(peak)
-    and fit.fits_line(
+    and fit.fits_tone(
       peak.hz.magnitude, measured.rpm.magnitude, gear.order, teeth, member.multiple, sideband,
       gearbox.allowance,
     )
@@ -194,14 +194,14 @@ fn gear_families(
     sidebands = sidebands_of(members)
     proof two_make_a_family(sidebands, members, gear.name.value, multiple, findings)
     if sidebands.size < 2 { continue }
-    spacing_hz = gear.predict(rpm, 1, teeth)
+    turning_hz = gear.predict(rpm, 1, teeth)
     is_blurred = members.any(member => {
       hz = measured.peaks[member.peak].hz.magnitude
       member.sideband is none
         and fit.fits_first_sideband(hz, rpm, gear.order, teeth, multiple, gearbox.allowance)
     })
 
-    families.push(Family { part: gear.name, multiple, spacing_hz, members, is_blurred })
+    families.push(Family { part: gear.name, multiple, turning_hz, members, is_blurred })
   }
 
   families
@@ -258,17 +258,19 @@ fn ascending(take numbers: List<Int>) -> List<Int> {
 }
 
 // What the engineers who watch a family's gear are told.
-pub data FamilyNotice is Json {
+pub data FamilyNotice {
   reading: Int,
   rpm: F64,
   part: Text,
   multiple: Int,
-  spacing_hz: F64,
+  turning_hz: F64,
   sidebands: List<Int>,
   unshared: List<Int>,  // the sidebands with a peak that fits no other part
   rivals: List<Text>,   // every other part that fits one of the sidebands' peaks
   ratio: F64?,
 }
+
+pub FamilyNotice is Json { turning_hz as "spacing_hz" }
 
 pub fn Family.notice(self, reading: Int, report: Report, gearbox: Train) -> FamilyNotice {
   claim describes(result, reading, self, report, gearbox)
@@ -279,7 +281,7 @@ pub fn Family.notice(self, reading: Int, report: Report, gearbox: Train) -> Fami
     rpm: report.rpm,
     part: @part,
     multiple: @multiple,
-    spacing_hz: @spacing_hz,
+    turning_hz: @turning_hz,
     sidebands: sidebands_of(@members),
     unshared: sidebands_of(alone),
     rivals: @rivals(report.findings, gearbox),
@@ -301,7 +303,7 @@ pub spec fn describes(
     and identical(told.rpm, report.rpm)
     and told.part == family.part
     and told.multiple == family.multiple
-    and identical(told.spacing_hz, family.spacing_hz)
+    and identical(told.turning_hz, family.turning_hz)
     and (if family.is_blurred { told.ratio is none })
     and lists_sidebands(told.sidebands, family.members)
     and lists_sidebands(told.unshared, family.members.filter(member => is_alone(member, report)))

@@ -14,7 +14,7 @@ fn report_of(peaks: Str, gearbox: Train) -> Report {
 fn families_at(frequencies: [Size], sidebands: Size = 3) -> List<Text> {
   report_of(frequencies.map(hz => "{hz}").join(" "), example(sidebands)).families.map(family => {
     positions = family.members.map(member => member.peak)
-    "{family.part} x{family.multiple} every {family.spacing_hz}: {positions}"
+    "{family.part} x{family.multiple} every {family.turning_hz}: {positions}"
   })
 }
 

@@ -1,5 +1,5 @@
 // Decides whether a frequency fits a multiple of a part's rate, or one of a gear's sidebands.
-// Nothing here is rounded.
+// Nothing here is rounded. A *tone* is a multiple or a sideband, and a *line* is the analyser's.
 part proofs/fit
 
 import big { Nat }
@@ -30,17 +30,18 @@ pub spec fn fits(
   )
 }
 
-// Here and below, `spacing` is the line spacing in billionths of the unit that `measured` is in.
-spec fn is_near(measured: Int, predicted: Int, tolerance: Tolerance, spacing: Int) -> Bool {
-  is_in_tolerance(measured, predicted, tolerance) or is_in_half_line(measured, predicted, spacing)
+// Here and below, `line_spacing` is in billionths of the unit that `measured` is in.
+spec fn is_near(measured: Int, predicted: Int, tolerance: Tolerance, line_spacing: Int) -> Bool {
+  is_in_tolerance(measured, predicted, tolerance)
+    or is_in_half_line(measured, predicted, line_spacing)
 }
 
 spec fn is_in_tolerance(measured: Int, predicted: Int, tolerance: Tolerance) -> Bool {
   predicted > 0 and 100 * 1_000_000 * gap(measured, predicted) <= tolerance.units * predicted
 }
 
-spec fn is_in_half_line(measured: Int, predicted: Int, spacing: Int) -> Bool {
-  measured > 0 and predicted > 0 and 2 * 1_000_000_000 * gap(measured, predicted) <= spacing
+spec fn is_in_half_line(measured: Int, predicted: Int, line_spacing: Int) -> Bool {
+  measured > 0 and predicted > 0 and 2 * 1_000_000_000 * gap(measured, predicted) <= line_spacing
 }
 
 spec fn gap(a: Int, b: Int) -> Int {
@@ -110,23 +111,23 @@ pub fn best_multiple(
 
   measured = Nat.from_u64(60).mul(hz.numerator).mul(order.denominator).mul(rpm.denominator)
   rate = order.numerator.mul(rpm.numerator).mul(hz.denominator)
-  spacing = scaled_spacing(allowance.line_spacing, 60, hz, rpm, order)
-  nearest_fit(measured, rate, highest, allowance.tolerance, spacing)
+  line_spacing = scaled_line_spacing(allowance.line_spacing, 60, hz, rpm, order)
+  nearest_fit(measured, rate, highest, allowance.tolerance, line_spacing)
 }
 
 // Multiplies the line spacing by `factor` and the denominators, as the frequencies are.
-fn scaled_spacing(
-  spacing: LineSpacing,
+fn scaled_line_spacing(
+  line_spacing: LineSpacing,
   factor: Size,
   hz: Fraction,
   rpm: Fraction,
   order: Fraction,
 ) -> Nat {
-  claim result.value() == factor * spacing.units * hz.bottom() * order.bottom() * rpm.bottom()
+  claim result.value() == factor * line_spacing.units * hz.bottom() * order.bottom() * rpm.bottom()
 
-  if spacing == 0 { return Nat.zero() }
+  if line_spacing == 0 { return Nat.zero() }
   Nat.from_u64(u64(factor))
-    .mul(Nat.from_u64(u64(spacing.units)))
+    .mul(Nat.from_u64(u64(line_spacing.units)))
     .mul(hz.denominator)
     .mul(order.denominator)
     .mul(rpm.denominator)
@@ -138,14 +139,15 @@ fn nearest_fit(
   rate: Nat,
   highest: Multiple,
   tolerance: Tolerance,
-  spacing: Nat,
+  line_spacing: Nat,
 ) -> Multiple? {
   claim if result is some(best) {
-    best <= highest and is_near(measured.value(), best * rate.value(), tolerance, spacing.value())
+    best <= highest
+      and is_near(measured.value(), best * rate.value(), tolerance, line_spacing.value())
   }
 
   claim every k in 1..=highest {
-    if is_near(measured.value(), k * rate.value(), tolerance, spacing.value()) {
+    if is_near(measured.value(), k * rate.value(), tolerance, line_spacing.value()) {
       result is some(best) and wins(measured.value(), rate.value(), best, k, tolerance)
     }
   }
@@ -157,7 +159,14 @@ fn nearest_fit(
   quotient = (try measured.div_rem(rate)).quotient
   below = if quotient.to_u64() is some(n) and n < u64(highest) { Int(n) } else { Int(highest) }
   above = if below < highest { some(below + 1) } else { none }
-  try nearer_fit(measured, rate, if below >= 1 { below } else { none }, above, tolerance, spacing)
+  try nearer_fit(
+    measured,
+    rate,
+    if below >= 1 { below } else { none },
+    above,
+    tolerance,
+    line_spacing,
+  )
 }
 
 // Of two multiples of `rate`, returns the one that `measured` fits better, or `below` in a tie.
@@ -167,12 +176,22 @@ fn nearer_fit(
   below: Int?,
   above: Int?,
   tolerance: Tolerance,
-  spacing: Nat,
+  line_spacing: Nat,
 ) -> Int? {
   proved require rate.value() > 0 and (below else 1) >= 1 and (above else 1) >= 1
 
-  miss_below = if below is some(n) { miss(measured, rate, n, tolerance, spacing) } else { none }
-  miss_above = if above is some(n) { miss(measured, rate, n, tolerance, spacing) } else { none }
+  miss_below = if below is some(n) {
+    miss(measured, rate, n, tolerance, line_spacing)
+  } else {
+    none
+  }
+
+  miss_above = if above is some(n) {
+    miss(measured, rate, n, tolerance, line_spacing)
+  } else {
+    none
+  }
+
   match (miss_below, miss_above) {
     (some(low), some(high)) => if low.is_no_worse_than(high) { below } else { above }
     (some(_), none) => below
@@ -190,10 +209,16 @@ fn Miss.is_no_worse_than(self, other: Miss) -> Bool {
 }
 
 // Returns how far `measured` is from a multiple of `rate`, or none if it doesn't fit that multiple.
-fn miss(measured: Nat, rate: Nat, multiple: Size, tolerance: Tolerance, spacing: Nat) -> Miss? {
+fn miss(
+  measured: Nat,
+  rate: Nat,
+  multiple: Size,
+  tolerance: Tolerance,
+  line_spacing: Nat,
+) -> Miss? {
   proved require rate.value() > 0 and multiple >= 1
   claim (result is not none)
-    == is_near(measured.value(), multiple * rate.value(), tolerance, spacing.value())
+    == is_near(measured.value(), multiple * rate.value(), tolerance, line_spacing.value())
   claim if result is some(found) {
     found.distance.value() == gap(measured.value(), multiple * rate.value())
       and found.is_in_tolerance
@@ -209,17 +234,17 @@ fn miss(measured: Nat, rate: Nat, multiple: Size, tolerance: Tolerance, spacing:
     return Miss { distance, is_in_tolerance: true }
   }
 
-  if spacing.is_zero() or measured.is_zero() { return none }
-  if distance.mul(Nat.from_u64(2 * one_hertz)).compare(spacing) > 0 { return none }
+  if line_spacing.is_zero() or measured.is_zero() { return none }
+  if distance.mul(Nat.from_u64(2 * one_hertz)).compare(line_spacing) > 0 { return none }
   Miss { distance, is_in_tolerance: false }
 }
 
-// A gear's multiples, each with sidebands numbered from -count to count. A *line* is a multiple or
-// one of its sidebands, and it lies at a whole multiple of the gear's turning rate: its *harmonic*.
+// A gear's tones: its multiples, each with sidebands numbered from -count to count. Each lies at a
+// whole multiple of the gear's turning rate, which is its *harmonic*.
 pub data Comb { teeth: Teeth, highest: Multiple, count: SidebandCount }
 
 // Sideband 0 is the plain multiple.
-pub data Line { multiple: Int, sideband: Int }
+pub data Tone { multiple: Int, sideband: Int }
 
 pub spec fn Comb.has(self, multiple: Int, sideband: Int) -> Bool {
   1 <= multiple <= @highest and -@count <= sideband <= @count
@@ -231,7 +256,7 @@ spec fn Comb.covers(self, harmonic: Int) -> Bool {
 
 // Whether `hz` fits multiple × tooth meeting rate + sideband × turning rate, where the first rate
 // is `teeth` times the second. Nothing fits at or below 0 Hz.
-pub spec fn fits_line(
+pub spec fn fits_tone(
   hz: Fraction,
   rpm: Fraction,
   order: Fraction,
@@ -248,14 +273,14 @@ pub spec fn fits_line(
   )
 }
 
-// Whether `line` explains `hz` at least as well as the other one. Ties go to the lower frequency,
+// Whether `tone` explains `hz` at least as well as the other one. Ties go to the lower frequency,
 // then the sideband nearer 0, then the lower multiple.
-pub spec fn is_preferred_line(
+pub spec fn is_preferred_tone(
   hz: Fraction,
   rpm: Fraction,
   order: Fraction,
   teeth: Int,
-  line: Line,
+  tone: Tone,
   multiple: Int,
   sideband: Int,
   tolerance: Tolerance,
@@ -263,39 +288,39 @@ pub spec fn is_preferred_line(
   wins(
     teeth * (60 * hz.top() * order.bottom() * rpm.bottom()),
     order.top() * rpm.top() * hz.bottom(),
-    line.multiple * teeth + line.sideband,
+    tone.multiple * teeth + tone.sideband,
     multiple * teeth + sideband,
     tolerance,
   )
-    and if line.multiple * teeth + line.sideband == multiple * teeth + sideband {
-      is_plainer(line, multiple, sideband)
+    and if tone.multiple * teeth + tone.sideband == multiple * teeth + sideband {
+      is_plainer(tone, multiple, sideband)
     }
 }
 
-spec fn is_plainer(line: Line, multiple: Int, sideband: Int) -> Bool {
-  gap(line.sideband, 0) < gap(sideband, 0)
-    or (gap(line.sideband, 0) == gap(sideband, 0) and line.multiple <= multiple)
+spec fn is_plainer(tone: Tone, multiple: Int, sideband: Int) -> Bool {
+  gap(tone.sideband, 0) < gap(sideband, 0)
+    or (gap(tone.sideband, 0) == gap(sideband, 0) and tone.multiple <= multiple)
 }
 
-// Returns the line of a gear's comb that best explains a peak at `hz`, if there is one. It takes
-// the same time however many lines there are.
-pub fn best_line(
+// Returns the tone of a gear's comb that best explains a peak at `hz`, if there is one. It takes
+// the same time however many tones there are.
+pub fn best_tone(
   hz: Fraction,
   rpm: Fraction,
   order: Fraction,
   comb: Comb,
   allowance: Allowance,
-) -> Line? {
+) -> Tone? {
   claim if result is some(best) {
     comb.has(best.multiple, best.sideband)
-      and fits_line(hz, rpm, order, comb.teeth, best.multiple, best.sideband, allowance)
+      and fits_tone(hz, rpm, order, comb.teeth, best.multiple, best.sideband, allowance)
   }
 
   claim every m in 1..=comb.highest {
     every k in -comb.count..=comb.count {
-      if fits_line(hz, rpm, order, comb.teeth, m, k, allowance) {
+      if fits_tone(hz, rpm, order, comb.teeth, m, k, allowance) {
         result is some(best)
-          and is_preferred_line(hz, rpm, order, comb.teeth, best, m, k, allowance.tolerance)
+          and is_preferred_tone(hz, rpm, order, comb.teeth, best, m, k, allowance.tolerance)
       }
     }
   }
@@ -307,16 +332,16 @@ pub fn best_line(
   measured =
     Nat.from_u64(u64(60 * comb.teeth)).mul(hz.numerator).mul(order.denominator).mul(rpm.denominator)
   rate = order.numerator.mul(rpm.numerator).mul(hz.denominator)
-  spacing = scaled_spacing(allowance.line_spacing, 60 * comb.teeth, hz, rpm, order)
+  line_spacing = scaled_line_spacing(allowance.line_spacing, 60 * comb.teeth, hz, rpm, order)
   prove measured.value() == comb.teeth * (60 * hz.top() * order.bottom() * rpm.bottom())
   prove rate.value() == order.top() * rpm.top() * hz.bottom()
   prove every m in 1..=comb.highest {
     every k in -comb.count..=comb.count { comb.covers(m * comb.teeth + k) }
   } by {
-    covers_line(comb, m, m * comb.teeth + k)  // Every line's harmonic is among those searched.
+    covers_tone(comb, m, m * comb.teeth + k)  // Every tone's harmonic is among those searched.
   }
 
-  comb.line_at(try nearest_harmonic(measured, rate, comb, allowance.tolerance, spacing))
+  comb.tone_at(try nearest_harmonic(measured, rate, comb, allowance.tolerance, line_spacing))
 }
 
 // Returns whether `hz` fits either of the two sidebands that are next to a gear's multiple.
@@ -329,36 +354,37 @@ pub fn fits_first_sideband(
   allowance: Allowance,
 ) -> Bool {
   claim result
-    == (fits_line(hz, rpm, order, teeth, multiple, -1, allowance)
-      or fits_line(hz, rpm, order, teeth, multiple, 1, allowance))
+    == (fits_tone(hz, rpm, order, teeth, multiple, -1, allowance)
+      or fits_tone(hz, rpm, order, teeth, multiple, 1, allowance))
 
   measured =
     Nat.from_u64(u64(60 * teeth)).mul(hz.numerator).mul(order.denominator).mul(rpm.denominator)
   rate = order.numerator.mul(rpm.numerator).mul(hz.denominator)
   if rate.is_zero() { return false }
 
-  spacing = scaled_spacing(allowance.line_spacing, 60 * teeth, hz, rpm, order)
+  line_spacing = scaled_line_spacing(allowance.line_spacing, 60 * teeth, hz, rpm, order)
   harmonic = multiple * teeth
   below = if harmonic > 1 { some(harmonic - 1) } else { none }
-  nearer_fit(measured, rate, below, harmonic + 1, allowance.tolerance, spacing) is not none
+  nearer_fit(measured, rate, below, harmonic + 1, allowance.tolerance, line_spacing) is not none
 }
 
-// Of the multiples of `rate` that are a line's harmonic, returns the one that `measured` fits best.
+// Of the multiples of `rate` that are a tone's harmonic, returns the one that `measured` fits best.
 fn nearest_harmonic(
   measured: Nat,
   rate: Nat,
   comb: Comb,
   tolerance: Tolerance,
-  spacing: Nat,
+  line_spacing: Nat,
 ) -> Int? {
   claim if result is some(best) {
     best >= 1
       and comb.covers(best)
-      and is_near(measured.value(), best * rate.value(), tolerance, spacing.value())
+      and is_near(measured.value(), best * rate.value(), tolerance, line_spacing.value())
   }
 
   claim every n: Int {
-    if comb.covers(n) and is_near(measured.value(), n * rate.value(), tolerance, spacing.value()) {
+    if comb.covers(n)
+        and is_near(measured.value(), n * rate.value(), tolerance, line_spacing.value()) {
       result is some(best) and wins(measured.value(), rate.value(), best, n, tolerance)
     }
   }
@@ -369,23 +395,24 @@ fn nearest_harmonic(
   below = comb.at_or_below(floor)
   above = comb.at_or_above(floor + 1)
 
-  // If any line fits, so does the first one on that side of the peak, and it's no further away.
+  // If any tone fits, so does the first one on that side of the peak, and it's no further away.
   prove every n: Int {
-    if comb.covers(n) and is_near(measured.value(), n * rate.value(), tolerance, spacing.value()) {
+    if comb.covers(n)
+        and is_near(measured.value(), n * rate.value(), tolerance, line_spacing.value()) {
       (if n <= floor { below } else { above }) is some(first)
-        and is_near(measured.value(), first * rate.value(), tolerance, spacing.value())
+        and is_near(measured.value(), first * rate.value(), tolerance, line_spacing.value())
         and wins(measured.value(), rate.value(), first, n, tolerance)
     }
   } by {
     if (if n <= floor { below } else { above }) is some(first) {
-      nearer_fits_too(measured.value(), rate.value(), first, n, tolerance, spacing.value())
+      nearer_fits_too(measured.value(), rate.value(), first, n, tolerance, line_spacing.value())
     }
   }
 
-  nearer_fit(measured, rate, below, above, tolerance, spacing)
+  nearer_fit(measured, rate, below, above, tolerance, line_spacing)
 }
 
-// Returns the last harmonic from 1 to `limit` that has a line.
+// Returns the last harmonic from 1 to `limit` that has a tone.
 fn Comb.at_or_below(self, limit: Size) -> Int? {
   claim if result is some(found) { 1 <= found <= limit and @covers(found) }
   claim every n in 1..=limit {
@@ -394,13 +421,13 @@ fn Comb.at_or_below(self, limit: Size) -> Int? {
 
   multiple = min((limit + @count) / @teeth, @highest)
   proof if multiple >= 1 and limit >= 1 {
-    covers_line(self, multiple, min(limit, multiple * @teeth + @count))
+    covers_tone(self, multiple, min(limit, multiple * @teeth + @count))
   }
 
   if multiple < 1 or limit < 1 { none } else { min(limit, multiple * @teeth + @count) }
 }
 
-// Returns the first harmonic from `limit` on that has a line.
+// Returns the first harmonic from `limit` on that has a tone.
 fn Comb.at_or_above(self, limit: Size) -> Int? {
   claim if result is some(found) { limit <= found and @covers(found) }
   claim every n: Int {
@@ -409,7 +436,7 @@ fn Comb.at_or_above(self, limit: Size) -> Int? {
 
   multiple = max((limit - @count).ceil_div(@teeth), 1)
   proof if multiple <= @highest {
-    covers_line(self, multiple, max(limit, multiple * @teeth - @count))
+    covers_tone(self, multiple, max(limit, multiple * @teeth - @count))
   }
 
   if multiple > @highest { none } else { max(limit, multiple * @teeth - @count) }
@@ -417,10 +444,10 @@ fn Comb.at_or_above(self, limit: Size) -> Int? {
 
 // On a gear with few teeth, several multiples have a sideband at one harmonic. This names it after
 // the nearest multiple, or the lower one in a tie.
-fn Comb.line_at(self, harmonic: Size) -> Line {
+fn Comb.tone_at(self, harmonic: Size) -> Tone {
   claim 1 <= result.multiple <= @highest and result.multiple * @teeth + result.sideband == harmonic
   claim every m in 1..=@highest { is_plainer(result, m, harmonic - m * @teeth) }
 
   multiple = ((harmonic + (@teeth - 1) / 2) / @teeth).clamp(1, @highest)
-  Line { multiple, sideband: harmonic - multiple * @teeth }
+  Tone { multiple, sideband: harmonic - multiple * @teeth }
 }

@@ -3,13 +3,17 @@ fn within(tolerance: Tolerance, line_spacing: LineSpacing = 0) -> Allowance {
 }
 
 // The rate is 100 Hz, and there are 5 multiples.
-fn multiple_of_100(millihertz: Size, tolerance: Tolerance, spacing: LineSpacing = 0) -> Multiple? {
+fn multiple_of_100(
+  millihertz: Size,
+  tolerance: Tolerance,
+  line_spacing: LineSpacing = 0,
+) -> Multiple? {
   best_multiple(
     Fraction(millihertz, 1000),
     Fraction(1500),
     Fraction(4),
     5,
-    within(tolerance, spacing),
+    within(tolerance, line_spacing),
   )
 }
 
@@ -78,15 +82,15 @@ test "a multiple that's within the tolerance is still named when a nearer one is
 }
 
 test "it agrees with trying every multiple, for all small cases" {
-  spacing = each(0, 1, 2, 5, 24)
+  line_spacing = each(0, 1, 2, 5, 24)
   for percent in [0, 1, 10, 33, 50, 99] {
     allowance =
-      within(Tolerance.units(percent * 1_000_000), LineSpacing.units(spacing * 1_000_000_000))
+      within(Tolerance.units(percent * 1_000_000), LineSpacing.units(line_spacing * 1_000_000_000))
     for rate in 1..=12 {
       for hz in 0..=130 {
         var fitting = [1, 2, 3, 4, 5].filter(k => 100 * (hz - k * rate).abs() <= percent * k * rate)
         if fitting.is_empty() and hz > 0 {
-          fitting = [1, 2, 3, 4, 5].filter(k => 2 * (hz - k * rate).abs() <= spacing)
+          fitting = [1, 2, 3, 4, 5].filter(k => 2 * (hz - k * rate).abs() <= line_spacing)
         }
 
         found = best_multiple(Fraction(hz), Fraction(60), Fraction(rate), 5, allowance)
@@ -97,70 +101,71 @@ test "it agrees with trying every multiple, for all small cases" {
 }
 
 // The gear turns at 10 Hz. Returns the multiple and the sideband.
-fn line_of(
+fn tone_of(
   millihertz: Size,
   comb: Comb,
   tolerance: Tolerance,
-  spacing: LineSpacing = 0,
+  line_spacing: LineSpacing = 0,
 ) -> (Int, Int)? {
   hz = Fraction(millihertz, 1000)
-  line = try best_line(hz, Fraction(600), Fraction(comb.teeth), comb, within(tolerance, spacing))
-  (line.multiple, line.sideband)
+  tone =
+    try best_tone(hz, Fraction(600), Fraction(comb.teeth), comb, within(tolerance, line_spacing))
+  (tone.multiple, tone.sideband)
 }
 
 test "a sideband's tolerance is a share of its own frequency, with the edges inside it" {
   comb = Comb { teeth: 69, highest: 6, count: 3 }
-  expect line_of(656_699, comb, 0.5) is none
-  expect line_of(656_700, comb, 0.5) == (1, -3)
-  expect line_of(723_600, comb, 0.5) == (1, 3)
-  expect line_of(723_601, comb, 0.5) is none
+  expect tone_of(656_699, comb, 0.5) is none
+  expect tone_of(656_700, comb, 0.5) == (1, -3)
+  expect tone_of(723_600, comb, 0.5) == (1, 3)
+  expect tone_of(723_601, comb, 0.5) is none
 }
 
 test "ties go to the lower frequency, then the sideband nearer 0, then the lower multiple" {
-  expect line_of(2_095_000, Comb { teeth: 69, highest: 6, count: 3 }, 0.5) == (3, 2)
-  expect line_of(70_000, Comb { teeth: 4, highest: 6, count: 3 }, 0) == (2, -1)
-  expect line_of(60_000, Comb { teeth: 4, highest: 6, count: 3 }, 0) == (1, 2)
+  expect tone_of(2_095_000, Comb { teeth: 69, highest: 6, count: 3 }, 0.5) == (3, 2)
+  expect tone_of(70_000, Comb { teeth: 4, highest: 6, count: 3 }, 0) == (2, -1)
+  expect tone_of(60_000, Comb { teeth: 4, highest: 6, count: 3 }, 0) == (1, 2)
 }
 
 test "there are no sidebands at or below 0 Hz" {
   comb = Comb { teeth: 2, highest: 2, count: 3 }
-  expect line_of(0, comb, 99.999999) is none
-  expect line_of(1, comb, 99.999999) == (1, -1)
-  expect line_of(0, comb, 0, 1000) is none
-  expect line_of(1, comb, 0, 19.997) is none
-  expect line_of(1, comb, 0, 19.998) == (1, -1)
+  expect tone_of(0, comb, 99.999999) is none
+  expect tone_of(1, comb, 99.999999) == (1, -1)
+  expect tone_of(0, comb, 0, 1000) is none
+  expect tone_of(1, comb, 0, 19.997) is none
+  expect tone_of(1, comb, 0, 19.998) == (1, -1)
 }
 
 test "the last sideband of the largest gear is found, and nothing beyond it" {
   comb = Comb { teeth: 1_000_000, highest: 1_000_000, count: 100 }
-  expect line_of(10_000_000_001_500_000, comb, 0, 1000) == (1_000_000, 100)
-  expect line_of(10_000_000_001_500_001, comb, 0, 1000) is none
-  expect line_of(10_000_000_001_000_000, comb, 0) == (1_000_000, 100)
-  expect line_of(10_000_000_001_010_000, comb, 0) is none
+  expect tone_of(10_000_000_001_500_000, comb, 0, 1000) == (1_000_000, 100)
+  expect tone_of(10_000_000_001_500_001, comb, 0, 1000) is none
+  expect tone_of(10_000_000_001_000_000, comb, 0) == (1_000_000, 100)
+  expect tone_of(10_000_000_001_010_000, comb, 0) is none
 }
 
-test "it agrees with trying every line, for all small cases" {
+test "it agrees with trying every tone, for all small cases" {
   comb = Comb { teeth: each(1, 2, 3, 4, 7, 10), highest: each(1, 3), count: each(0, 1, 2, 5) }
-  spacing = each(0, 2, 5, 24)
+  line_spacing = each(0, 2, 5, 24)
   for percent in [0, 2, 10, 33, 99] {
     allowance =
-      within(Tolerance.units(percent * 1_000_000), LineSpacing.units(spacing * 1_000_000_000))
+      within(Tolerance.units(percent * 1_000_000), LineSpacing.units(line_spacing * 1_000_000_000))
     for hz in 0..=150 {
-      // The gear turns at 4 Hz. The best line has the least of these keys.
+      // The gear turns at 4 Hz. The best tone has the least of these keys.
       var fitting = List<(Int, Int, Int, Int, Int, Int)>()
       for m in 1..=comb.highest {
         for k in -comb.count..=comb.count {
           at = m * 4 * comb.teeth + k * 4
           if at > 0 and 100 * (hz - at).abs() <= percent * at {
             fitting.push((0, (hz - at).abs(), at, k.abs(), m, k))
-          } else if at > 0 and hz > 0 and 2 * (hz - at).abs() <= spacing {
+          } else if at > 0 and hz > 0 and 2 * (hz - at).abs() <= line_spacing {
             fitting.push((1, (hz - at).abs(), at, k.abs(), m, k))
           }
         }
       }
 
-      found = best_line(Fraction(hz), Fraction(240), Fraction(comb.teeth), comb, allowance)
-      expect found == fitting.min().map(key => Line { multiple: key.4, sideband: key.5 })
+      found = best_tone(Fraction(hz), Fraction(240), Fraction(comb.teeth), comb, allowance)
+      expect found == fitting.min().map(key => Tone { multiple: key.4, sideband: key.5 })
     }
   }
 }

@@ -3,7 +3,7 @@ part proofs/reading
 
 import json { Json }
 import ./family { Family, are_families, find_families, knows_if_blurred }
-import ./fit { Comb, Line, fits, fits_line, is_preferred, is_preferred_line, is_rounded }
+import ./fit { Comb, Tone, fits, fits_tone, is_preferred, is_preferred_tone, is_rounded }
 import ./fraction { Fraction }
 import ./train { Part, PartName, Train }
 
@@ -77,8 +77,8 @@ fn explain_by(part: Part, hz: Fraction, rpm: Fraction, gearbox: Train) -> Explan
 
   if gearbox.sidebands == 0 { return none }
   comb = Comb { teeth: try part.teeth, highest, count: gearbox.sidebands }
-  Line { multiple, sideband } = try fit.best_line(hz, rpm, part.order, comb, allowance)
-  proof fit.line_0_is_plain(hz, rpm, part.order, comb.teeth, multiple, allowance)
+  Tone { multiple, sideband } = try fit.best_tone(hz, rpm, part.order, comb, allowance)
+  proof fit.sideband_0_is_plain(hz, rpm, part.order, comb.teeth, multiple, allowance)
   predicted_hz = part.predict(rpm, multiple * comb.teeth + sideband, comb.teeth)
   Explanation { part: part.name, multiple, sideband, predicted_hz }
 }
@@ -119,7 +119,7 @@ spec fn is_best(one: Explanation, part: Part, hz: Fraction, rpm: Fraction, gearb
   match one.sideband {
     none => is_best_multiple(one.multiple, part, hz, rpm, gearbox)
     some(sideband) => fits_no_multiple(part, hz, rpm, gearbox)
-      and is_best_sideband(Line { multiple: one.multiple, sideband }, part, hz, rpm, gearbox)
+      and is_best_sideband(Tone { multiple: one.multiple, sideband }, part, hz, rpm, gearbox)
   }
 }
 
@@ -149,21 +149,21 @@ spec fn fits_no_multiple(part: Part, hz: Fraction, rpm: Fraction, gearbox: Train
 }
 
 spec fn is_best_sideband(
-  line: Line,
+  tone: Tone,
   part: Part,
   hz: Fraction,
   rpm: Fraction,
   gearbox: Train,
 ) -> Bool {
   part.teeth is some(teeth)
-    and 1 <= line.multiple <= gearbox.highest_multiple
-    and -gearbox.sidebands <= line.sideband <= gearbox.sidebands
-    and line.sideband != 0
-    and fits_line(hz, rpm, part.order, teeth, line.multiple, line.sideband, gearbox.allowance)
+    and 1 <= tone.multiple <= gearbox.highest_multiple
+    and -gearbox.sidebands <= tone.sideband <= gearbox.sidebands
+    and tone.sideband != 0
+    and fits_tone(hz, rpm, part.order, teeth, tone.multiple, tone.sideband, gearbox.allowance)
     and every m in 1..=gearbox.highest_multiple {
       every k in -gearbox.sidebands..=gearbox.sidebands {
-        if k != 0 and fits_line(hz, rpm, part.order, teeth, m, k, gearbox.allowance) {
-          is_preferred_line(hz, rpm, part.order, teeth, line, m, k, gearbox.allowance.tolerance)
+        if k != 0 and fits_tone(hz, rpm, part.order, teeth, m, k, gearbox.allowance) {
+          is_preferred_tone(hz, rpm, part.order, teeth, tone, m, k, gearbox.allowance.tolerance)
         }
       }
     }
@@ -174,7 +174,7 @@ spec fn fits_no_sideband(part: Part, hz: Fraction, rpm: Fraction, gearbox: Train
   if part.teeth is some(teeth) {
     every m in 1..=gearbox.highest_multiple {
       every k in -gearbox.sidebands..=gearbox.sidebands {
-        k == 0 or not fits_line(hz, rpm, part.order, teeth, m, k, gearbox.allowance)
+        k == 0 or not fits_tone(hz, rpm, part.order, teeth, m, k, gearbox.allowance)
       }
     }
   } else {

@@ -22,7 +22,7 @@ fn report_of(peaks: [Bool], families: [Bool]) -> Frozen<Report> {
     families: List.filled_by(families.size, at => Family {
       part: gear(families[at]),
       multiple: at,
-      spacing_hz: 10.0,
+      turning_hz: 10.0,
       members: [],
       is_blurred: false,
     }),

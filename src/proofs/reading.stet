@@ -72,18 +72,18 @@ pub proof fn sidebands_only_add(
 // it rounds to 0 Hz. So it's never unexplained, and no other part is ever blamed for it alone.
 pub proof fn rounded_peaks_name_their_part(
   name: Text,
-  line: Line,
-  number: Int,
+  tone: Tone,
+  line_number: Int,
   report: Report,
   at: Int,
   reading: Reading,
   gearbox: Train,
 ) {
   require is_judged(report, reading, gearbox) and 0 <= at < reading.peaks.size
-  require gearbox.parts.has(name) and 1 <= line.multiple <= gearbox.highest_multiple
-  require line.sideband == 0
+  require gearbox.parts.has(name) and 1 <= tone.multiple <= gearbox.highest_multiple
+  require tone.sideband == 0
     or (gearbox.parts[name].teeth is not none
-      and -gearbox.sidebands <= line.sideband <= gearbox.sidebands)
+      and -gearbox.sidebands <= tone.sideband <= gearbox.sidebands)
 
   spec part = gearbox.parts[name]
   spec teeth = part.teeth else 1
@@ -93,8 +93,8 @@ pub proof fn rounded_peaks_name_their_part(
   require hz.top() > 0
     and is_rounded(
       hz,
-      number,
-      (line.multiple * teeth + line.sideband) * part.order.top() * rpm.top(),
+      line_number,
+      (tone.multiple * teeth + tone.sideband) * part.order.top() * rpm.top(),
       60 * teeth * part.order.bottom() * rpm.bottom(),
       gearbox.allowance.line_spacing,
     )
@@ -102,9 +102,9 @@ pub proof fn rounded_peaks_name_their_part(
   claim any one in report.findings[at].explanations { one.part == name }
 
   fit.rounding_fits(
-    hz, number, rpm, part.order, teeth, line.multiple, line.sideband, gearbox.allowance,
+    hz, line_number, rpm, part.order, teeth, tone.multiple, tone.sideband, gearbox.allowance,
   )
-  fit.line_0_is_plain(hz, rpm, part.order, teeth, line.multiple, gearbox.allowance)
+  fit.sideband_0_is_plain(hz, rpm, part.order, teeth, tone.multiple, gearbox.allowance)
   prove not fits_nowhere(part, hz, rpm, gearbox)
   prove report.findings[at].explanations.count(one => one.part == name) == 1
 }

@@ -46,7 +46,7 @@ pub fn sidebands_of_families(text: Str) -> List<Text> {
   })
 }
 
-// Shortens each message to all that it says, except for its predictions and its spacing.
+// Shortens each message to all that it says, except for its predictions and its turning rate.
 pub fn without_predictions(text: Str) -> List<Text> {
   text.lines().map(line => match json.decode<Message>(line) {
     :peak(told) => {
