@@ -109,134 +109,7 @@ pub fn best_multiple(
     result == 1
   }
 
-  measured = Nat.from_u64(60).mul(hz.numerator).mul(order.denominator).mul(rpm.denominator)
-  rate = order.numerator.mul(rpm.numerator).mul(hz.denominator)
-  line_spacing = scaled_line_spacing(allowance.line_spacing, 60, hz, rpm, order)
-  nearest_fit(measured, rate, highest, allowance.tolerance, line_spacing)
-}
-
-// Multiplies the line spacing by `factor` and the denominators, as the frequencies are.
-fn scaled_line_spacing(
-  line_spacing: LineSpacing,
-  factor: Size,
-  hz: Fraction,
-  rpm: Fraction,
-  order: Fraction,
-) -> Nat {
-  claim result.value() == factor * line_spacing.units * hz.bottom() * order.bottom() * rpm.bottom()
-
-  if line_spacing == 0 { return Nat.zero() }
-  Nat.from_u64(u64(factor))
-    .mul(Nat.from_u64(u64(line_spacing.units)))
-    .mul(hz.denominator)
-    .mul(order.denominator)
-    .mul(rpm.denominator)
-}
-
-// Returns the multiple of `rate` that `measured` fits best.
-fn nearest_fit(
-  measured: Nat,
-  rate: Nat,
-  highest: Multiple,
-  tolerance: Tolerance,
-  line_spacing: Nat,
-) -> Multiple? {
-  claim if result is some(best) {
-    best <= highest
-      and is_near(measured.value(), best * rate.value(), tolerance, line_spacing.value())
-  }
-
-  claim every k in 1..=highest {
-    if is_near(measured.value(), k * rate.value(), tolerance, line_spacing.value()) {
-      result is some(best) and wins(measured.value(), rate.value(), best, k, tolerance)
-    }
-  }
-
-  claim if measured.value() == rate.value() and rate.value() > 0 { result == 1 }
-
-  // If any multiple fits, so does the first one on that side of the peak. The nearer side isn't
-  // always the one that fits, since the tolerance is wider at a higher multiple.
-  quotient = (try measured.div_rem(rate)).quotient
-  below = if quotient.to_u64() is some(n) and n < u64(highest) { Int(n) } else { Int(highest) }
-  above = if below < highest { some(below + 1) } else { none }
-  try nearer_fit(
-    measured,
-    rate,
-    if below >= 1 { below } else { none },
-    above,
-    tolerance,
-    line_spacing,
-  )
-}
-
-// Of two multiples of `rate`, returns the one that `measured` fits better, or `below` in a tie.
-fn nearer_fit(
-  measured: Nat,
-  rate: Nat,
-  below: Int?,
-  above: Int?,
-  tolerance: Tolerance,
-  line_spacing: Nat,
-) -> Int? {
-  proved require rate.value() > 0 and (below else 1) >= 1 and (above else 1) >= 1
-
-  miss_below = if below is some(n) {
-    miss(measured, rate, n, tolerance, line_spacing)
-  } else {
-    none
-  }
-
-  miss_above = if above is some(n) {
-    miss(measured, rate, n, tolerance, line_spacing)
-  } else {
-    none
-  }
-
-  match (miss_below, miss_above) {
-    (some(low), some(high)) => if low.is_no_worse_than(high) { below } else { above }
-    (some(_), none) => below
-    (none, some(_)) => above
-    (none, none) => none
-  }
-}
-
-// How far a peak is from a frequency that it fits.
-data Miss { distance: Nat, is_in_tolerance: Bool }
-
-fn Miss.is_no_worse_than(self, other: Miss) -> Bool {
-  if @is_in_tolerance != other.is_in_tolerance { return @is_in_tolerance }
-  @distance.compare(other.distance) <= 0
-}
-
-// Returns how far `measured` is from a multiple of `rate`, or none if it doesn't fit that multiple.
-fn miss(
-  measured: Nat,
-  rate: Nat,
-  multiple: Size,
-  tolerance: Tolerance,
-  line_spacing: Nat,
-) -> Miss? {
-  proved require rate.value() > 0 and multiple >= 1
-  claim (result is not none)
-    == is_near(measured.value(), multiple * rate.value(), tolerance, line_spacing.value())
-  claim if result is some(found) {
-    found.distance.value() == gap(measured.value(), multiple * rate.value())
-      and found.is_in_tolerance
-        == is_in_tolerance(measured.value(), multiple * rate.value(), tolerance)
-  }
-
-  predicted = rate.mul(Nat.from_u64(u64(multiple)))
-  distance = measured.checked_sub(predicted)
-    else predicted.checked_sub(measured)
-    else panic("one is the larger")
-  allowed = predicted.mul(Nat.from_u64(u64(tolerance.units)))
-  if distance.mul(Nat.from_u64(hundred_percent)).compare(allowed) <= 0 {
-    return Miss { distance, is_in_tolerance: true }
-  }
-
-  if line_spacing.is_zero() or measured.is_zero() { return none }
-  if distance.mul(Nat.from_u64(2 * one_hertz)).compare(line_spacing) > 0 { return none }
-  Miss { distance, is_in_tolerance: false }
+  ScaledPeak(hz, rpm, order, 1, allowance).best_up_to(highest)
 }
 
 // A gear's tones: its multiples, each with sidebands numbered from -count to count. Each lies at a
@@ -329,19 +202,14 @@ pub fn best_tone(
   // for noise while the gearbox stands still.
   claim if hz.top() == 0 or rpm.top() == 0 { result is none }
 
-  measured =
-    Nat.from_u64(u64(60 * comb.teeth)).mul(hz.numerator).mul(order.denominator).mul(rpm.denominator)
-  rate = order.numerator.mul(rpm.numerator).mul(hz.denominator)
-  line_spacing = scaled_line_spacing(allowance.line_spacing, 60 * comb.teeth, hz, rpm, order)
-  prove measured.value() == comb.teeth * (60 * hz.top() * order.bottom() * rpm.bottom())
-  prove rate.value() == order.top() * rpm.top() * hz.bottom()
+  peak = ScaledPeak(hz, rpm, order, comb.teeth, allowance)
   prove every m in 1..=comb.highest {
     every k in -comb.count..=comb.count { comb.covers(m * comb.teeth + k) }
   } by {
     covers_tone(comb, m, m * comb.teeth + k)  // Every tone's harmonic is among those searched.
   }
 
-  comb.tone_at(try nearest_harmonic(measured, rate, comb, allowance.tolerance, line_spacing))
+  comb.tone_at(try peak.best_harmonic(comb))
 }
 
 // Returns whether `hz` fits either of the two sidebands that are next to a gear's multiple.
@@ -357,39 +225,87 @@ pub fn fits_first_sideband(
     == (fits_tone(hz, rpm, order, teeth, multiple, -1, allowance)
       or fits_tone(hz, rpm, order, teeth, multiple, 1, allowance))
 
-  measured =
-    Nat.from_u64(u64(60 * teeth)).mul(hz.numerator).mul(order.denominator).mul(rpm.denominator)
-  rate = order.numerator.mul(rpm.numerator).mul(hz.denominator)
-  if rate.is_zero() { return false }
+  peak = ScaledPeak(hz, rpm, order, teeth, allowance)
+  if peak.rate.is_zero() { return false }
 
-  line_spacing = scaled_line_spacing(allowance.line_spacing, 60 * teeth, hz, rpm, order)
   harmonic = multiple * teeth
   below = if harmonic > 1 { some(harmonic - 1) } else { none }
-  nearer_fit(measured, rate, below, harmonic + 1, allowance.tolerance, line_spacing) is not none
+  peak.better_of(below, harmonic + 1) is not none
 }
 
-// Of the multiples of `rate` that are a tone's harmonic, returns the one that `measured` fits best.
-fn nearest_harmonic(
-  measured: Nat,
-  rate: Nat,
-  comb: Comb,
-  tolerance: Tolerance,
-  line_spacing: Nat,
-) -> Int? {
-  claim if result is some(best) {
-    best >= 1
-      and comb.covers(best)
-      and is_near(measured.value(), best * rate.value(), tolerance, line_spacing.value())
+// A peak's frequency and a rate to try multiples of, with their denominators multiplied out, so
+// that both are whole numbers of one unit. `line_spacing` is in billionths of that unit.
+data ScaledPeak { measured: Nat, rate: Nat, tolerance: Tolerance, line_spacing: Nat }
+
+// The rate is the part's own over `teeth`. So a gear's teeth give its turning rate, and 1 gives any
+// part's own rate.
+fn ScaledPeak.new(
+  hz: Fraction,
+  rpm: Fraction,
+  order: Fraction,
+  teeth: Teeth,
+  allowance: Allowance,
+) -> ScaledPeak {
+  claim result.measured.value() == teeth * (60 * hz.top() * order.bottom() * rpm.bottom())
+  claim result.rate.value() == order.top() * rpm.top() * hz.bottom()
+  claim result.tolerance == allowance.tolerance
+  claim result.line_spacing.value()
+    == teeth * (60 * allowance.line_spacing.units * hz.bottom() * order.bottom() * rpm.bottom())
+
+  line_spacing = if allowance.line_spacing == 0 {
+    Nat.zero()
+  } else {
+    scale(Nat.from_u64(u64(allowance.line_spacing.units)).mul(hz.denominator), rpm, order, teeth)
   }
 
+  ScaledPeak {
+    measured: scale(hz.numerator, rpm, order, teeth),
+    rate: order.numerator.mul(rpm.numerator).mul(hz.denominator),
+    tolerance: allowance.tolerance,
+    line_spacing,
+  }
+}
+
+// Multiplies by the denominator of order × rpm / 60 / teeth.
+fn scale(number: Nat, rpm: Fraction, order: Fraction, teeth: Teeth) -> Nat {
+  claim result.value() == teeth * (60 * number.value() * order.bottom() * rpm.bottom())
+
+  Nat.from_u64(u64(60 * teeth)).mul(number).mul(order.denominator).mul(rpm.denominator)
+}
+
+spec fn ScaledPeak.fits(self, multiple: Int) -> Bool {
+  is_near(@measured.value(), multiple * @rate.value(), @tolerance, @line_spacing.value())
+}
+
+spec fn ScaledPeak.prefers(self, a: Int, b: Int) -> Bool {
+  wins(@measured.value(), @rate.value(), a, b, @tolerance)
+}
+
+// Of the rate's multiples from 1 to `highest`, returns the one that the peak fits best.
+fn ScaledPeak.best_up_to(self, highest: Multiple) -> Multiple? {
+  claim if result is some(best) { best <= highest and @fits(best) }
+  claim every k in 1..=highest {
+    if @fits(k) { result is some(best) and @prefers(best, k) }
+  }
+
+  claim if @measured.value() == @rate.value() and @rate.value() > 0 { result == 1 }
+
+  // If any multiple fits, so does the first one on that side of the peak. The nearer side isn't
+  // always the one that fits, since the tolerance is wider at a higher multiple.
+  quotient = (try @measured.div_rem(@rate)).quotient
+  below = if quotient.to_u64() is some(n) and n < u64(highest) { Int(n) } else { Int(highest) }
+  above = if below < highest { some(below + 1) } else { none }
+  try @better_of(if below >= 1 { below } else { none }, above)
+}
+
+// Of the rate's multiples that are a tone's harmonic, returns the one that the peak fits best.
+fn ScaledPeak.best_harmonic(self, comb: Comb) -> Int? {
+  claim if result is some(best) { best >= 1 and comb.covers(best) and @fits(best) }
   claim every n: Int {
-    if comb.covers(n)
-        and is_near(measured.value(), n * rate.value(), tolerance, line_spacing.value()) {
-      result is some(best) and wins(measured.value(), rate.value(), best, n, tolerance)
-    }
+    if comb.covers(n) and @fits(n) { result is some(best) and @prefers(best, n) }
   }
 
-  quotient = (try measured.div_rem(rate)).quotient
+  quotient = (try @measured.div_rem(@rate)).quotient
   last = comb.highest * comb.teeth + comb.count
   floor = if quotient.to_u64() is some(n) and n < u64(last) { Int(n) } else { last }
   below = comb.at_or_below(floor)
@@ -397,19 +313,64 @@ fn nearest_harmonic(
 
   // If any tone fits, so does the first one on that side of the peak, and it's no further away.
   prove every n: Int {
-    if comb.covers(n)
-        and is_near(measured.value(), n * rate.value(), tolerance, line_spacing.value()) {
+    if comb.covers(n) and @fits(n) {
       (if n <= floor { below } else { above }) is some(first)
-        and is_near(measured.value(), first * rate.value(), tolerance, line_spacing.value())
-        and wins(measured.value(), rate.value(), first, n, tolerance)
+        and @fits(first)
+        and @prefers(first, n)
     }
   } by {
     if (if n <= floor { below } else { above }) is some(first) {
-      nearer_fits_too(measured.value(), rate.value(), first, n, tolerance, line_spacing.value())
+      nearer_fits_too(@measured.value(), @rate.value(), first, n, @tolerance, @line_spacing.value())
     }
   }
 
-  nearer_fit(measured, rate, below, above, tolerance, line_spacing)
+  @better_of(below, above)
+}
+
+// Of two multiples of the rate, returns the one that the peak fits better, or `below` in a tie.
+fn ScaledPeak.better_of(self, below: Int?, above: Int?) -> Int? {
+  proved require @rate.value() > 0 and (below else 1) >= 1 and (above else 1) >= 1
+
+  miss_below = if below is some(n) { @miss(n) } else { none }
+  miss_above = if above is some(n) { @miss(n) } else { none }
+  match (miss_below, miss_above) {
+    (some(low), some(high)) => if low.is_no_worse_than(high) { below } else { above }
+    (some(_), none) => below
+    (none, some(_)) => above
+    (none, none) => none
+  }
+}
+
+// Returns how far the peak is from a multiple of the rate, or none if it doesn't fit that multiple.
+fn ScaledPeak.miss(self, multiple: Size) -> Miss? {
+  proved require @rate.value() > 0 and multiple >= 1
+  claim (result is not none) == @fits(multiple)
+  claim if result is some(found) {
+    found.distance.value() == gap(@measured.value(), multiple * @rate.value())
+      and found.is_in_tolerance
+        == is_in_tolerance(@measured.value(), multiple * @rate.value(), @tolerance)
+  }
+
+  predicted = @rate.mul(Nat.from_u64(u64(multiple)))
+  distance = @measured.checked_sub(predicted)
+    else predicted.checked_sub(@measured)
+    else panic("one is the larger")
+  allowed = predicted.mul(Nat.from_u64(u64(@tolerance.units)))
+  if distance.mul(Nat.from_u64(hundred_percent)).compare(allowed) <= 0 {
+    return Miss { distance, is_in_tolerance: true }
+  }
+
+  if @line_spacing.is_zero() or @measured.is_zero() { return none }
+  if distance.mul(Nat.from_u64(2 * one_hertz)).compare(@line_spacing) > 0 { return none }
+  Miss { distance, is_in_tolerance: false }
+}
+
+// How far a peak is from a frequency that it fits.
+data Miss { distance: Nat, is_in_tolerance: Bool }
+
+fn Miss.is_no_worse_than(self, other: Miss) -> Bool {
+  if @is_in_tolerance != other.is_in_tolerance { return @is_in_tolerance }
+  @distance.compare(other.distance) <= 0
 }
 
 // Returns the last harmonic from 1 to `limit` that has a tone.
