@@ -8,8 +8,9 @@ import ./layout { Teeth }
 import ./reading { Finding, Reading, Report, could_cause, is_judged, lists_each_cause }
 import ./train { Part, PartName, Train }
 
-// What a peak is named as for one part. `peak` is its position in the reading.
-pub data Member { peak: Size, multiple: Int, sideband: Int? }
+// What a peak is named as for one part. `peak` is its position in the reading, and sideband 0
+// is the plain multiple.
+pub data Member { peak: Size, multiple: Int, sideband: Int }
 
 // The members are all the peaks that are named for this gear and multiple, including the plain one.
 // The rivals aren't kept, since one reading can have 32,768 families with 511 rivals each.
@@ -25,7 +26,7 @@ pub data Family {
 pub spec fn knows_if_blurred(family: Family, measured: Reading, gearbox: Train) -> Bool {
   opaque
   family.is_blurred == any member in family.members {
-    member.sideband is none
+    member.sideband == 0
       and (fits_sideband(member, -1, family.part.value, measured, gearbox)
         or fits_sideband(member, 1, family.part.value, measured, gearbox))
   }
@@ -68,9 +69,9 @@ pub spec fn is_family(name: Str, multiple: Int, findings: [Finding]) -> Bool {
 spec fn are_pair(a: Member, b: Member, multiple: Int) -> Bool {
   a.multiple == multiple
     and b.multiple == multiple
-    and a.sideband is some(first)
-    and b.sideband is some(second)
-    and first != second
+    and a.sideband != 0
+    and b.sideband != 0
+    and a.sideband != b.sideband
 }
 
 // Whether it's a real family, with all the peaks that are named for its multiple and no others.
@@ -197,7 +198,7 @@ fn gear_families(
     turning_hz = gear.predict(rpm, 1, teeth)
     is_blurred = members.any(member => {
       hz = measured.peaks[member.peak].hz.magnitude
-      member.sideband is none
+      member.sideband == 0
         and fit.fits_first_sideband(hz, rpm, gear.order, teeth, multiple, gearbox.allowance)
     })
 
@@ -245,7 +246,11 @@ spec fn holds(named: Map<Str, List<Member>>, name: Str, member: Member) -> Bool 
 fn sidebands_of(members: [Member]) -> List<Int> {
   claim lists_sidebands(result, members)
 
-  ascending(members.filter_map(member => member.sideband))
+  ascending(members.filter_map(member => if member.sideband == 0 {
+    none
+  } else {
+    some(member.sideband)
+  }))
 }
 
 fn ascending(take numbers: List<Int>) -> List<Int> {
@@ -312,7 +317,7 @@ pub spec fn describes(
 
 spec fn lists_sidebands(numbers: [Int], members: [Member]) -> Bool {
   is_ascending(numbers) and every number: Int {
-    numbers.has(number) == any member in members { member.sideband == number }
+    numbers.has(number) == (number != 0 and any member in members { member.sideband == number })
   }
 }
 
@@ -331,7 +336,7 @@ spec fn is_rival(name: Str, family: Family, findings: [Finding]) -> Bool {
 }
 
 spec fn shares_sideband(name: Str, member: Member, findings: [Finding]) -> Bool {
-  member.sideband is not none
+  member.sideband != 0
     and findings.get(member.peak) is some(finding)
     and any one in finding.explanations { one.part == name }
 }
@@ -345,7 +350,7 @@ fn Family.rivals(self, findings: [Finding], gearbox: Train) -> List<Text> {
       causes.has(name) == any done in @members[..at] { shares_sideband(name, done, findings) }
     }
 
-    if member.sideband is none { continue }
+    if member.sideband == 0 { continue }
     for one in findings[member.peak].explanations { causes.add(one.part) }
   }
 
@@ -357,7 +362,7 @@ fn Family.rivals(self, findings: [Finding], gearbox: Train) -> List<Text> {
 fn Family.ratio(self, findings: [Finding]) -> F64? {
   if @is_blurred { return none }
 
-  var largest = Map<Int?, F64>()
+  var largest = Map<Int, F64>()
   for member in @members {
     amplitude = try findings[member.peak].amplitude
     if amplitude <= 0.0 { return none }
@@ -366,6 +371,6 @@ fn Family.ratio(self, findings: [Finding]) -> F64? {
   }
 
   // They're added in ascending order, so that the stand's order can't change the rounding.
-  plain = try largest.get(none)
+  plain = try largest.get(0)
   sidebands_of(@members).sum(sideband => largest[sideband]) / plain
 }

@@ -15,13 +15,10 @@ pub data Peak { hz: Measurement, amplitude: F64? }
 // The peaks that were measured together, and the input shaft's speed at that time.
 pub data Reading { rpm: Measurement, peaks: List<Peak> }
 
-// It has no `sideband` if it's a plain multiple.
-pub data Explanation is Json {
-  part: PartName,
-  multiple: Int,
-  sideband: Int? = none,
-  predicted_hz: F64,
-}
+// As in a Tone, sideband 0 is the plain multiple. It's left out of the JSON.
+pub data Explanation { part: PartName, multiple: Int, sideband: Int = 0, predicted_hz: F64 }
+
+pub Explanation is Json { omits_defaults = true }
 
 // A peak, with one explanation for each part that it fits.
 pub data Finding { hz: F64, amplitude: F64?, explanations: List<Explanation> }
@@ -116,10 +113,17 @@ spec fn are_sound(found: [Explanation], hz: Fraction, rpm: Fraction, gearbox: Tr
 
 // A sideband is only named if none of the part's plain multiples fits.
 spec fn is_best(one: Explanation, part: Part, hz: Fraction, rpm: Fraction, gearbox: Train) -> Bool {
-  match one.sideband {
-    none => is_best_multiple(one.multiple, part, hz, rpm, gearbox)
-    some(sideband) => fits_no_multiple(part, hz, rpm, gearbox)
-      and is_best_sideband(Tone { multiple: one.multiple, sideband }, part, hz, rpm, gearbox)
+  if one.sideband == 0 {
+    is_best_multiple(one.multiple, part, hz, rpm, gearbox)
+  } else {
+    fits_no_multiple(part, hz, rpm, gearbox)
+      and is_best_sideband(
+        Tone { multiple: one.multiple, sideband: one.sideband },
+        part,
+        hz,
+        rpm,
+        gearbox,
+      )
   }
 }
 
@@ -158,7 +162,6 @@ spec fn is_best_sideband(
   part.teeth is some(teeth)
     and 1 <= tone.multiple <= gearbox.highest_multiple
     and -gearbox.sidebands <= tone.sideband <= gearbox.sidebands
-    and tone.sideband != 0
     and fits_tone(hz, rpm, part.order, teeth, tone.multiple, tone.sideband, gearbox.allowance)
     and every m in 1..=gearbox.highest_multiple {
       every k in -gearbox.sidebands..=gearbox.sidebands {

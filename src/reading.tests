@@ -9,7 +9,7 @@ fn causes(gearbox: Train, rpm: Size, frequencies: [Size]) -> List<Text> {
   judge(Reading { rpm: measured(rpm), peaks }, gearbox).findings.map(finding => {
     finding.explanations
       .map(one => {
-        band = if one.sideband is some(number) { " band {number}" } else { "" }
+        band = if one.sideband == 0 { "" } else { " band {one.sideband}" }
         "{one.part} x{one.multiple}{band} at {one.predicted_hz}"
       })
       .join(", ")
@@ -96,8 +96,7 @@ test "turning sidebands on only adds explanations, and each of those is a sideba
 
   rpm = Fraction(60 * turns_per_second)
   found = explain(Fraction(hz), rpm, Train(Layout { ..plain, sidebands }))
-  expect found.filter(one => one.sideband is none) == explain(Fraction(hz), rpm, Train(plain))
-  expect found.all(one => one.sideband != 0)
+  expect found.filter(one => one.sideband == 0) == explain(Fraction(hz), rpm, Train(plain))
 }
 
 test "each part is named for its own multiples, once they're rounded to the nearest line" {

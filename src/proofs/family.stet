@@ -52,8 +52,7 @@ pub proof fn notices_agree_with_peaks(
 
   family = report.families[at]
   prove every member: Member {
-    is_sideband(member, told, report)
-      == (family.members.has(member) and member.sideband is not none)
+    is_sideband(member, told, report) == (family.members.has(member) and member.sideband != 0)
   }
 
   prove every member in family.members {
@@ -65,7 +64,7 @@ pub proof fn notices_agree_with_peaks(
 
   prove every member in family.members {
     every name: Text {
-      (member.sideband is not none and is_other_cause(name, member, told, measured, gearbox))
+      (member.sideband != 0 and is_other_cause(name, member, told, measured, gearbox))
         == (gearbox.parts.has(name)
           and name != told.part
           and shares_sideband(name, member, report.findings))
@@ -91,7 +90,7 @@ pub proof fn ratios_are_not_against_sidebands(
   require describes(told, told.reading, report.families[at], report, gearbox)
   require told.ratio is not none
   require is_named(plain, told.part, report.findings)
-  require plain.multiple == told.multiple and plain.sideband is none
+  require plain.multiple == told.multiple and plain.sideband == 0
   require sideband != 0 and -gearbox.sidebands <= sideband <= gearbox.sidebands
 
   claim not fits_sideband(plain, sideband, told.part, measured, gearbox)
@@ -117,7 +116,7 @@ pub proof fn ratios_are_not_against_sidebands(
 spec fn is_sideband(member: Member, told: FamilyNotice, report: Report) -> Bool {
   is_named(member, told.part, report.findings)
     and member.multiple == told.multiple
-    and member.sideband is not none
+    and member.sideband != 0
 }
 
 spec fn is_other_cause(
@@ -143,7 +142,7 @@ proof fn other_causes(
   claim is_alone(member, report)
     == every name: Text { not is_other_cause(name, member, told, measured, gearbox) }
   claim every name: Text {
-    (member.sideband is not none and is_other_cause(name, member, told, measured, gearbox))
+    (member.sideband != 0 and is_other_cause(name, member, told, measured, gearbox))
       == (gearbox.parts.has(name)
         and name != told.part
         and shares_sideband(name, member, report.findings))
@@ -177,11 +176,11 @@ proof fn two_make_a_family(
     }
   } else {
     prove every a: Member {
-      if is_named(a, name, findings) and a.multiple == multiple and a.sideband is some(number) {
-        sidebands.size == 1 and sidebands[0] == number
+      if is_named(a, name, findings) and a.multiple == multiple and a.sideband != 0 {
+        sidebands.size == 1 and sidebands[0] == a.sideband
       }
     } by {
-      prove if a.sideband is some(number) { sidebands.has(number) }
+      prove sidebands.has(a.sideband)
     }
   }
 }

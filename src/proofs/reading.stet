@@ -61,7 +61,7 @@ pub proof fn sidebands_only_add(
       and now.sideband == before.sideband
   } by {
     part = gearbox.parts[before.part]
-    prove before.sideband is none
+    prove before.sideband == 0
       and is_best_multiple(before.multiple, part, hz, reading.rpm.magnitude, gearbox)
     prove not fits_no_multiple(part, hz, reading.rpm.magnitude, gearbox)
     prove found.count(one => one.part == before.part) == 1

@@ -21,7 +21,7 @@ type ModelSettings { sidebands: Int, line_spacing: Int }
 
 // Returns the multiple and the sideband that explain `hz`, by trying them all. The best has the
 // least key: plain multiples come first, and of each kind, those within the example's 0.5%.
-fn ModelPart.cause(self, rpm: Int, hz: Int, settings: ModelSettings) -> (Int, Int?)? {
+fn ModelPart.cause(self, rpm: Int, hz: Int, settings: ModelSettings) -> (Int, Int)? {
   sidebands = if @shaft_top is none { 0 } else { settings.sidebands }
   var fitting = List<(Bool, Bool, Int, Int, Int, Int, Int)>()
   for m in 1..=6 {
@@ -36,8 +36,8 @@ fn ModelPart.cause(self, rpm: Int, hz: Int, settings: ModelSettings) -> (Int, In
     }
   }
 
-  (is_sideband, _, _, _, _, multiple, k) = try fitting.min()
-  (multiple, if is_sideband { some(k) } else { none })
+  (_, _, _, _, _, multiple, k) = try fitting.min()
+  (multiple, k)
 }
 
 table Speed | rpm: Int {
@@ -107,7 +107,7 @@ fn owed_families(
     var found = List<Int>(), unshared = List<Int>(), rivals = List<ModelPart>()
     for k in -settings.sidebands..=settings.sidebands {
       for at, hz in frequencies {
-        if causes[at] != (multiple, some(k)) { continue }
+        if k == 0 or causes[at] != (multiple, k) { continue }
         others =
           ModelPart.all.filter(part => part != gear and part.cause(rpm, hz, settings) is not none)
         found.push_unique(k)

@@ -22,7 +22,7 @@ pub fn match_or_line(text: Str) -> List<Text> {
   text.lines().map(line => {
     :peak(told) = json.decode<Message>(line) else return Text(line)
     one = told.matches[0]
-    band = if one.sideband is some(number) { " band {number}" } else { "" }
+    band = if one.sideband == 0 { "" } else { " band {one.sideband}" }
     "{told.hz} is x{one.multiple}{band} at {one.predicted_hz}"
   })
 }
@@ -60,8 +60,8 @@ pub fn without_predictions(text: Str) -> List<Text> {
   })
 }
 
-pub fn cause_text(part: Str, multiple: Int, sideband: Int?) -> Text {
-  if sideband is some(number) { "{part} x{multiple} band {number}" } else { "{part} x{multiple}" }
+pub fn cause_text(part: Str, multiple: Int, sideband: Int) -> Text {
+  if sideband == 0 { "{part} x{multiple}" } else { "{part} x{multiple} band {sideband}" }
 }
 
 pub fn receipts_in(text: Str) -> Int { text.count(`"type":"published"`) }
