@@ -4,12 +4,8 @@ part proofs/protocol
 import big { Nat }
 import decimal
 import json { Json }
-import net
-import tasks
-import server/listener
 import ./family { FamilyNotice }
 import ./fraction { Fraction }
-import ./pace { Pace }
 import ./reading {
   Finding, Measurement, Peak, Reading, Report, could_cause, is_judged, lists_each_cause,
 }
@@ -59,57 +55,6 @@ pub type Message =
 pub Message is Json { tag = :member("type") }
 
 pub fn Message.line(self) -> Text { json.encode(self) + "\n" }
-
-// The listener may hold a message back to send it with the next, and waits without saying why. So a
-// watcher's messages go straight to its socket, which shows exactly when the watcher is stalled.
-pub fn send(edit connection: listener.Connection, message: Message) {
-  // The whole line is sent, once: what fits at once, and then the rest.
-  claim before send_what_fits(_, bytes) {
-    bytes == message.line().bytes
-      and not send_what_fits called
-      and not listener.Connection.send called
-  }
-
-  claim before listener.Connection.send(_, bytes) {
-    not listener.Connection.send called
-      and if send_what_fits called {
-        last send_what_fits returned count and bytes == message.line().bytes[count..]
-      } else {
-        bytes == message.line().bytes
-      }
-  }
-
-  claim if succeeds {
-    listener.Connection.send never failed
-      and (listener.Connection.send called
-        or (last send_what_fits returned count and count == message.line().size))
-  }
-
-  // It only waits for a watcher once the stands have been told not to.
-  claim before listener.Connection.send(_, _) {
-    Pace.is_watcher returned false or (Pace.stall called and not Pace.resume called)
-  }
-
-  line = message.line()
-  client = connection.socket.key()
-  if not Pace.is_watcher(client) { return connection.send(line) }
-
-  count = send_what_fits(connection.socket, line)
-  if count < line.size {
-    Pace.stall(client)
-    connection.send(line.bytes[count..])
-    connection.flush()
-    Pace.resume(client)
-  }
-
-  if not tasks.yield_now() { fail listener.EndReason.aborted }
-}
-
-// Returns how many of the bytes the socket took. It never waits.
-fn send_what_fits(socket: net.Conn, bytes: [u8]) -> Size {
-  :sent(count) = Net.write_some(socket, bytes) else fail listener.EndReason.aborted
-  count
-}
 
 pub fn list_parts(gearbox: Train) -> Message {
   parts = gearbox.parts.map((name, part) => ListedPart {

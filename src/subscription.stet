@@ -2,6 +2,7 @@
 import server/listener
 import ./feed { Lookup, Published }
 import ./family { describes }
+import ./outlet
 import ./pace { Client, Pace }
 import ./protocol { Gap, Message, Refusal, WatchList }
 import ./reading { Report }
@@ -10,12 +11,16 @@ import ./train { Train }
 
 // `catch_up` has to come just before a change to what's watched, so that the change only applies to
 // readings that come after it. talk.stet claims that it does.
-pub type Subscription { watched: Set<Text> = Set(), next_reading: Int = 1 }
+pub type Subscription {
+  pub readonly client: Client,
+  watched: Set<Text> = Set(),
+  next_reading: Int = 1,
+}
 
-pub fn Subscription.new() -> Subscription {
+pub fn Subscription.new(client: Client) -> Subscription {
   claim result.watched.is_empty()
 
-  Subscription {}
+  Subscription { client }
 }
 
 pub fn Subscription.watch(edit self, parts: [Text], gearbox: Train) fails Refusal {
@@ -49,11 +54,11 @@ fn check_known(parts: [Text], gearbox: Train) fails Refusal {
 pub fn Subscription.watch_list(self) -> Message { :watching(WatchList { parts: @watched.keys() }) }
 
 // Tells the pacer whether this client is a watcher. It has to follow a change to what's watched.
-pub fn Subscription.register(self, client: Client) {
+pub fn Subscription.register(self) {
   if @watched.is_empty() {
-    Pace.forget_watcher(client)
+    Pace.forget_watcher(@client)
   } else {
-    Pace.set_position(client, @next_reading)
+    Pace.set_position(@client, @next_reading)
   }
 }
 
@@ -73,7 +78,7 @@ pub fn Subscription.catch_up(edit self, edit connection: listener.Connection, ge
   claim Published.next_number.calls.size <= 1
 
   // It carries on from where it stopped, and neither skips an item nor goes back to one.
-  claim before deliver(_, from, end, watched, used) {
+  claim before deliver(_, _, from, end, watched, used) {
     last Published.next_number returned end
       and from.reading < end
       and identical(watched, old @watched)
@@ -86,7 +91,7 @@ pub fn Subscription.catch_up(edit self, edit connection: listener.Connection, ge
       }
   }
 
-  claim never uses protocol.send except [deliver]
+  claim never uses outlet.send except [deliver]
 
   // It gets to the end, and only jumps there if nothing is watched. The end never really moves
   // back, as Feed's claims show, but a proof doesn't know that of a port's answers.
@@ -106,8 +111,8 @@ pub fn Subscription.catch_up(edit self, edit connection: listener.Connection, ge
   if @watched.is_empty() { @next_reading = end }
   var position = start_of(@next_reading)
   while position.reading < end {
-    position = deliver(edit connection, position, end, @watched, gearbox)
-    if position.item == 0 { Pace.set_position(connection.socket.key(), position.reading) }
+    position = deliver(edit connection, @client, position, end, @watched, gearbox)
+    if position.item == 0 { Pace.set_position(@client, position.reading) }
   }
 
   @next_reading = position.reading
@@ -125,6 +130,7 @@ type Step { message: Message?, next: Position }
 // Sends the message that's due at `from`, if there is one, and returns where to carry on.
 fn deliver(
   edit connection: listener.Connection,
+  client: Client,
   from: Position,
   end: Int,
   watched: Set<Text>,
@@ -134,23 +140,23 @@ fn deliver(
   claim before Published.look_up(asked) { asked == from.reading and not Published.look_up called }
 
   // It sends the message that's due, once, and no other.
-  claim before protocol.send(_, message) {
+  claim before outlet.send(_, _, message) {
     last Published.look_up returned found
       and is_due(message, found, from, end, watched, gearbox)
-      and not protocol.send called
+      and not outlet.send called
   }
 
   claim if succeeds {
-    protocol.send never failed
+    outlet.send never failed
       and last Published.look_up returned found
-      and (protocol.send called) == has_message(found, from, watched)
+      and (outlet.send called) == has_message(found, from, watched)
       and follows(result, found, from, end, watched)
   }
 
   claim if succeeds { result.reading < end or result == start_of(end) }
 
   step = next_step(from, end, watched, gearbox)
-  if step.message is some(message) { protocol.send(edit connection, message) }
+  if step.message is some(message) { outlet.send(edit connection, client, message) }
   step.next
 }
 

@@ -5,6 +5,7 @@ import tasks
 import server/config
 import server/listener
 import ./feed { Published }
+import ./outlet
 import ./pace { Pace }
 import ./protocol { Command, Message, Refusal, is_receipt, max_line_size }
 import ./reading { Reading, is_judged }
@@ -58,8 +59,8 @@ pub fn handle_connection(edit connection: listener.Connection, gearbox: Train) {
   claim never uses Subscription.unwatch except [run_command]
 
   // A failed delivery ends the connection, so nothing is sent twice or lost without a sign.
-  claim before protocol.send(_, _) { protocol.send never failed }
-  claim never uses listener.Connection.send except [protocol.send]
+  claim before outlet.send(_, _, _) { outlet.send never failed }
+  claim never uses listener.Connection.send except [outlet.send]
 
   // A send can wait for as long as the client likes. Only `next_step` sees a report, and it can't
   // wait, so a slow client can't keep one in memory after it has left the feed.
@@ -69,8 +70,9 @@ pub fn handle_connection(edit connection: listener.Connection, gearbox: Train) {
   claim never uses Published.append except [publish]
   claim never uses Published.drop_oldest except [publish]
 
-  _seat = pace.Seat(connection.socket.key())
-  var subscription = Subscription()
+  client = connection.socket.key()
+  _seat = pace.Seat(client)
+  var subscription = Subscription(client)
   loop {
     input = next_line(edit connection, edit subscription, gearbox)
     subscription.catch_up(edit connection, gearbox)
@@ -91,7 +93,7 @@ pub fn handle_connection(edit connection: listener.Connection, gearbox: Train) {
       subscription.catch_up(edit connection, gearbox)
     }
 
-    protocol.send(edit connection, reply)
+    outlet.send(edit connection, subscription.client, reply)
     if reply is :error(refusal) and refusal.code.ends_connection { return }
   }
 }
@@ -102,8 +104,8 @@ fn next_line(
   edit subscription: Subscription,
   gearbox: Train,
 ) -> List<u8>? {
-  claim before protocol.send(_, _) { protocol.send never failed }
-  claim if succeeds { protocol.send never failed }
+  claim before outlet.send(_, _, _) { outlet.send never failed }
+  claim if succeeds { outlet.send never failed }
 
   // A backlog is sent here, where the listener's deadline applies, and not in the extra time below.
   if listener.is_stopping() { subscription.catch_up(edit connection, gearbox) }
@@ -122,7 +124,11 @@ fn next_line(
       )
       :closed if not connection.buffered().utf8_lossy().is_blank() => {
         message = "the last line had no newline, so it wasn't run"
-        protocol.send(edit connection, :error(Refusal { code: :unfinished_line, message }))
+        outlet.send(edit connection, subscription.client, :error(Refusal {
+          code: :unfinished_line,
+          message,
+        }))
+
         connection.flush()
       }
       else => fail reason
@@ -143,10 +149,10 @@ fn run_command(
   claim before publish(_, _) { last Pace.has_turn returned true }
 
   // A failed send is never taken for a refusal, after which the connection would go on.
-  claim before protocol.send(_, _) { protocol.send never failed }
-  claim fails listener.EndReason or protocol.send never failed
+  claim before outlet.send(_, _, _) { outlet.send never failed }
+  claim fails listener.EndReason or outlet.send never failed
 
-  client = connection.socket.key()
+  client = subscription.client
   match command {
     :parts => protocol.list_parts(gearbox)
     :watch(parts) => {
@@ -157,12 +163,12 @@ fn run_command(
       }
 
       subscription.watch(parts, gearbox)
-      subscription.register(client)
+      subscription.register()
       subscription.watch_list()
     }
     :unwatch(parts) => {
       subscription.unwatch(parts, gearbox)
-      subscription.register(client)
+      subscription.register()
       subscription.watch_list()
     }
     :peaks(measured) => {
@@ -179,10 +185,10 @@ fn wait_for_turn(
   edit subscription: Subscription,
   gearbox: Train,
 ) {
-  claim before protocol.send(_, _) { protocol.send never failed }
-  claim if succeeds { protocol.send never failed }
+  claim before outlet.send(_, _, _) { outlet.send never failed }
+  claim if succeeds { outlet.send never failed }
 
-  client = connection.socket.key()
+  client = subscription.client
   connection.flush()
   while not Pace.has_turn(client) {
     Pace.join_line(client)  // It loses its place if it stalls.
