@@ -11,13 +11,14 @@ const catch_up_rate = 4
 
 pub shared port Pace = Pacer {
   is_watcher,
-  set_position,
+  add_watcher,
   forget_watcher,
   stall,
   resume,
   note_published,
-  join_line,
-  leave_line,
+  note_sent,
+  join_queue,
+  leave_queue,
   has_turn,
 }
 
@@ -26,20 +27,22 @@ pub const changed = tasks.Notify.new()
 
 pub type Client = net.ConnKey
 
-// A client that watches parts. It has been sent the readings before `next_reading`, and has to be
-// sent those before `due` before there's another. It's *stalled* while its socket is full.
-type Watcher { next_reading: Size, due: Size = 0, is_stalled: Bool = false }
+// A client that watches parts. Its subscription has its place in the feed, and `due` is how many
+// more readings it has to be sent before there's another. It's *stalled* while its socket is full.
+type Watcher { due: Size = 0, is_stalled: Bool = false }
 
-// `line` has the stands that are waiting to publish, so that a burst can't shut one of them out.
-pub type Pacer { watchers: Map<Client, Watcher> = Map(), line: List<Client> = [] }
+pub type Pacer {
+  watchers: Map<Client, Watcher> = Map(),
+  queue: List<Client> = [],  // the stands that are waiting, so that a burst can't shut one out
+  newest_reading: Size = 0,
+}
 
 pub fn Pacer.new() -> Pacer { Pacer {} }
 
 fn Pacer.is_watcher(self, client: Client) -> Bool { @watchers.has(client) }
 
-fn Pacer.set_position(edit self, client: Client, next_reading: Size) {
-  @watchers.get_or_insert(client, Watcher { next_reading }).next_reading = next_reading
-  changed.wake_all()
+fn Pacer.add_watcher(edit self, client: Client) {
+  if not @watchers.has(client) { @watchers[client] = Watcher {} }
 }
 
 fn Pacer.forget_watcher(edit self, client: Client) {
@@ -49,10 +52,11 @@ fn Pacer.forget_watcher(edit self, client: Client) {
 
 fn Pacer.stall(edit self, client: Client) {
   // Nobody waits for it, either as a watcher or as a stand.
-  claim not @line.has(client) and (if @watchers.get(client) is some(watcher) { watcher.is_stalled })
+  claim not @queue.has(client)
+    and (if @watchers.get(client) is some(watcher) { watcher.is_stalled })
 
   if edit @watchers.get(client) is some(watcher) { watcher.is_stalled = true }
-  @leave_line(client)
+  @leave_queue(client)
 }
 
 fn Pacer.resume(edit self, client: Client) {
@@ -60,31 +64,37 @@ fn Pacer.resume(edit self, client: Client) {
 }
 
 fn Pacer.note_published(edit self, number: Size) {
-  // A watcher who was up to date is due this reading, and nobody is due one that isn't published.
-  claim every client, before in old @watchers {
-    @watchers.get(client) is some(now)
-      and now.due <= number + 1
-      and (if before.next_reading == number { now.next_reading < now.due })
-  }
+  // Every watcher is due something, so one who was up to date is due this reading.
+  claim every client, _ in old @watchers { @watchers.get(client) is some(now) and now.due > 0 }
+  claim @newest_reading == number
 
-  for _, edit watcher in @watchers {
-    watcher.due = Size.of(min(watcher.next_reading + catch_up_rate, number + 1))
-      else panic("no run has 2^56 readings")
+  @newest_reading = number
+  for _, edit watcher in @watchers { watcher.due = catch_up_rate }
+  changed.wake_all()
+}
+
+// The watcher has been sent `count` more readings, up to `last`, or told that it missed them.
+fn Pacer.note_sent(edit self, client: Client, count: Size, last: Size) {
+  // Nobody is due a reading that isn't published.
+  claim if last >= @newest_reading and @watchers.get(client) is some(watcher) { watcher.due == 0 }
+
+  if edit @watchers.get(client) is some(watcher) {
+    watcher.due = if last >= @newest_reading { 0 } else { max(watcher.due - count, 0) }
   }
 
   changed.wake_all()
 }
 
-fn Pacer.join_line(edit self, client: Client) { @line.push_unique(client) }
+fn Pacer.join_queue(edit self, client: Client) { @queue.push_unique(client) }
 
-fn Pacer.leave_line(edit self, client: Client) {
-  @line.retain(other => other != client)
+fn Pacer.leave_queue(edit self, client: Client) {
+  @queue.retain(other => other != client)
   changed.wake_all()
 }
 
 fn Pacer.has_turn(self, client: Client) -> Bool {
-  (@line.first() else client) == client
-    and @watchers.all((_, watcher) => watcher.is_stalled or watcher.next_reading >= watcher.due)
+  (@queue.first() else client) == client
+    and @watchers.all((_, watcher) => watcher.is_stalled or watcher.due == 0)
 }
 
 // Each connection holds one, so that nobody waits for it once it has ended, even by a panic.
@@ -94,5 +104,5 @@ pub fn Seat.new(client: Client) -> Seat { Seat { client } }
 
 fn leave(client: Client) {
   Pace.forget_watcher(client)
-  Pace.leave_line(client)
+  Pace.leave_queue(client)
 }

@@ -32,6 +32,7 @@ pub fn Subscription.watch(edit self, parts: [Text], gearbox: Train) fails Refusa
 
   check_known(parts, gearbox)
   @watched.extend(parts)
+  if not @watched.is_empty() { Pace.add_watcher(@client) }
 }
 
 pub fn Subscription.unwatch(edit self, parts: [Text], gearbox: Train) fails Refusal {
@@ -43,6 +44,7 @@ pub fn Subscription.unwatch(edit self, parts: [Text], gearbox: Train) fails Refu
 
   check_known(parts, gearbox)
   @watched.retain(part => not parts.has(part))
+  if @watched.is_empty() { Pace.forget_watcher(@client) }
 }
 
 fn check_known(parts: [Text], gearbox: Train) fails Refusal {
@@ -52,15 +54,6 @@ fn check_known(parts: [Text], gearbox: Train) fails Refusal {
 }
 
 pub fn Subscription.watch_list(self) -> Message { :watching(WatchList { parts: @watched.keys() }) }
-
-// Tells the pacer whether this client is a watcher. It has to follow a change to what's watched.
-pub fn Subscription.register(self) {
-  if @watched.is_empty() {
-    Pace.forget_watcher(@client)
-  } else {
-    Pace.set_position(@client, @next_reading)
-  }
-}
 
 pub fn Subscription.is_behind(self) -> Bool {
   claim result
@@ -111,8 +104,10 @@ pub fn Subscription.catch_up(edit self, edit connection: listener.Connection, ge
   if @watched.is_empty() { @next_reading = end }
   var position = start_of(@next_reading)
   while position.reading < end {
-    position = deliver(edit connection, @client, position, end, @watched, gearbox)
-    if position.item == 0 { Pace.set_position(@client, position.reading) }
+    next = deliver(edit connection, @client, position, end, @watched, gearbox)
+    finished = next.reading - position.reading
+    if finished > 0 { Pace.note_sent(@client, finished, next.reading - 1) }
+    position = next
   }
 
   @next_reading = position.reading

@@ -163,12 +163,10 @@ fn run_command(
       }
 
       subscription.watch(parts, gearbox)
-      subscription.register()
       subscription.watch_list()
     }
     :unwatch(parts) => {
       subscription.unwatch(parts, gearbox)
-      subscription.register()
       subscription.watch_list()
     }
     :peaks(measured) => {
@@ -191,7 +189,7 @@ fn wait_for_turn(
   client = subscription.client
   connection.flush()
   while not Pace.has_turn(client) {
-    Pace.join_line(client)  // It loses its place if it stalls.
+    Pace.join_queue(client)  // It loses its place if it stalls.
     if not pace.changed.wait_until(() => Pace.has_turn(client) or subscription.is_behind()) {
       fail listener.EndReason.draining
     }
@@ -199,7 +197,7 @@ fn wait_for_turn(
     subscription.catch_up(edit connection, gearbox)
   }
 
-  Pace.leave_line(client)
+  Pace.leave_queue(client)
 }
 
 fn publish(measured: Reading, gearbox: Train) -> Message {
