@@ -7,6 +7,7 @@ import net
 import settings
 import tasks
 import server/listener
+import ./ending
 import ./feed { Feed, Published, SharedFeed }
 import ./layout { Layout }
 import ./pace { Pace, Pacer }
@@ -34,7 +35,7 @@ fn serve(feed_capacity: Size) {
       talk.options(gearbox),
       port => Console.line("listening on {address.line_with_port(port)}"),
       connection => talk.handle_connection(edit connection, gearbox),
-      talk.send_goodbye,
+      ending.send_goodbye,
     )
     if not has_listened { tasks.quit(1) }
   }

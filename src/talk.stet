@@ -1,8 +1,8 @@
 // Handles one connection: it reads each line, runs its command, and sends the reply. Between
 // lines, it sends the peaks and families of the parts that the client watches.
-import net
 import tasks
 import server/listener
+import ./ending { Ending }
 import ./feed { Published }
 import ./outlet
 import ./pace { Pace }
@@ -10,9 +10,6 @@ import ./protocol { Command, Message, Refusal, max_line_size }
 import ./publishing { memory_to_publish, publish, report_added, wait_for_turn }
 import ./subscription { Subscription }
 import ./train { Train }
-
-// A shutdown can take this much more than the listener's `shutdown_timeout`, and has 5 s in all.
-const time_for_last_reading = 1s
 
 pub fn options(gearbox: Train) -> listener.Options {
   listener.Options {
@@ -67,10 +64,25 @@ pub fn handle_connection(edit connection: listener.Connection, gearbox: Train) {
   client = connection.socket.key()
   _seat = pace.Seat(client)
   var subscription = Subscription(client)
+  how = answer_commands(edit connection, edit subscription, gearbox)
+  ending.finish(how, edit connection, edit subscription, gearbox)
+}
+
+fn answer_commands(
+  edit connection: listener.Connection,
+  edit subscription: Subscription,
+  gearbox: Train,
+) -> Ending {
+  claim before outlet.send(_, _, _) { outlet.send never failed }
+  claim if succeeds { outlet.send never failed }
+
   loop {
-    input = next_line(edit connection, edit subscription, gearbox)
+    event = next_event(edit connection, subscription)
+    if event is :end(how) { return how }
+
+    // New readings are sent as they come, and always before the next command is run.
     subscription.catch_up(edit connection, gearbox)
-    line = (input else continue).utf8_lossy()
+    :line(line) = event else continue
     if line.is_blank() { continue }
 
     reply = run_command(
@@ -79,58 +91,36 @@ pub fn handle_connection(edit connection: listener.Connection, gearbox: Train) {
       edit subscription,
       gearbox,
     ) catch Refusal(refusal) {
+      if refusal.code.ends_connection { return :refused(refusal) }
       Message.error(refusal)
     }
 
-    // The error is a client's last message, and other stands may have published since its command.
-    if reply is :error(refusal) and refusal.code is :shutting_down {
-      subscription.catch_up(edit connection, gearbox)
-    }
-
     outlet.send(edit connection, subscription.client, reply)
-    if reply is :error(refusal) and refusal.code.ends_connection { return }
   }
 }
 
-// Returns the client's next line, or none if there's a reading to deliver first.
-fn next_line(
-  edit connection: listener.Connection,
-  edit subscription: Subscription,
-  gearbox: Train,
-) -> List<u8>? {
-  claim before outlet.send(_, _, _) { outlet.send never failed }
-  claim if succeeds { outlet.send never failed }
+type Event = line(Text) | new_readings | end(Ending)
 
-  // A backlog is sent here, where the listener's deadline applies, and not in the extra time below.
-  if listener.is_stopping() { subscription.catch_up(edit connection, gearbox) }
+// Waits until there's something to do for the client. It sends no message itself.
+fn next_event(edit connection: listener.Connection, subscription: Subscription) -> Event {
+  // At a shutdown, the read would end the connection at once, with only a moment left for a
+  // backlog.
+  if listener.is_stopping() and subscription.is_behind() { return :new_readings }
 
   connection.mark_idle()  // A shutdown cancels a connection that is between requests.
-  connection.read_line_or(
+  input = connection.read_line_or(
     max_line_size,
     report_added,
     () => subscription.is_behind(),
   ) catch reason {
     match reason {
-      // The cancel may come between a reading and this task's turn to send it.
-      :draining => tasks.uncanceled(
-        time_for_last_reading,
-        () => subscription.catch_up(edit connection, gearbox),
-      )
-      :closed if not connection.buffered().utf8_lossy().is_blank() => {
-        message = "the last line had no newline, so it wasn't run"
-        outlet.send(edit connection, subscription.client, :error(Refusal {
-          code: :unfinished_line,
-          message,
-        }))
-
-        connection.flush()
-      }
+      :draining => return :end(:shutdown)
+      :closed if not connection.buffered().utf8_lossy().is_blank() => return :end(:unfinished_line)
       else => fail reason
     }
-
-    connection.mark_idle()  // Otherwise the connection would be reset.
-    fail reason
   }
+
+  if input is some(bytes) { :line(bytes.utf8_lossy()) } else { :new_readings }
 }
 
 fn run_command(
@@ -168,18 +158,4 @@ fn run_command(
       publish(measured, gearbox)
     }
   }
-}
-
-// The listener calls this whenever a connection ends, unless handle_connection returned normally.
-pub fn send_goodbye(socket: net.Conn, reason: listener.EndReason) {
-  refusal = match reason {
-    :full => Refusal { code: :server_full, message: "the broker has no room for this connection" }
-    :too_long => Refusal {
-      code: :line_too_long,
-      message: "a line has at most {max_line_size} bytes",
-    }
-    :draining | :idle | :stopped(_) | :closed | :aborted => return
-  }
-
-  _ = Net.write(socket, Message.error(refusal).line())
 }
