@@ -1,4 +1,5 @@
-// The parts that one connection watches, and how far it has read the feed.
+// The parts that one connection watches, and how far it has read the feed. A subscription keeps the
+// pacer told of both.
 import server/listener
 import ./feed { Lookup, Published }
 import ./family { describes }
@@ -21,6 +22,20 @@ pub fn Subscription.new(client: Client) -> Subscription {
   claim result.watched.is_empty()
 
   Subscription { client }
+}
+
+// A watcher's messages go straight to its socket. So before a client becomes one, this sends any
+// replies that the listener is holding back, and skips the readings that are published meanwhile.
+pub fn Subscription.prepare_to_watch(edit self, edit connection: listener.Connection) {
+  claim identical(@watched, old @watched)
+  claim if not @watched.is_empty() { @next_reading == old @next_reading }
+  claim if succeeds and @watched.is_empty() {
+    last Published.next_number returned end and @next_reading == end
+  }
+
+  if not @watched.is_empty() { return }
+  connection.flush()
+  @next_reading = Published.next_number()
 }
 
 pub fn Subscription.watch(edit self, parts: [Text], gearbox: Train) fails Refusal {

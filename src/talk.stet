@@ -136,16 +136,10 @@ fn run_command(
   claim before outlet.send(_, _, _) { outlet.send never failed }
   claim fails listener.EndReason or outlet.send never failed
 
-  client = subscription.client
   match command {
     :parts => protocol.list_parts(gearbox)
     :watch(parts) => {
-      // A watcher's messages would overtake any replies that the listener is holding back.
-      if not Pace.is_watcher(client) {
-        connection.flush()
-        subscription.catch_up(edit connection, gearbox)  // This skips what came meanwhile.
-      }
-
+      subscription.prepare_to_watch(edit connection)
       subscription.watch(parts, gearbox)
       subscription.watch_list()
     }
@@ -154,7 +148,10 @@ fn run_command(
       subscription.watch_list()
     }
     :peaks(measured) => {
-      if not Pace.has_turn(client) { wait_for_turn(edit connection, edit subscription, gearbox) }
+      if not Pace.has_turn(subscription.client) {
+        wait_for_turn(edit connection, edit subscription, gearbox)
+      }
+
       publish(measured, gearbox)
     }
   }
