@@ -1,23 +1,34 @@
 # Vibration peaks by part
 
-A TCP broker that routes a gearbox's vibration peaks to the engineers watching the gears or shafts that could be causing them. The test stand publishes its input speed with the peaks that it measured. Each engineer gets the peaks that fit their parts, along with any rival explanations.
+This is a broker for a gearbox test stand. Each gear and shaft vibrates at frequencies that are set by its speed and its teeth. The stand sends the broker a *reading* over TCP, which is its input speed and the peaks that it measured. The broker works out which parts could be causing each peak, and sends it to the engineers who watch those parts, along with any rival explanations.
+
+## Running it
+
+Build the broker, and start it on the example gearbox:
 
     stet build
     tmp/main --listen 127.0.0.1:9000 --train examples/two-stage.json
 
-An engineer connects, for example with `nc 127.0.0.1 9000`, and types:
+Once it says that it's listening, run these lines in bash, in another terminal. They connect an engineer who watches the layshaft. Then they connect the stand, which reports peaks at 10 Hz, 30.1 Hz (with an amplitude of 0.8) and 500 Hz, at 1,800 rpm.
 
-    watch layshaft
+    exec 3<>/dev/tcp/127.0.0.1/9000
+    echo 'watch layshaft' >&3
+    head -n 1 <&3
+    exec 4<>/dev/tcp/127.0.0.1/9000
+    echo 'peaks 1800 10 30.1:0.8 500' >&4
+    head -n 1 <&4
+    head -n 2 <&3
 
-The stand connects too, and reports peaks at 10 Hz, 30.1 Hz (with an amplitude of 0.8) and 500 Hz, at 1,800 rpm:
-
-    peaks 1800 10 30.1:0.8 500
-
-The stand is told `{"type":"published","reading":1,"unexplained":[500]}`, and the engineer sees:
+They print:
 
     {"type":"watching","parts":["layshaft"]}
+    {"type":"published","reading":1,"unexplained":[500]}
     {"type":"peak","reading":1,"rpm":1800,"hz":10,"ambiguous":false,"matches":[{"part":"layshaft","multiple":1,"predicted_hz":10}],"rivals":[]}
     {"type":"peak","reading":1,"rpm":1800,"hz":30.1,"amplitude":0.8,"ambiguous":true,"matches":[{"part":"layshaft","multiple":3,"predicted_hz":30}],"rivals":[{"part":"input","multiple":1,"predicted_hz":30}]}
+
+The second line is the stand's *receipt*, which says that no part explains 500 Hz. The last two are the engineer's peaks. Only the layshaft explains 10 Hz, but 30.1 Hz could be the input shaft too, so it's marked as ambiguous. Any program that sends and reads lines over TCP, such as `nc`, can be a client.
+
+Press Ctrl-C to stop the broker. If it can't start, it exits with 2 for a bad option or gear train, and with 1 for anything else, such as an address that's in use.
 
 Nothing is saved, and there's no sign-in, so listen only on a network that you trust.
 
@@ -25,7 +36,7 @@ The broker's memory limit is its machine's or its container's, unless you set on
 
 ## Tracing a chipped tooth
 
-Two gears in mesh share a tooth meeting rate, so a peak there can't say which is damaged. Sidebands can: they lie on either side of that rate, spaced by the damaged gear's own turning rate. Add `"sidebands": 3` to the example's file. At 1,800 rpm the pinion and the wheel meet at 690 Hz, the pinion turns at 30 Hz and the wheel at 10 Hz. The stand reports:
+Two gears in mesh share a tooth meeting rate, so a peak there can't say which is damaged. Sidebands can: they lie on either side of that rate, spaced by the damaged gear's own turning rate. Add `"sidebands": 3` to the example's file, and start the broker again. At 1,800 rpm the pinion and the wheel meet at 690 Hz, the pinion turns at 30 Hz and the wheel at 10 Hz. The stand reports:
 
     peaks 1800 660:0.25 670:0.5 680:1 690:2 700:1 710:0.5 720:0.25
 
@@ -42,7 +53,7 @@ Nothing but the wheel explains 670 and 680 Hz, while the wheel explains all of t
 
 ## Slow parts and the analyser's lines
 
-An analyser reports each peak on its nearest line, so a peak can be off by half the spacing of the lines, however low its frequency is. A percentage doesn't cover that for a slow part. At 1,800 rpm the example's output shaft turns at about 2.338 Hz, which an analyser with lines 0.5 Hz apart reports as 2.5. Add `"line_spacing_hz": 0.5` to the file, and the engineer who watches `output` gets it:
+An analyser reports each peak on its nearest line, so a peak can be off by half the spacing of the lines, however low its frequency is. A percentage doesn't cover that for a slow part. At 1,800 rpm the example's output shaft turns at about 2.338 Hz, which an analyser with lines 0.5 Hz apart reports as 2.5. Add `"line_spacing_hz": 0.5` to the file and start the broker again. For `peaks 1800 2.5`, the engineer who watches `output` now gets:
 
     {"type":"peak","reading":1,"rpm":1800,"hz":2.5,"ambiguous":false,"matches":[{"part":"output","multiple":1,"predicted_hz":2.3376623376623376}],"rivals":[]}
 
@@ -62,7 +73,9 @@ A peak *fits* a frequency if it's within the tolerance of it, or within half a l
 | `sidebands` | How many sidebands each multiple of a gear has on either side, from 0 to 100. Without it there are none |
 | `line_spacing_hz` | How far apart the analyser's lines are, from 0 to 1,000, with up to 9 places. At 0, or without it, only the tolerance counts |
 
-Shafts and gears are both *parts*. A name is 1 to 64 ASCII letters, digits, `-`, `_` or `.`. A part's *order* is how often a shaft turns, or a gear's teeth meet, for each turn of the input shaft. Its predicted frequencies are multiple × order × rpm / 60. A gear's sideband adds its number × the turning rate of the gear's own shaft, and a shaft has no sidebands. A part is named once for a peak: by a plain multiple if one fits, or else by a sideband that does. Of several, the nearest within the tolerance is named, or if there's none, the nearest within half a line.
+Shafts and gears are both *parts*. A name is 1 to 64 ASCII letters, digits, `-`, `_` or `.`. A part's *order* is how often a shaft turns, or a gear's teeth meet, for each turn of the input shaft. Its predicted frequencies are multiple × order × rpm / 60. A gear's sideband adds its number × the turning rate of the gear's own shaft, and a shaft has no sidebands.
+
+A part is named once for a peak: by a plain multiple if one fits, or else by a sideband that does. Of several, the nearest within the tolerance is named, or if there's none, the nearest within half a line. Ties go to the lower frequency, then the sideband number nearer 0, then the lower multiple. No part is named for a peak at 0 Hz, or at a standstill.
 
 ## The protocol
 
@@ -80,7 +93,7 @@ A line has up to 32 KB, and a reading up to 256 peaks. A number, such as `574.25
 Between replies, a connection that watches parts also gets:
 
 - `peak`, once for each peak that fits any of them. `matches` has the watched parts that fit, and `rivals` has all the others, whether or not anyone watches them. `ambiguous` is true if there's more than one part in all. An explanation has a `sideband` unless it's a plain multiple.
-- `family`, when a reading's peaks are named as two or more different sidebands of one multiple of a watched gear. A reading's families follow its peaks. Each has `reading`, `rpm`, `part`, `multiple` and:
+- `family`, when a reading's peaks are named as two or more different sidebands of one multiple of a watched gear. A reading's families follow its peaks, in the order of `parts` and then by multiple. Each has `reading`, `rpm`, `part`, `multiple` and:
   - `spacing_hz`, the gear's turning rate, which is positive in reverse too.
   - `sidebands`, the numbers found, in ascending order, and `unshared`, those of them with a peak that fits no other part.
   - `rivals`, every other part that fits any of these sidebands' peaks, in the order of `parts`.
@@ -113,38 +126,33 @@ These can cost you readings:
 
 ## What's proved and what's tested
 
+`stet prove --thorough` checks the proofs, and `stet test --thorough --scripts` runs the tests.
+
 ### Proved
 
-These hold for every input. A proof about a result covers the calls that return, and doesn't rule out a panic.
+These hold for every input, though a proof doesn't rule out a crash.
 
-- **The train.** In any train that's accepted, the parts are just the file's shafts and gears, each of the right kind, and no order is 0. The input shaft's order is 1, and each gear has the file's teeth, and an order that's exactly its teeth times its shaft's.
-- **Matching.** A part is named for a peak, once, exactly when the peak fits one of its multiples or sidebands, at the speed in the same reading. Only those up to the file's `highest_multiple` and `sidebands` count, here and below. No part is named for a peak at 0 Hz, or at a standstill.
-- **Which frequency is named.** A multiple that fits comes before any sideband. Next, one within the tolerance comes before one that's only within half a line, and then the nearest comes first. Ties go to the lower frequency, then the sideband number nearer 0, then the lower multiple.
-- **Line spacing.** A part's multiple or sideband that's rounded to the nearest line is put down to that part, unless it rounds to 0 Hz. With a spacing of 0, only the tolerance counts.
-- **Turning sidebands on.** If nothing else in the file changes, each part that was named for a peak without sidebands is still named, by the same plain multiple.
-- **Families.** A reading has a family for a gear and a multiple, once, exactly when its own peaks are named as two or more different sidebands of that multiple. Families are in the order of the parts, and then by multiple. Their `sidebands`, `unshared` and `rivals` are exactly as "The protocol" describes them.
-- **Ratios.** A family has no `ratio` if any peak that's named as its plain multiple fits one of that multiple's sidebands too.
-- **Publishing.** Each reading is added once to the feed, unless it's refused. A well-formed reading is only refused when the broker is stopping, or when memory is short and no older one is left to drop. The stand is told its number, and exactly the peaks that fit no part, in order. A reading is only added after the broker has seen that it isn't stopping. Once its turn has come, publishing waits for nothing.
-- **The feed.** Readings are numbered consecutively from 1, and no number is reused while the broker runs. The feed stays within its capacity unless it holds just one reading. Unless memory is short, it drops no more old readings than that takes.
-- **One reading's messages.** While a reading is in the feed, an engineer is sent exactly the peaks that fit their parts, once each and in the stand's order, with the stand's speed, frequency and amplitude. Each message names every part that fits, as a match if it's watched and as a rival if it isn't. It's marked as ambiguous exactly when there are two or more. After the peaks come exactly the families of their gears, once each and in order.
-- **No silent gaps.** While an engineer stays connected, each of their peaks and families is sent, once and in order, or else its reading has left the feed and a `missed` message covers it. Nothing is sent after a send fails.
-- **Watching.** `watch` and `unwatch` change just the parts that they name, or nothing if one is unknown. They only apply to later readings: the earlier ones are first sent, or reported as missed, for the parts that were watched before.
+- **The train follows its file.** In any train that's accepted, the parts are just the file's shafts and gears, each of the right kind, and none stands still while the input turns. The input shaft's order is 1. Each gear has the file's teeth, and its order is exactly its teeth times its shaft's.
+- **A peak is put down to the right parts.** A part is named for a peak, once, exactly when the peak fits one of its multiples or sidebands, at the speed in the same reading. Only those up to the file's `highest_multiple` and `sidebands` count, here and below. The one that's named is chosen as "The gear train" describes.
+- **The analyser's rounding hides no part.** A multiple or a sideband that's reported exactly on its nearest line is put down to its part, unless that line is at 0 Hz. With no line spacing, only the tolerance counts.
+- **Turning sidebands on takes nothing away.** If nothing else in the file changes, each part that was named for a peak is still named, by the same plain multiple.
+- **Families agree with their peaks.** A reading has a family for a gear and a multiple, once, exactly when its own peaks are named as two or more different sidebands of that multiple. The families' order, and their `sidebands`, `unshared` and `rivals`, are as "The protocol" describes. A family has no `ratio` if a peak that's named as its plain multiple could be one of its sidebands.
+- **Each reading is published once, or refused.** A well-formed reading is only refused when the broker is stopping, or when memory is short and no older one is left to drop. None is published after the broker has seen that it's stopping. The stand is told the reading's number, and exactly the peaks that fit no part, in order. Once a reading's turn has come, publishing it waits for nothing.
+- **The feed keeps the latest readings.** They're numbered consecutively from 1. The feed stays within its capacity unless it holds just one reading, and unless memory is short, it drops no more old readings than that takes.
+- **An engineer is sent just their own peaks and families.** While a reading is in the feed, they're sent the peaks that fit their parts, in the stand's order and with the stand's speed, frequency and amplitude, and then the families of their gears. Each peak names every part that fits, as a match or as a rival, and is marked as ambiguous exactly when there are two or more.
+- **Nothing is skipped silently.** While an engineer stays connected, each of their peaks and families is sent once, or else its reading has left the feed and a `missed` message covers it. Nothing is sent after a send fails.
+- **Watching only applies to later readings.** `watch` and `unwatch` change just the parts that they name, or nothing if one is unknown. Earlier readings are first sent, or reported as missed, for the parts that were watched before.
 
-The proofs leave two gaps:
-
-- They don't say that an engineer who keeps up gets everything, in a burst or at a shutdown, or that a reading's turn never waits for a slow one. Both are only tested.
-- They begin once a file or a command has been parsed, and end where a message is handed to the connection. Publishing, the feed and sending are each proved separately, and the code that joins them is only tested. That's `SharedFeed`, the `Pacer` that gives stands their turns, `run_command`, and each connection's keeping of one subscription.
-
-### Checked as it runs
-
-Each time that the broker starts, it checks that gears in mesh have exactly the same order, and that reducing a ratio leaves no remainder. It's proved that no train is accepted without that.
+One rule is checked each time that the broker starts: gears in mesh have exactly the same order, and no ratio was rounded as it was reduced. It's proved that no train is accepted without that check.
 
 ### Only tested
 
-- Reading the file, commands and numbers, writing the JSON, the replies to `parts`, `watch` and `unwatch`, the values of `predicted_hz` and `spacing_hz`, and the rest of what's said of `ratio`: its value, its other reasons to be left out, and that it's there otherwise.
-- That a sound train is accepted, that one with an undriven shaft, a gear in no mesh or a mesh on one shaft is refused, and that ratios are listed in their lowest terms. Small trains of any shape are compared with a plain model.
-- That messages do arrive: engineers are woken by a new reading, several stands can publish at once, and a stalled engineer holds nobody up. Generated sessions on the whole broker are compared with a plain model.
-- That those who keep up miss nothing, with generated bursts that overlap on a feed that keeps one reading, and with shutdowns that race with such bursts. A shutdown with stalled engineers still takes under five seconds.
-- Any silence between lines, the minute partway through one, the minute without reading, the longest line, and input that ends anywhere in a line.
-- On the built program (test/delivery.py): SIGTERM during a run, and bursts of up to 1,000 large readings to one or ten engineers, also past others who are stalled, slow or catching up.
-- On the built program (test/load.py): the largest sizes, 100 engineers at once, `server_full`, a shortage of memory, engineers who each stall on another reading, a broker that's full of stalled or silent clients, and the reading with the most families. Sidebands and families are compared with exact fractions on random trains, with and without a line spacing. The largest reading on the longest train holds up the broker for about 0.1 s, or up to about 0.2 s with sidebands and a line spacing, which is tested to be under a second.
+The proofs begin once a file or a command has been read, and end where a message is handed to its connection. So reading files, commands and numbers is only tested, and so is writing the JSON, including the replies to `parts`, `watch` and `unwatch`. The same goes for the values of `predicted_hz`, `spacing_hz` and `ratio`, and for whether a `ratio` is given in the cases that the proof leaves open.
+
+Publishing, the feed and sending are each proved separately. That they work together, so that messages do arrive, is only tested. The tests compare the whole broker with a plain model on generated sessions, and its peaks and families with exact fractions on random trains.
+
+It's only tested that an engineer who keeps up gets everything, in a burst or at a shutdown, and that a slow one holds nobody up. The tests have stands that publish at once, shutdowns that race with them, and bursts of 1,000 large readings past engineers who are slow or have stopped reading.
+
+It's only tested that a sound train is accepted, that one with an undriven shaft, a gear in no mesh or a mesh on one shaft is refused, and that ratios are listed in their lowest terms.
+
+All that's said of time, size and memory is only tested too, as are the errors and exit codes. The tests run the built broker with the largest trains and readings, with 100 engineers at once, short of memory, and full of clients that don't read.
