@@ -16,6 +16,8 @@ pub type PartName = Frozen<Text>
 pub data Part { name: PartName, order: Fraction, teeth: Teeth? = none }
 
 pub fn Part.kind(self) -> Kind {
+  claim (result == :gear) == (@teeth is not none)
+
   if @teeth is none { :shaft } else { :gear }
 }
 
